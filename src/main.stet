@@ -11,10 +11,14 @@ import server/members
 import server/saved_state
 import ./accounts
 import ./state { database }
+import ./table_routes
 import ./workshop_routes
+
+const designer_role = 1
 
 fn add_routes(edit router: http.Router<Text>) {
   accounts.add_routes(edit router)
+  table_routes.add_routes(edit router)
   workshop_routes.add_routes(edit router)
   router.health("/healthz", () => true)
 }
@@ -31,12 +35,14 @@ fn main() {
 
   http_config = http.Config {
     max_body: 65_536,
+    staff_role: designer_role,
     logged_params: ["id"],  // The log shows each write's :id, so it mustn't be a secret.
   }
 
   // Check the settings first, since opening the data may upgrade it, and that can't be undone.
   http_config.validate(host)
   with saved_state.Store = database.open() {
+    members.add_admin_from_env("DESIGNER_NAME", "DESIGNER_PASSWORD", database, designer_role)
     cores.each(config.core_count(port), _ => {
       http.serve(
         host,

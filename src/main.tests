@@ -1,9 +1,11 @@
 // These tests run the real server on a simulated network, disk and clock.
 import server/access_test { Customer }
 import server/request_search
-import server/scenarios { TestClient, anonymous, as_user, day, wait }
+import server/scenarios { TestClient, anonymous, as_user, day, kill, start, wait }
 
-fn with_server(scenario: fn()) { scenarios.run(main, scenario) }
+fn with_server(scenario: fn()) {
+  scenarios.run(main, settings: ["DESIGNER_NAME=dee", "DESIGNER_PASSWORD=dee password"], scenario)
+}
 
 fn sign_up(name: Str) -> TestClient {
   as_user(name).with_login(anonymous().post("/join", "name={name}&password={name}+password", :form))
@@ -23,6 +25,40 @@ test "a new player has the starter kit" with scenarios {
   })
 }
 
+test "anyone can read the tables, and only the designer can change them" with scenarios {
+  with_server(() => {
+    expect anonymous().get("/tables").int_at("effects.0.price") == 3
+    changes = `{"prices":{"strike":5},"strengths":{"strike":4},`
+      + `"frames":{"wisp":{"allowance":20,"attack":0,"health":5,"charges":4}}}`
+
+    expect sign_up("ann").patch("/tables", changes).status() == 403
+    expect log_in("dee").patch("/tables", changes).status() == 200
+
+    kill()
+    start([])
+    tables = anonymous().get("/tables")
+    expect tables.int_at("effects.0.price") == 5 and tables.int_at("effects.0.strength") == 4
+    expect tables.int_at("frames.0.allowance") == 20 and tables.int_at("effects.1.price") == 2
+  })
+}
+
+test "a change to the tables with one bad entry changes nothing" with scenarios {
+  with_server(() => {
+    (dee, before) = (log_in("dee"), anonymous().get("/tables").body)
+    for bad in [
+      `{"prices":{"heal":1,"smite":5}}`,
+      `{"prices":{"heal":1,"strike":-1}}`,
+      `{"prices":{"heal":1},"strengths":{"itself":2}}`,
+      `{"prices":{"heal":1},"frames":{"wisp":{"allowance":9,"attack":1,"health":0,"charges":1}}}`,
+      `{"prices":{"heal":1},"frames":{"imp":{"allowance":9,"attack":1,"health":1,"charges":1}}}`,
+    ] {
+      expect dee.patch("/tables", bad).status() == 400
+    }
+
+    expect anonymous().get("/tables").body == before
+  })
+}
+
 test "an old session needs the password to delete the account" with scenarios {
   with_server(() => {
     ann = sign_up("ann")
@@ -36,12 +72,23 @@ test "an old session needs the password to delete the account" with scenarios {
 // one here.
 fn set_up_customer(name: Str) -> Customer {
   (owner, spare) = (sign_up(name), log_in(name))
-  Customer { people: [owner], leavers: [(spare, spare.new_request("POST", "/logout", ""))] }
+  designer = log_in("dee")
+  _ = designer.patch(
+    "/tables",
+    `{"prices":{"heal":2,"stun":4},"strengths":{"heal":2},`
+      + `"frames":{"golem":{"allowance":6,"attack":2,"health":20,"charges":1}}}`,
+  )
+  Customer {
+    people: [owner],
+    leavers: [(spare, spare.new_request("POST", "/logout", ""))],
+    staff: [designer],
+    staff_only: ["PATCH /tables"],
+  }
 }
 
 test "each route keeps players apart" with scenarios {
   set_time_limit(5m)
-  access_test.run(with_server, set_up_customer)
+  access_test.run(with_server, set_up_customer, [:shared_reply("GET /tables")])
 }
 
 test "no sequence of requests breaks a rule" (seed: request_search.Seed) with scenarios {
