@@ -76,7 +76,8 @@ fn set_up_customer(name: Str) -> Customer {
   _ = designer.patch(
     "/tables",
     `{"prices":{"heal":2,"stun":4},"strengths":{"heal":2},`
-      + `"frames":{"golem":{"allowance":6,"attack":2,"health":20,"charges":1}}}`,
+      + `"frames":{"golem":{"allowance":6,"attack":2,"health":20,"charges":1},`
+      + `"wisp":{"allowance":14,"attack":1,"health":7,"charges":3}}}`,
   )
   Customer {
     people: [owner],

@@ -10,6 +10,8 @@ import ./tables { Frame, Stats, Tables }
 
 pub fn add_routes(edit router: http.Router<Text>) {
   router.read("GET /tables", show)
+
+  // allow(mass-assignment): the designer sets all of a frame's numbers.
   router.write("PATCH /tables", change)
 }
 
@@ -52,7 +54,6 @@ fn show(_: Anyone, request: Request) -> TablesView {
 
 // Each is by name, and what isn't named stays as it is.
 data Changes is Json {
-  // allow(mass-assignment): the designer sets all of a frame's numbers.
   frames: Map<Text, Stats> = Map(),
   prices: Map<Text, Price> = Map(),
   strengths: Map<Text, Strength> = Map(),
