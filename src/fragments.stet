@@ -64,8 +64,10 @@ pub const all_fragments: List<Fragment> = Trigger.all.map(trigger => Fragment.tr
   + Target.all.map(target => Fragment.target(target))
   + Effect.all.map(effect => Fragment.effect(effect))
 
+claim every fragment: Fragment { all_fragments.has(fragment) }
+
 // No two fragments share a name, even if they're of different kinds.
-pub fn Fragment.name(self) -> Str {
+pub fn Fragment.name(self) -> Literal {
   match self {
     :trigger(trigger) => trigger.name
     :target(target) => target.name

@@ -1,7 +1,10 @@
 // These tests run the real server on a simulated network, disk and clock.
+import json
+import tasks
 import server/access_test { Customer }
 import server/request_search
 import server/scenarios { TestClient, anonymous, as_user, day, kill, start, wait }
+import server/two_worlds
 
 fn with_server(scenario: fn()) {
   scenarios.run(main, settings: ["DESIGNER_NAME=dee", "DESIGNER_PASSWORD=dee password"], scenario)
@@ -14,6 +17,20 @@ fn sign_up(name: Str) -> TestClient {
 fn log_in(name: Str) -> TestClient {
   as_user(name)
     .with_login(anonymous().post("/login", "name={name}&password={name}+password", :form))
+}
+
+fn card_json(name: Str, frame: Str, trigger: Str, target: Str, effects: List<Text>) -> Text {
+  json.object()
+    .put("name", name)
+    .put("frame", frame)
+    .put("trigger", trigger)
+    .put("target", target)
+    .put("effects", effects)
+    .finish()
+}
+
+fn medic(name: Str = "Medic") -> Text {
+  card_json(name, "golem", "ally_falls", "neighbor", ["heal"])
 }
 
 test "a new player has the starter kit" with scenarios {
@@ -59,6 +76,51 @@ test "a change to the tables with one bad entry changes nothing" with scenarios 
   })
 }
 
+test "a card is forged, priced, kept through a crash and dismantled" with scenarios {
+  with_server(() => {
+    ann = sign_up("ann")
+    forged = ann.post("/cards", medic())
+    expect forged.status() == 201 and forged.int_at("cost") == 4 and forged.int_at("allowance") == 6
+    expect forged.text_at("text") == "Whenever an ally falls, heal a neighbor for 2."
+
+    kill()
+    start([])
+    expect ann.get("/cards").json_at("cards.0") == forged.body
+    expect ann.get("/fragments").int_at("fragments.7.spare") == 0
+
+    path = "/cards/{forged.text_at("id")}"
+    expect sign_up("bo").delete(path).status() == 404
+    expect ann.delete(path).status() == 204
+    expect ann.get("/fragments").int_at("fragments.7.spare") == 1
+  })
+}
+
+test "a refused card is told why, and isn't saved" with scenarios {
+  with_server(() => {
+    ann = sign_up("ann")
+    dear = ann.post("/cards", card_json("Dear", "golem", "hurt", "opposite", ["strike"]))
+    expect dear.status() == 422
+    expect dear.text_at("message") == "the card's parts cost 7, and its frame allows 6"
+
+    rare = ann.post("/cards", card_json("Rare", "wisp", "hurt", "opposite", ["stun"]))
+    expect rare.status() == 409
+    expect rare.text_at("message") == "you have too few spare stun fragments"
+
+    expect ann.post("/cards", card_json("Dud", "wisp", "hurt", "itself", [])).status() == 400
+    expect ann.post("/cards", card_json("Odd", "wisp", "heal", "itself", ["heal"])).status() == 400
+    expect ann.get("/cards").int_at("cards.size") == 0
+  })
+}
+
+test "when two requests want the last of a fragment, only one gets it" with scenarios {
+  with_server(() => {
+    ann = sign_up("ann")
+    statuses =
+      simulate(only: [], () => tasks.map_index(2, _ => ann.post("/cards", medic()).status()))
+    expect statuses.sorted() == [201, 409]
+  })
+}
+
 test "an old session needs the password to delete the account" with scenarios {
   with_server(() => {
     ann = sign_up("ann")
@@ -72,6 +134,9 @@ test "an old session needs the password to delete the account" with scenarios {
 // one here.
 fn set_up_customer(name: Str) -> Customer {
   (owner, spare) = (sign_up(name), log_in(name))
+
+  // The kit has the fragments for two of these, so the tests can forge another.
+  _ = owner.post("/cards", card_json(name, "wisp", "hurt", "itself", ["heal"]))
   designer = log_in("dee")
   _ = designer.patch(
     "/tables",
@@ -94,4 +159,11 @@ test "each route keeps players apart" with scenarios {
 
 test "no sequence of requests breaks a rule" (seed: request_search.Seed) with scenarios {
   request_search.run(with_server, seed, set_up_customer)
+}
+
+test "nobody else can tell what Ann has forged" with scenarios {
+  two_worlds.run(with_server, worlds => {
+    (ann, bo) = (sign_up("ann"), sign_up("bo"))
+    _ = worlds.secretly(owner: ann, outsiders: [bo, anonymous()], () => ann.post("/cards", medic()))
+  })
 }

@@ -1,13 +1,48 @@
 // The routes by which a player works on their own fragments, cards and deck.
+import error
+import format
 import json { Json }
-import server/http { Request, SignedIn }
+import server/http { Request, Response, SignedIn }
+import server/saved_state { Tx }
 import server/verbs { Verbs }
-import ./fragments { all_fragments }
-import ./state { database }
+import ./card { Card, CardName, Effects }
+import ./card_view { CardView }
+import ./fragments { all_fragments, Target, Trigger }
+import ./state { database, State }
+import ./tables { Frame, Tables }
+import ./workshop { max_cards, Refusal, Workshop }
 
-pub fn add_routes(edit router: http.Router<Text>) { router.read("GET /fragments", list_fragments) }
+pub fn add_routes(edit router: http.Router<Text>) {
+  router.read("GET /fragments", list_fragments)
+  router.read("GET /cards", list_cards)
+  router.write("POST /cards", forge)
+  router.write("DELETE /cards/:id", dismantle)
+}
 
-data OwnedView is Json { name: Text, kind: Text, owned: Int }
+fn as_error(refusal: Refusal) -> error.Error {
+  match refusal {
+    :over_allowance(cost, allowance) => error.new(
+      422,
+      "the card's parts cost {cost}, and its frame allows {allowance}",
+      code: "over_allowance",
+    )
+    :not_enough(fragment) => error.conflict(
+      "you have too few spare {fragment.name()} fragments",
+      code: "not_enough_fragments",
+    )
+    :too_many_cards => error.conflict("you already have {max_cards} cards", code: "too_many_cards")
+    :no_such_card => error.not_found("you have no such card")
+  }
+}
+
+// Edits the workshop of the player whom the change is for.
+fn edit_own(edit state: State, tx: Tx, work: fn(edit Workshop, Tables) fails Refusal) {
+  var workshop = state.workshop_of(tx.user_id)
+  work(edit workshop, state.tables) catch refusal { fail as_error(refusal) }
+  state.workshops.put(tx.user_id, workshop)
+}
+
+data OwnedView is Json { name: Text, kind: Text, owned: Int, spare: Int }
 data CollectionView is Json { fragments: List<OwnedView> }
 
 fn list_fragments(caller: SignedIn<Text>, request: Request) -> CollectionView {
@@ -18,7 +53,47 @@ fn list_fragments(caller: SignedIn<Text>, request: Request) -> CollectionView {
         name: fragment.name(),
         kind: fragment.kind(),
         owned: workshop.owned(fragment),
+        spare: workshop.spare(fragment),
       }),
     }
+  })
+}
+
+data ForgedView is Json { id: Text, card: format.Flat<CardView> }
+data CardsView is Json { cards: List<ForgedView> }
+
+fn forged_view(id: Str, card: Card, tables: Tables) -> ForgedView {
+  ForgedView { id, card: format.Flat(card_view.of(card, tables)) }
+}
+
+fn list_cards(caller: SignedIn<Text>, request: Request) -> CardsView {
+  database.read(request, state => {
+    cards = state.workshop_of(caller.id).cards
+    CardsView { cards: cards.map(forged => forged_view(forged.id, forged.card, state.tables)) }
+  })
+}
+
+data NewCard is Json {
+  name: CardName,
+  frame: Frame,
+  trigger: Trigger,
+  target: Target,
+  effects: Effects,
+}
+
+fn forge(caller: SignedIn<Text>, request: Request, new: NewCard) -> Response {
+  NewCard { name, frame, trigger, target, effects } = new
+  card = Card { name, frame, trigger, target, effects }
+  database.write(request, caller, (state, tx) => {
+    id = tx.new_id()
+    edit_own(edit state, tx, (workshop, tables) => workshop.forge(id, card, tables))
+    http.json_of(201, forged_view(id, card, state.tables))
+  })
+}
+
+fn dismantle(caller: SignedIn<Text>, request: Request, id: Str) -> Response {
+  database.write(request, caller, (state, tx) => {
+    edit_own(edit state, tx, (workshop, _) => workshop.dismantle(id))
+    http.empty(204)
   })
 }

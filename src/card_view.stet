@@ -1,0 +1,36 @@
+// A card as players see it, priced from the tables of some day.
+import format
+import json { Json }
+import ./card { Card }
+import ./fragments { Effect, Target, Trigger }
+import ./tables { Frame, Stats, Tables }
+
+data PartView is Json { name: Text, price: Int }
+
+pub data CardView is Json {
+  name: Text,
+  text: Text,
+  frame: Frame,
+  stats: format.Flat<Stats>,
+  trigger: Trigger,
+  target: Target,
+  effects: List<Effect>,
+  parts: List<PartView>,
+  cost: Int,
+  fits: Bool,
+}
+
+pub fn of(card: Card, tables: Tables) -> CardView {
+  CardView {
+    name: card.name,
+    text: card.rules_text(tables),
+    frame: card.frame,
+    stats: format.Flat(tables.stats(card.frame)),
+    trigger: card.trigger,
+    target: card.target,
+    effects: card.effects,
+    parts: card.parts().map(part => PartView { name: part.name(), price: tables.price(part) }),
+    cost: card.cost(tables),
+    fits: card.fits(tables),
+  }
+}
