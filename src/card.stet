@@ -14,6 +14,10 @@ pub type Effects = List<Effect> where 1 <= it.size <= 3, "must have 1 to 3 effec
 
 pub data Card { name: CardName, frame: Frame, trigger: Trigger, target: Target, effects: Effects }
 
+// A deck's cards, from left to right.
+pub const max_deck_size = 5
+pub type Deck = List<Card> where it.size <= max_deck_size
+
 // The fragments that it's made of, each as often as it's used.
 pub fn Card.parts(self) -> List<Fragment> {
   var parts: List<Fragment> = [:trigger(@trigger), :target(@target)]

@@ -33,6 +33,12 @@ fn medic(name: Str = "Medic") -> Text {
   card_json(name, "golem", "ally_falls", "neighbor", ["heal"])
 }
 
+// Forges the cards, and makes them the player's deck.
+fn build_deck(player: TestClient, cards: [Text]) {
+  ids = cards.map(card => player.post("/cards", card).text_at("id"))
+  expect player.put("/deck", json.object().put("cards", ids).finish()).status() == 200
+}
+
 test "a new player has the starter kit" with scenarios {
   with_server(() => {
     kit = sign_up("ann").get("/fragments")
@@ -121,6 +127,17 @@ test "when two requests want the last of a fragment, only one gets it" with scen
   })
 }
 
+test "a deck takes only the player's own cards, and can be emptied" with scenarios {
+  with_server(() => {
+    (ann, bo) = (sign_up("ann"), sign_up("bo"))
+    build_deck(ann, [medic()])
+    id = ann.get("/deck").text_at("cards.0.id")
+    expect bo.put("/deck", `{"cards":["` + id + `"]}`).status() == 404
+    expect ann.put("/deck", `{"cards":["a","b","c","d","e","f"]}`).status() == 400
+    expect ann.put("/deck", `{"cards":[]}`).int_at("cards.size") == 0
+  })
+}
+
 test "an old session needs the password to delete the account" with scenarios {
   with_server(() => {
     ann = sign_up("ann")
@@ -136,7 +153,7 @@ fn set_up_customer(name: Str) -> Customer {
   (owner, spare) = (sign_up(name), log_in(name))
 
   // The kit has the fragments for two of these, so the tests can forge another.
-  _ = owner.post("/cards", card_json(name, "wisp", "hurt", "itself", ["heal"]))
+  build_deck(owner, [card_json(name, "wisp", "hurt", "itself", ["heal"])])
   designer = log_in("dee")
   _ = designer.patch(
     "/tables",

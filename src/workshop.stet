@@ -1,6 +1,7 @@
-// All that one player has: the fragments that they've collected, and the cards made from them.
+// All that one player has: the fragments that they've collected, the cards made from them, and
+// their deck.
 import server/store
-import ./card { Card, is_within_allowance }
+import ./card { Card, Deck, is_within_allowance, max_deck_size }
 import ./fragments { all_fragments, Fragment }
 import ./tables { Tables }
 
@@ -8,11 +9,14 @@ pub const max_cards = 60
 
 pub data Forged { id: Text, card: Card }
 
+pub type CardIds = List<Text> where it.size <= max_deck_size, "can have at most 5 cards"
+
 // Forging takes nothing out of `collected`. What's spare is worked out from the cards, so that
 // there's no second count to keep in step.
 pub type Workshop {
   pub readonly collected: Map<Fragment, Size>,
   pub readonly cards: List<Forged> = [],
+  pub readonly deck_ids: CardIds = [],
 }
   claim @cards.size <= max_cards
 
@@ -21,6 +25,10 @@ pub type Workshop {
     @cards.sum(forged => forged.card.uses(fragment)) <= (@collected.get(fragment) else 0)
   }
 
+  // The deck has only the player's own cards, and none of them twice.
+  claim every id in @deck_ids { @cards.any(forged => forged.id == id) }
+  claim every id in @deck_ids { @deck_ids.count(each => each == id) == 1 }
+
 pub Workshop is store.Row, Equal
 
 pub type Refusal =
@@ -28,6 +36,7 @@ pub type Refusal =
   | not_enough(Fragment)
   | too_many_cards
   | no_such_card
+  | repeated_card
 
 pub fn Workshop.new() -> Workshop {
   Workshop { collected: Map.of(all_fragments, fragment => (fragment, fragment.in_kit())) }
@@ -66,12 +75,30 @@ pub fn Workshop.forge(edit self, id: Str, card: Card, tables: Tables) {
   @cards.push(Forged { id, card })
 }
 
-// Takes a card apart, so that its fragments are spare again.
+// Takes a card apart, so that its fragments are spare again. If it's in the deck, the others close
+// up.
 pub fn Workshop.dismantle(edit self, id: Str) {
   claim succeeds == (old @cards).any(forged => forged.id == id)
   claim @cards == (old @cards).filter(forged => forged.id != id)
   claim identical(@collected, old @collected)
 
   if @card(id) is none { fail Refusal.no_such_card }
+  @deck_ids.retain(each => each != id)
   @cards.retain(forged => forged.id != id)
+}
+
+pub fn Workshop.set_deck(edit self, ids: CardIds, tables: Tables) {
+  claim @deck_ids == if succeeds { ids } else { old @deck_ids }
+  claim identical(@collected, old @collected) and @cards == old @cards
+
+  for id in ids {
+    check_allowance(@card(id) else fail Refusal.no_such_card, tables)
+    if ids.count(each => each == id) > 1 { fail Refusal.repeated_card }
+  }
+
+  @deck_ids = ids
+}
+
+pub fn Workshop.deck(self) -> Deck {
+  @deck_ids.map(id => @card(id) else panic("the deck has only the workshop's cards"))
 }

@@ -40,3 +40,27 @@ test "a workshop holds 60 cards" {
   for i in 0..60 { workshop.forge("{i}", medic, first_tables) }
   expect workshop.forge("60", medic, first_tables) fails :too_many_cards
 }
+
+fn with_two_cards() -> Workshop {
+  var workshop = Workshop()
+  workshop.forge("a", card(:golem, :ally_falls, :neighbor, [:heal]), first_tables)
+  workshop.forge("b", card(:knight, :hurt, :opposite, [:strike]), first_tables)
+  workshop
+}
+
+test "a deck keeps its order, and loses a card that's dismantled" {
+  var workshop = with_two_cards()
+  workshop.set_deck(["b", "a"], first_tables)
+  expect workshop.deck().map(each => each.frame) == [:knight, :golem]
+  workshop.dismantle("b")
+  expect workshop.deck_ids == ["a"]
+}
+
+test "a deck is refused for an unknown card, a repeat or a card that no longer fits" {
+  var workshop = with_two_cards(), dearer = Tables()
+  dearer.set_base_price(:effect(:strike), 5)
+  expect workshop.set_deck(["a", "c"], first_tables) fails :no_such_card
+  expect workshop.set_deck(["a", "b", "a"], first_tables) fails :repeated_card
+  expect workshop.set_deck(["a", "b"], dearer) fails :over_allowance(9, 8)
+  expect workshop == with_two_cards()
+}

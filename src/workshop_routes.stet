@@ -10,13 +10,15 @@ import ./card_view { CardView }
 import ./fragments { all_fragments, Target, Trigger }
 import ./state { database, State }
 import ./tables { Frame, Tables }
-import ./workshop { max_cards, Refusal, Workshop }
+import ./workshop { CardIds, max_cards, Refusal, Workshop }
 
 pub fn add_routes(edit router: http.Router<Text>) {
   router.read("GET /fragments", list_fragments)
   router.read("GET /cards", list_cards)
   router.write("POST /cards", forge)
   router.write("DELETE /cards/:id", dismantle)
+  router.read("GET /deck", show_deck)
+  router.write("PUT /deck", set_deck)
 }
 
 fn as_error(refusal: Refusal) -> error.Error {
@@ -32,6 +34,7 @@ fn as_error(refusal: Refusal) -> error.Error {
     )
     :too_many_cards => error.conflict("you already have {max_cards} cards", code: "too_many_cards")
     :no_such_card => error.not_found("you have no such card")
+    :repeated_card => error.new(422, "a card can be in the deck only once", code: "repeated_card")
   }
 }
 
@@ -95,5 +98,28 @@ fn dismantle(caller: SignedIn<Text>, request: Request, id: Str) -> Response {
   database.write(request, caller, (state, tx) => {
     edit_own(edit state, tx, (workshop, _) => workshop.dismantle(id))
     http.empty(204)
+  })
+}
+
+fn deck_view(state: State, player: Str) -> CardsView {
+  workshop = state.workshop_of(player)
+  var cards = List<ForgedView>()
+  for slot, card in workshop.deck() {
+    cards.push(forged_view(workshop.deck_ids[slot], card, state.tables))
+  }
+
+  CardsView { cards }
+}
+
+fn show_deck(caller: SignedIn<Text>, request: Request) -> CardsView {
+  database.read(request, state => deck_view(state, caller.id))
+}
+
+data NewDeck is Json { cards: CardIds }
+
+fn set_deck(caller: SignedIn<Text>, request: Request, new: NewDeck) -> Response {
+  database.write(request, caller, (state, tx) => {
+    edit_own(edit state, tx, (workshop, tables) => workshop.set_deck(new.cards, tables))
+    http.json_of(200, deck_view(state, tx.user_id))
   })
 }
