@@ -1,22 +1,22 @@
-import ./sample_cards { card }
+import ./sample_cards { sample }
 
 test "a card costs the sum of its parts, and may cost exactly its allowance" {
   var tables = Tables()
-  medic = card(:golem, :ally_falls, :neighbor, [:heal, :heal])
+  medic = sample(:golem, :ally_falls, :neighbor, [:heal, :heal])
   expect medic.cost(tables) == 6 and medic.fits(tables)
 
   tables.set_base_price(:target(:neighbor), 2)
   expect medic.cost(tables) == 7 and not medic.fits(tables)
 }
 
-test "a card's parts are what it uses" (sample: Card, fragment: Fragment) {
-  expect sample.parts().count(part => part == fragment) == sample.uses(fragment)
+test "a card's parts are what it uses" (card: Card, fragment: Fragment) {
+  expect card.parts().count(part => part == fragment) == card.uses(fragment)
 }
 
-expect card(:wisp, :ally_falls, :neighbor, [:heal]).rules_text(Tables())
+expect sample(:wisp, :ally_falls, :neighbor, [:heal]).rules_text(Tables())
   == "Whenever an ally falls, heal a neighbor for 2."
 
-expect card(:wisp, :falls, :all_enemies, [:strike, :stun]).rules_text(Tables())
+expect sample(:wisp, :falls, :all_enemies, [:strike, :stun]).rules_text(Tables())
   == "When this falls, strike every enemy for 2, then stun them for 1 attack."
 
 expect CardName.of(each("", "  ", "a\nb", "a".repeat(41))) is none

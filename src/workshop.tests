@@ -1,4 +1,4 @@
-import ./sample_cards { card }
+import ./sample_cards { sample }
 
 const first_tables = Tables()
 
@@ -6,16 +6,16 @@ test "a card that costs more than its frame allows is refused" {
   var workshop = Workshop()
   expect workshop.forge(
     "a",
-    card(:golem, :hurt, :opposite, [:strike]),
+    sample(:golem, :hurt, :opposite, [:strike]),
     first_tables,
   ) fails :over_allowance(7, 6)
   expect workshop == Workshop()
-  workshop.forge("a", card(:knight, :hurt, :opposite, [:strike]), first_tables)
+  workshop.forge("a", sample(:knight, :hurt, :opposite, [:strike]), first_tables)
 }
 
 test "a fragment is in one card at a time, and comes back when that's dismantled" {
   var workshop = Workshop()
-  medic = card(:golem, :ally_falls, :neighbor, [:heal])
+  medic = sample(:golem, :ally_falls, :neighbor, [:heal])
   workshop.forge("a", medic, first_tables)
   expect workshop.spare(:trigger(:ally_falls)) == 0 and workshop.spare(:effect(:heal)) == 1
   expect workshop.forge("b", medic, first_tables) fails :not_enough(:trigger(:ally_falls))
@@ -29,22 +29,22 @@ test "an effect that's used twice takes two fragments" {
   var workshop = Workshop()
   expect workshop.forge(
     "a",
-    card(:wisp, :falls, :culprit, [:weaken, :weaken]),
+    sample(:wisp, :falls, :culprit, [:weaken, :weaken]),
     first_tables,
   ) fails :not_enough(:effect(:weaken))
 }
 
 test "a workshop holds 60 cards" {
   var workshop = Workshop { collected: Map.of(all_fragments, fragment => (fragment, Size(99))) }
-  medic = card(:golem, :ally_falls, :neighbor, [:heal])
+  medic = sample(:golem, :ally_falls, :neighbor, [:heal])
   for i in 0..60 { workshop.forge("{i}", medic, first_tables) }
   expect workshop.forge("60", medic, first_tables) fails :too_many_cards
 }
 
 fn with_two_cards() -> Workshop {
   var workshop = Workshop()
-  workshop.forge("a", card(:golem, :ally_falls, :neighbor, [:heal]), first_tables)
-  workshop.forge("b", card(:knight, :hurt, :opposite, [:strike]), first_tables)
+  workshop.forge("a", sample(:golem, :ally_falls, :neighbor, [:heal]), first_tables)
+  workshop.forge("b", sample(:knight, :hurt, :opposite, [:strike]), first_tables)
   workshop
 }
 

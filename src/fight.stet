@@ -1,0 +1,35 @@
+// A duel from start to finish. It depends only on the tables and the two decks.
+//
+// Past duels are replayed by this code, and by the board's. A change to how they play out has to
+// leave the old way in place for the duels that were fought under it.
+import ./board { Board }
+import ./card { Deck }
+import ./events { Battle, Event, Side }
+import ./tables { Tables }
+
+pub const max_rounds = 12
+
+// The cheaper deck goes first, so points that are left unspent are worth something.
+fn leading_side(tables: Tables, host: Deck, guest: Deck) -> Side {
+  host_cost = host.sum(card => card.cost(tables))
+  if guest.sum(card => card.cost(tables)) < host_cost { :guest } else { :host }
+}
+
+fn winner(board: Board) -> Side? {
+  lead = board.health_of(:host) - board.health_of(:guest)
+  if lead > 0 { :host } else if lead < 0 { :guest } else { none }
+}
+
+pub fn fight(tables: Tables, host: Deck, guest: Deck) -> Battle {
+  claim terminates
+
+  lead = leading_side(tables, host, guest)
+  var board = Board(tables, host, guest, lead), log: List<Event> = [:duel_begins]
+  for round in 1..=max_rounds {
+    if board.is_decided() { break }
+    log.push(:round_begins(round))
+    for spot in board.turn_order() { log.append(board.take_turn(spot)) }
+  }
+
+  Battle { lead, log, winner: winner(board) }
+}
