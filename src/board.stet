@@ -1,6 +1,7 @@
 // The cards in a duel as they stand, and what one action does to them.
 import ./card { Card, Deck, max_deck_size }
 import ./events { Change, ChangeKind, Event, Side, Spot }
+import ./fragments { Effect, Strength }
 import ./tables { Stats, Tables }
 
 pub type Unit {
@@ -9,6 +10,8 @@ pub type Unit {
   pub readonly stats: Stats,
   health: Size,
   attack: Size,
+  shield: Size = 0,
+  turns_to_miss: Size = 0,
 }
 
 // A card that has fallen never stands again.
@@ -18,12 +21,51 @@ fn Unit.change(self, kind: ChangeKind, by: Spot, amount: Size, now: Size) -> Eve
   :changes(Change { kind, card: @spot, by, amount, now })
 }
 
+fn Unit.wounds(self) -> Int { @stats.health - @health }
+
+// The shield takes what it can first.
 fn Unit.take_damage(edit self, damage: Size, by: Spot) -> List<Event> {
-  lost = min(damage, @health)
+  var happened = List<Event>()
+  blocked = min(damage, @shield)
+  if blocked > 0 {
+    @shield -= blocked
+    happened.push(@change(:blocked, by, blocked, @shield))
+    if blocked == damage { return happened }
+  }
+
+  lost = min(damage - blocked, @health)
   @health -= lost
-  var happened: List<Event> = [@change(:hurt, by, lost, @health)]
+  happened.push(@change(:hurt, by, lost, @health))
   if not @is_standing() { happened.push(:falls(@spot, by)) }
   happened
+}
+
+fn Unit.receive(edit self, effect: Effect, strength: Strength, by: Spot) -> List<Event> {
+  match effect {
+    :strike => @take_damage(strength, by)
+    :heal => {
+      gained = min(strength, @wounds())
+      @health += gained
+      [@change(:healed, by, gained, @health)]
+    }
+    :shield => {
+      @shield += strength
+      [@change(:shielded, by, strength, @shield)]
+    }
+    :empower => {
+      @attack += strength
+      [@change(:empowered, by, strength, @attack)]
+    }
+    :weaken => {
+      lost = min(strength, @attack)
+      @attack -= lost
+      [@change(:weakened, by, lost, @attack)]
+    }
+    :stun => {
+      @turns_to_miss += strength
+      [@change(:stunned, by, strength, @turns_to_miss)]
+    }
+  }
 }
 
 // The units are in turn order: slot by slot from the left, with the leading side's first.
@@ -60,16 +102,69 @@ pub fn Board.is_decided(self) -> Bool { @health_of(:host) == 0 or @health_of(:gu
 // These are from left to right, so every tie between targets goes to the left.
 fn Board.enemies(self, of: Spot) -> List<Spot> { @standing().filter(spot => spot.side != of.side) }
 
+fn Board.allies(self, of: Spot) -> List<Spot> {
+  @standing().filter(spot => spot.side == of.side and spot != of)
+}
+
 fn Board.standing(self) -> List<Spot> { @turn_order().filter(spot => @at(spot).is_standing()) }
 
 fn Board.opposite(self, of: Spot) -> Spot? {
   @enemies(of).min_by(enemy => (enemy.slot - of.slot).abs())
 }
 
+// The nearest standing ally on each hand, so the line closes up as cards fall.
+fn Board.neighbors(self, of: Spot) -> List<Spot> {
+  allies = @allies(of)
+  list_of(allies.last_where(ally => ally.slot < of.slot))
+    + list_of(allies.first_where(ally => ally.slot > of.slot))
+}
+
+fn Board.most_wounded(self, among: [Spot]) -> Spot? { among.min_by(spot => -@at(spot).wounds()) }
+
+fn list_of(spot: Spot?) -> List<Spot> {
+  if spot is some(found) { [found] } else { [] }
+}
+
+// The standing cards that the effects of the card at `spot` would land on now.
+pub fn Board.targets(self, spot: Spot, culprit: Spot?) -> List<Spot> {
+  match @at(spot).card.target {
+    :itself => @standing().filter(each => each == spot)
+    :neighbor => list_of(@most_wounded(@neighbors(spot)))
+    :wounded_ally => list_of(@most_wounded(@allies(spot)))
+    :all_allies => @allies(spot)
+    :opposite => list_of(@opposite(spot))
+    :culprit => @standing().filter(each => some(each) == culprit)
+    :weakest_enemy => list_of(@enemies(spot).min_by(enemy => @at(enemy).health))
+    :strongest_enemy => list_of(@enemies(spot).min_by(enemy => -@at(enemy).attack))
+    :all_enemies => @enemies(spot)
+  }
+}
+
+// Lands each of the card's effects in turn, on those of the targets that still stand.
+pub fn Board.cast(edit self, spot: Spot, targets: [Spot], tables: Tables) -> List<Event> {
+  var happened = List<Event>()
+  effects = copy @at(spot).card.effects
+  for effect in effects {
+    for target in targets {
+      edit unit = @at(target)
+      if unit.is_standing() {
+        happened.append(unit.receive(effect, tables.strength(effect), spot))
+      }
+    }
+  }
+
+  happened
+}
+
 // A standing card attacks the enemy opposite, or else the nearest.
 pub fn Board.take_turn(edit self, spot: Spot) -> List<Event> {
   if not @at(spot).is_standing() { return [] }
   target = @opposite(spot) else return []
+  if @at(spot).turns_to_miss > 0 {
+    @at(spot).turns_to_miss -= 1
+    return [:misses_turn(spot)]
+  }
+
   damage = @at(spot).attack
   [Event.attacks(spot, target)] + @at(target).take_damage(damage, spot)
 }

@@ -8,7 +8,7 @@ pub data Spot { side: Side, slot: Size }
 pub Spot is Json
 pub Side is Json
 
-pub type ChangeKind = hurt
+pub type ChangeKind = hurt | blocked | healed | shielded | empowered | weakened | stunned
 
 // `by` changed one of `card`'s numbers by `amount`, which may be 0, and it's `now` that much.
 pub data Change { kind: ChangeKind, card: Spot, by: Spot, amount: Size, now: Size }
@@ -17,6 +17,7 @@ pub type Event =
   | duel_begins
   | round_begins(Int)
   | attacks(card: Spot, target: Spot)
+  | misses_turn(Spot)
   | changes(Change)
   | falls(card: Spot, by: Spot)
 

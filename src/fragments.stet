@@ -21,16 +21,16 @@ pub table Trigger | in_kit: Size | first_price: Price | words: Str {
 }
 
 // Whom its effects land on.
-pub table Target  | in_kit: Size | first_price: Price | words: Str            | pronoun: Str {
-  itself          | 2            | 1                  | "itself"              | "itself"
-  neighbor        | 2            | 1                  | "a neighbor"          | "it"
-  weakest_ally    | 1            | 2                  | "the weakest ally"    | "it"
-  all_allies      | 0            | 6                  | "every ally"          | "them"
-  opposite        | 2            | 1                  | "the enemy opposite"  | "it"
-  culprit         | 1            | 1                  | "the culprit"         | "it"
-  weakest_enemy   | 1            | 2                  | "the weakest enemy"   | "it"
-  strongest_enemy | 0            | 2                  | "the strongest enemy" | "it"
-  all_enemies     | 0            | 7                  | "every enemy"         | "them"
+pub table Target  | in_kit: Size | first_price: Price | words: Str              | pronoun: Str {
+  itself          | 2            | 1                  | "itself"                | "itself"
+  neighbor        | 2            | 1                  | "a neighbor"            | "it"
+  wounded_ally    | 1            | 2                  | "the most wounded ally" | "it"
+  all_allies      | 0            | 6                  | "every ally"            | "them"
+  opposite        | 2            | 1                  | "the enemy opposite"    | "it"
+  culprit         | 1            | 1                  | "the culprit"           | "it"
+  weakest_enemy   | 1            | 2                  | "the weakest enemy"     | "it"
+  strongest_enemy | 0            | 2                  | "the strongest enemy"   | "it"
+  all_enemies     | 0            | 7                  | "every enemy"           | "them"
 }
 
 // What it does to them.
