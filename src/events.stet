@@ -18,6 +18,8 @@ pub type Event =
   | round_begins(Int)
   | attacks(card: Spot, target: Spot)
   | misses_turn(Spot)
+  | reacts(card: Spot, cause: Size)  // `cause` is the position in the log of what triggered it.
+  | out_of_charges(Spot)
   | changes(Change)
   | falls(card: Spot, by: Spot)
 

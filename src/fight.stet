@@ -1,9 +1,10 @@
 // A duel from start to finish. It depends only on the tables and the two decks.
 //
-// Past duels are replayed by this code, and by the board's. A change to how they play out has to
-// leave the old way in place for the duels that were fought under it.
+// Past duels are replayed by this module, board.stet and chains.stet. A change to how they play
+// out has to leave the old way in place for the duels that were fought under it.
 import ./board { Board }
 import ./card { Deck }
+import ./chains { Charges }
 import ./events { Battle, Event, Side }
 import ./tables { Tables }
 
@@ -24,11 +25,16 @@ pub fn fight(tables: Tables, host: Deck, guest: Deck) -> Battle {
   claim terminates
 
   lead = leading_side(tables, host, guest)
-  var board = Board(tables, host, guest, lead), log: List<Event> = [:duel_begins]
+  var board = Board(tables, host, guest, lead), charges = Charges.full(board), log = List<Event>()
+  chains.resolve([:duel_begins], tables, edit board, edit charges, edit log)
   for round in 1..=max_rounds {
     if board.is_decided() { break }
-    log.push(:round_begins(round))
-    for spot in board.turn_order() { log.append(board.take_turn(spot)) }
+    charges = Charges.full(board)
+    chains.resolve([:round_begins(round)], tables, edit board, edit charges, edit log)
+    for spot in board.turn_order() {
+      happened = board.take_turn(spot)
+      chains.resolve(happened, tables, edit board, edit charges, edit log)
+    }
   }
 
   Battle { lead, log, winner: winner(board) }

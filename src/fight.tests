@@ -1,5 +1,6 @@
 import ./card { Card }
 import ./events { Change, Spot }
+import ./fragments { Strength, Trigger }
 import ./sample_cards { guest, host, sample }
 import ./tables { Frame, Stats }
 
@@ -53,3 +54,127 @@ test "after 12 rounds the side with more health wins, and the same health is a d
 
 expect fight(first_tables, [], [plain(:wisp)]).winner == :guest
 expect fight(first_tables, [], []).winner is none
+
+fn reactions(log: [Event]) -> List<Spot> {
+  log.filter_map(event => if event is :reacts(card, _) { card } else { none })
+}
+
+// The events from the first attack up to the second.
+fn first_turn(battle: Battle) -> List<Event> {
+  copy battle.log.split_where(event => event is :attacks(_, _)).get(1) else panic("nobody attacked")
+}
+
+test "a card heals a neighbor when an ally falls" {
+  medic = sample(:golem, :ally_falls, :neighbor, [:heal])
+  knight = plain(:knight)
+  log = fight(first_tables, [plain(:wisp), medic, plain(:golem)], [knight, knight, knight]).log
+  fall = log.find(:falls(host(0), guest(0))) else panic("the wisp didn't fall")
+  expect log[fall + 1] == :reacts(host(1), fall)
+  expect log[fall + 2]
+    == :changes(Change { kind: :healed, card: host(2), by: host(1), amount: 2, now: 16 })
+}
+
+test "two cards that keep triggering each other stop when one is out of charges" {
+  thorn = sample(:knight, :hurt, :culprit, [:strike])
+  turn = first_turn(fight(first_tables, [thorn], [thorn]))
+  expect reactions(turn) == [guest(0), host(0), guest(0), host(0)]
+  expect turn.last() == Event.out_of_charges(guest(0))
+}
+
+test "two cards that feed each other for free still finish their duel" {
+  mender = sample(:wisp, :hurt, :itself, [:heal])
+  flogger = sample(:wisp, :enemy_healed, :opposite, [:strike])
+  battle = fight(first_tables, [mender], [flogger])
+  expect reactions(battle.log).count(card => card == guest(0)) > 3  // Charges came back.
+  expect battle.winner is not none
+}
+
+test "cards react in the order that they were triggered, and in turn order on a tie" {
+  opener = sample(:wisp, :duel_begins, :opposite, [:strike])
+  mender = sample(:wisp, :hurt, :itself, [:heal])
+  log = fight(first_tables, [opener, opener], [mender, mender]).log
+  opening = log[..log.find(:round_begins(1)) else panic("there was no round")]
+  expect reactions(opening) == [host(0), host(1), guest(0), guest(1)]
+}
+
+test "a card's last blow can make a draw" {
+  var tables = Tables()
+  tables.set_strength(:strike, 99)
+  bomb = sample(:wisp, :falls, :culprit, [:strike])
+  expect fight(tables, [bomb], [plain(:knight)]).winner is none
+}
+
+test "each trigger answers its own event" {
+  mender = sample(:wisp, :hurt, :itself, [:heal])
+  trigger = each(Trigger.all)
+  tested = sample(:knight, trigger, :all_enemies, [:shield])
+  medic = sample(:wisp, :round_begins, :wounded_ally, [:heal])
+  var tables = Tables()
+  tables.set_strength(:shield, 1)
+  tables.set_strength(:heal, 1)
+  log = fight(
+    tables,
+    [medic, tested, plain(:wisp)],
+    [plain(:wisp), mender, plain(:knight), plain(:golem)],
+  ).log
+  causes = log.filter_map(event => if event is :reacts(card, cause) and card == host(1) {
+    log[cause]
+  } else {
+    none
+  })
+
+  expect not causes.is_empty()
+  for cause in causes {
+    expect match trigger {
+      :duel_begins => cause is :duel_begins
+      :round_begins => cause is :round_begins(_)
+      :attacks => cause is :attacks(by, _) and by == host(1)
+      :hurt => cause is :changes(it) and it.kind is :hurt and it.card == host(1)
+      :healed => cause is :changes(it) and it.kind is :healed and it.card == host(1)
+      :falls => cause is :falls(card, _) and card == host(1)
+      :ally_hurt => cause is :changes(it) and it.kind is :hurt and [host(0), host(2)].has(it.card)
+      :ally_falls => cause is :falls(card, _) and [host(0), host(2)].has(card)
+      :enemy_healed => cause is :changes(it) and it.kind is :healed and it.card.side is :guest
+      :enemy_falls => cause is :falls(card, _) and card.side is :guest
+    }
+  }
+}
+
+// Reads a log as a suspicious player would, knowing only the decks and the tables.
+test "any duel's log adds up" (hosts: Deck, guests: Deck, wisp: Stats, strike: Strength) {
+  var tables = Tables(), health = Map<Spot, Int>(), cards = Map<Spot, Card>()
+  tables.set_stats(:wisp, wisp)
+  tables.set_strength(:strike, strike)
+  for slot, card in hosts { cards[host(slot)] = card }
+  for slot, card in guests { cards[guest(slot)] = card }
+  for spot, card in cards { health[spot] = tables.stats(card.frame).health }
+
+  battle = fight(tables, hosts, guests)
+  var used = Map<Spot, Int>(), last_cause = 0
+  for at, event in battle.log {
+    match event {
+      :round_begins(_) => used = Map()
+      :attacks(by, on) => expect health[by] > 0 and health[on] > 0 and by.side != on.side
+      :reacts(card, cause) => {
+        used.increment(card)
+        expect used[card] <= tables.stats(cards[card].frame).charges
+        expect health[card] > 0 or cards[card].trigger is :falls
+        expect last_cause <= cause < at
+        last_cause = cause
+      }
+      :changes(Change { kind, card, amount, now, .. }) => {
+        expect health[card] > 0
+        if kind is :hurt | :healed {
+          health[card] += if kind is :hurt { -amount } else { amount }
+          expect health[card] == now <= tables.stats(cards[card].frame).health
+          expect (now == 0) == (battle.log.get(at + 1) is some(:falls(_, _)))
+        }
+      }
+      :out_of_charges(card) => expect used[card] == tables.stats(cards[card].frame).charges
+      :duel_begins | :misses_turn(_) | :falls(_, _) => {}
+    }
+  }
+
+  lead = health.map((spot, left) => if spot.side is :host { left } else { -left }).sum()
+  expect (battle.winner == :host) == (lead > 0) and (battle.winner == :guest) == (lead < 0)
+}
