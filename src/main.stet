@@ -9,7 +9,9 @@ import server/config
 import server/http
 import server/members
 import server/saved_state
+import server/saved_state_disk
 import ./accounts
+import ./night_routes
 import ./state { database }
 import ./table_routes
 import ./workshop_routes
@@ -20,6 +22,7 @@ fn add_routes(edit router: http.Router<Text>) {
   accounts.add_routes(edit router)
   table_routes.add_routes(edit router)
   workshop_routes.add_routes(edit router)
+  night_routes.add_routes(edit router)
   router.health("/healthz", () => true)
 }
 
@@ -41,7 +44,7 @@ fn main() {
 
   // Check the settings first, since opening the data may upgrade it, and that can't be undone.
   http_config.validate(host)
-  with saved_state.Store = database.open() {
+  with saved_state.Store = saved_state_disk.open(database) {
     members.add_admin_from_env("DESIGNER_NAME", "DESIGNER_PASSWORD", database, designer_role)
     cores.each(config.core_count(port), _ => {
       http.serve(

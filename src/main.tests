@@ -3,7 +3,7 @@ import json
 import tasks
 import server/access_test { Customer }
 import server/request_search
-import server/scenarios { TestClient, anonymous, as_user, day, kill, start, wait }
+import server/scenarios { TestClient, anonymous, as_user, becomes_true, day, kill, start, wait }
 import server/two_worlds
 
 fn with_server(scenario: fn()) {
@@ -37,6 +37,14 @@ fn medic(name: Str = "Medic") -> Text {
 fn build_deck(player: TestClient, cards: [Text]) {
   ids = cards.map(card => player.post("/cards", card).text_at("id"))
   expect player.put("/deck", json.object().put("cards", ids).finish()).status() == 200
+}
+
+fn wait_for_night(number: Int) {
+  expect becomes_true(2m, () => anonymous().get("/nights/{number}").contains(`"is_over":true`))
+}
+
+fn run_night(designer: TestClient) {
+  wait_for_night(designer.post("/nights", "").int_at("number"))
 }
 
 test "a new player has the starter kit" with scenarios {
@@ -138,6 +146,25 @@ test "a deck takes only the player's own cards, and can be emptied" with scenari
   })
 }
 
+test "decks duel each midnight, and a server that was down catches up with one night"
+    with scenarios {
+  with_server(() => {
+    for name in ["ann", "bo", "cy"] { build_deck(sign_up(name), [medic()]) }
+    wait(14h)
+    expect anonymous().get("/nights").int_at("nights.size") == 0
+    wait(1h)
+    wait_for_night(1)
+    expect anonymous().get("/nights/1").int_at("duels") == 3
+
+    kill()
+    wait(day * 3)
+    start([])
+    wait_for_night(2)
+    wait(1h)
+    expect anonymous().get("/nights").int_at("nights.size") == 2
+  })
+}
+
 test "an old session needs the password to delete the account" with scenarios {
   with_server(() => {
     ann = sign_up("ann")
@@ -157,21 +184,25 @@ fn set_up_customer(name: Str) -> Customer {
   designer = log_in("dee")
   _ = designer.patch(
     "/tables",
-    `{"prices":{"heal":2,"stun":4},"strengths":{"heal":2},`
+    `{"prices":{"heal":2,"stun":4},"strengths":{"heal":2,"stun":1},`
       + `"frames":{"golem":{"allowance":6,"attack":2,"health":20,"charges":1},`
       + `"wisp":{"allowance":14,"attack":1,"health":7,"charges":3}}}`,
   )
+  run_night(designer)
   Customer {
     people: [owner],
     leavers: [(spare, spare.new_request("POST", "/logout", ""))],
     staff: [designer],
-    staff_only: ["PATCH /tables"],
+    staff_only: ["PATCH /tables", "POST /nights"],
   }
 }
 
 test "each route keeps players apart" with scenarios {
   set_time_limit(5m)
-  access_test.run(with_server, set_up_customer, [:shared_reply("GET /tables")])
+  access_test.run(with_server, set_up_customer, [
+    :shared_reply("GET /tables"),
+    :shared("GET /nights/*"),
+  ])
 }
 
 test "no sequence of requests breaks a rule" (seed: request_search.Seed) with scenarios {

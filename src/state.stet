@@ -1,14 +1,54 @@
 // The stored data, and the rules that every change to it has to pass.
 import server/saved_state { Tx }
 import server/store
+import ./duel { Duel, Entry }
 import ./tables { Tables }
 import ./workshop { Workshop }
+
+// How far a night has got. nights.stet takes it through these.
+pub type Phase = gathering(last_player: Text) | dueling(first: Entry) | over
+
+// `tables` are those that it began with, which all of its duels use. `due` is when to take its next
+// step, until it's over.
+pub data Night {
+  began_at: Moment,
+  tables: Tables,
+  phase: Phase = :gathering(""),
+  due: Moment?,
+  duels: Size = 0,
+}
+
+pub data NightIndexes { due: store.Due }
+
+pub NightIndexes is store.Indexes<Int, Night> {
+  fn add_keys(edit self, _number: Int, night: Night) { @due.add(night.due) }
+}
+
+pub data PastDuel { night: Int, duel: Duel }
+pub data DuelIndexes { player: store.Index<Text> }
+
+pub DuelIndexes is store.Indexes<Text, PastDuel> {
+  fn add_keys(edit self, _id: Text, past: PastDuel) {
+    (host, guest) = (past.duel.host.player, past.duel.guest.player)
+    @player.add(host)
+    if guest != host { @player.add(guest) }
+  }
+}
 
 pub type State {
   pub tables: Tables = Tables(),  // Today's.
 
   // By member id. A player has no row until they first change something.
   pub workshops: store.Table<Text, Workshop> = store.Table(),
+
+  // By number, from 1.
+  pub nights: store.Table<Int, Night, store.InMemory, NightIndexes> = store.Table(),
+
+  // The decks that have yet to host a duel tonight, by the lot that each drew and then its player.
+  pub entries: store.Table<(Int, Text), Entry> = store.Table(),
+
+  // By id, which is also the order that they were fought in. They're kept for good.
+  pub duels: store.Table<Text, PastDuel, store.OnDisk, DuelIndexes> = store.Table(),
 }
 
 pub State is store.Tables
@@ -17,19 +57,28 @@ pub const database = saved_state.Database<State>.new()
 
 pub fn State.workshop_of(self, player: Str) -> Workshop { @workshops.get(player) else Workshop() }
 
-// The library calls this as the member who has left.
+// The library calls this as the member who has left. Their duels stay, since those are their
+// opponents' too, and so does a deck that's already entered for tonight, until it has dueled.
 pub fn State.remove_member(edit self, edit tx: Tx, _member_id: Str) {
-  State { tables: _, workshops: _ } = self  // A new table won't compile until it's listed here.
+  // A new table won't compile until it's listed here.
+  State { tables: _, workshops: _, nights: _, entries: _, duels: _ } = self
   @workshops.remove(tx.user_id)
 }
 
 pub State is saved_state.Stored {
   keeps_members = true
+  keeps_jobs = true
 
   fn rules(before: State, after: State, edit tx: Tx) {
-    State { tables: _, workshops } = after  // A new table won't compile until it's listed here.
+    // A new table won't compile until it's listed here.
+    State { tables: _, workshops, nights: _, entries: _, duels } = after
 
     only_own = workshops.all_changes(before.workshops, (player, _, _) => player == tx.user_id)
-    tx.guard_rule("only its player changes a workshop", only_own)
+    kept_only_own = tx.keeps_rule("only its player changes a workshop", only_own)
+    proved require kept_only_own
+
+    duels_are_fixed = duels.all_old_rows(before.duels, _ => false)
+    kept_duels_are_fixed = tx.keeps_rule("a past duel is never changed or removed", duels_are_fixed)
+    proved require kept_duels_are_fixed
   }
 }

@@ -21,6 +21,19 @@ test "only its player changes a workshop" {
   expect not is_allowed(before, each("bo", ""), state => state.workshops.put("cy", Workshop()))
 }
 
+fn past_duel(night: Int) -> PastDuel {
+  entry = Entry { player: "ann", deck: [] }
+  PastDuel { night, duel: Duel(Tables(), entry, entry) }
+}
+
+test "a past duel is never changed or removed" {
+  var before = State {}
+  before.duels.insert("a", past_duel(1))
+  expect is_allowed(before, "", state => state.duels.insert("b", past_duel(2)))
+  expect not is_allowed(before, each("", "ann"), state => state.duels.put("a", past_duel(2)))
+  expect not is_allowed(before, each("", "ann"), state => state.duels.remove("a"))
+}
+
 test "a removed member's workshop is deleted, and nobody else's is" {
   var state = with_players(["ann", "bo"]), tx = saved_state.fake_tx("ann", Moment.epoch())
   state.remove_member(edit tx, "ann")

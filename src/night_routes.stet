@@ -1,0 +1,56 @@
+// Nights begin by themselves at midnight UTC, and anyone may read how they went.
+import error
+import json { Json }
+import server/http { Anyone, Request, Response, Staff }
+import server/jobs
+import server/verbs { Verbs }
+import ./nights
+import ./state { database, Night }
+
+pub fn add_routes(edit router: http.Router<Text>) {
+  router.read("GET /nights", list)
+  router.read("GET /nights/:number", show)
+  router.write("POST /nights", begin_now)
+
+  // If the last night is still under way, this fails, and is tried again until that's over.
+  router.background(() => {
+    jobs.every(database, "begin a night", 24h, (state, tx) => {
+      _ = nights.begin(edit state, tx.now)
+    })
+  })
+
+  router.background(() => {
+    jobs.when_due(database, state => state.nights.times(it => it.due), nights.advance)
+  })
+}
+
+data NightView is Json { number: Int, began_at: Moment, is_over: Bool, duels: Int }
+
+fn view(number: Int, night: Night) -> NightView {
+  NightView { number, began_at: night.began_at, is_over: night.phase is :over, duels: night.duels }
+}
+
+type PageSize = Int where 1 <= it <= 100
+data Wanted is http.Query { from: Text = "", limit: PageSize = 20 }
+
+data NightsView { nights: List<NightView>, next: Text? }
+NightsView is Json { writes_null = true }
+
+fn list(_: Anyone, request: Request, wanted: Wanted) -> NightsView {
+  database.read(request, state => {
+    page = state.nights.all().reversed().page(wanted.from, wanted.limit, view)
+    NightsView { nights: page.items, next: page.next }
+  })
+}
+
+fn show(_: Anyone, request: Request, number: Int) -> NightView {
+  database.read(request, state => view(number, error.found(state.nights.get(number))))
+}
+
+// An extra night, so that the designer can try out a change without waiting.
+fn begin_now(designer: Staff<Text>, request: Request) -> Response {
+  database.write(request, designer, (state, tx) => {
+    number = nights.begin(edit state, tx.now)
+    http.json_of(202, view(number, state.nights.get(number) else panic("it has just begun")))
+  })
+}

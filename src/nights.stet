@@ -1,0 +1,73 @@
+// A night of duels. The decks are drawn into a ring, and each hosts the next, so every deck duels
+// twice however many there are. A deck that's alone duels itself, once.
+//
+// The work is done in short steps. Each is one change, which also saves how far the night has got,
+// so after a crash it goes on without skipping or repeating a duel.
+import error
+import server/saved_state { Tx }
+import ./duel { Duel, Entry }
+import ./state { Night, PastDuel, State }
+
+// Players' writes wait for a step, so these are small.
+const workshops_per_step = 200
+const duels_per_step = 10
+
+// Returns the new night's number.
+pub fn begin(edit state: State, now: Moment) -> Int {
+  latest = state.nights.size()
+  if state.nights.get(latest) is some(night) and night.phase is not :over {
+    fail error.conflict("night {latest} is still under way", code: "night_under_way")
+  }
+
+  state.nights.insert(latest + 1, Night { began_at: now, tables: state.tables, due: now })
+  latest + 1
+}
+
+pub fn advance(edit state: State, edit tx: Tx, number: Int) {
+  var night = state.nights.get(number) else panic("a night that's due is there")
+  match copy night.phase {
+    :gathering(last_player) => gather(edit state, edit night, last_player)
+    :dueling(first) => hold_duels(edit state, edit tx, number, edit night, first)
+    :over => panic("a night that's over isn't due")
+  }
+
+  night.due = if night.phase is :over { none } else { night.due.map(due => due + 1ms) }
+  state.nights.put(number, night)
+}
+
+// Enters a copy of each deck that has a card to field, so later edits wait for the next night.
+fn gather(edit state: State, edit night: Night, last_player: Str) {
+  batch = state.workshops.all().after(last_player).limit(workshops_per_step).to_list()
+  for (player, workshop) in batch {
+    deck = workshop.deck()
+    if deck.any(card => card.fits(night.tables)) {
+      state.entries.insert((Random.below(1 << 60), player), Entry { player, deck })
+    }
+  }
+
+  if batch.last() is some((player, _)) {
+    night.phase = :gathering(player)
+  } else if state.entries.all().limit(1).values() is [first] {
+    night.phase = :dueling(first)
+  } else {
+    night.phase = :over
+  }
+}
+
+// An entry is removed as it hosts. The last one hosts `first`, which closes the ring.
+fn hold_duels(edit state: State, edit tx: Tx, number: Int, edit night: Night, first: Entry) {
+  for _ in 0..duels_per_step {
+    waiting = state.entries.all().limit(2).to_list()
+    (key, host) = waiting.first() else break
+    guest = waiting.get(1)?.1 else first
+    state.duels.insert(tx.new_id(), PastDuel {
+      night: number,
+      duel: Duel(night.tables, host, guest),
+    })
+
+    state.entries.remove(key)
+    night.duels += 1
+  }
+
+  if state.entries.size() == 0 { night.phase = :over }
+}

@@ -1,0 +1,62 @@
+import server/saved_state
+import ./card { Card }
+import ./sample_cards { sample }
+import ./tables { Tables }
+import ./workshop { Workshop }
+
+const medic = sample(:golem, :ally_falls, :neighbor, [:heal])
+const thorn = sample(:knight, :hurt, :culprit, [:strike])
+
+fn enter(edit state: State, player: Str, card: Card) {
+  var workshop = Workshop()
+  workshop.forge("a", card, state.tables)
+  workshop.set_deck(["a"], state.tables)
+  state.workshops.put(player, workshop)
+}
+
+fn finish(edit state: State, number: Int) {
+  var tx = saved_state.fake_tx("", Moment.epoch())
+  while state.nights.get(number)?.phase is not some(:over) { advance(edit state, edit tx, number) }
+}
+
+fn run_night(edit state: State) {
+  number = begin(edit state, Moment.epoch())
+  finish(edit state, number)
+}
+
+fn all_duels(state: State) -> List<Duel> { state.duels.all().values().map(past => past.duel) }
+
+test "each deck hosts once and visits once, and meets itself only when it's alone" {
+  players = each(0, 1, 2, 3, 10, 11, 200, 201, 450)
+  var state = State {}
+  for i in 0..players { enter(edit state, "player {i}", medic) }
+  run_night(edit state)
+
+  duels = all_duels(state)
+  expect duels.size == players and state.nights.get(1)?.duels == players
+  expect Set.of(duels.map(duel => duel.host.player)).size == players
+  expect Set.of(duels.map(duel => duel.guest.player)).size == players
+  expect duels.all(duel => (duel.host.player == duel.guest.player) == (players == 1))
+  expect state.entries.size() == 0
+}
+
+test "a player with no deck, or no card that fits, stays home" {
+  var state = State {}
+  enter(edit state, "ann", medic)
+  enter(edit state, "bo", thorn)
+  state.workshops.put("cy", Workshop())
+  state.tables.set_base_price(:effect(:strike), 9)
+  run_night(edit state)
+  expect all_duels(state).map(duel => (duel.host.player, duel.guest.player)) == [("ann", "ann")]
+}
+
+test "a night keeps the tables that it began with, and only one is under way at a time" {
+  var state = State {}
+  enter(edit state, "ann", thorn)
+  _ = begin(edit state, Moment.epoch())
+  expect begin(edit state, Moment.epoch()) fails error.Error { status: 409, .. }
+
+  state.tables.set_base_price(:effect(:strike), 9)
+  finish(edit state, 1)
+  expect all_duels(state)[0].tables == Tables() and all_duels(state)[0].host.fielded == [thorn]
+}
