@@ -11,6 +11,7 @@ import server/members
 import server/saved_state
 import server/saved_state_disk
 import ./accounts
+import ./duel_routes
 import ./night_routes
 import ./state { database }
 import ./table_routes
@@ -23,6 +24,7 @@ fn add_routes(edit router: http.Router<Text>) {
   table_routes.add_routes(edit router)
   workshop_routes.add_routes(edit router)
   night_routes.add_routes(edit router)
+  duel_routes.add_routes(edit router)
   router.health("/healthz", () => true)
 }
 

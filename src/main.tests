@@ -3,7 +3,9 @@ import json
 import tasks
 import server/access_test { Customer }
 import server/request_search
-import server/scenarios { TestClient, anonymous, as_user, becomes_true, day, kill, start, wait }
+import server/scenarios {
+  TestClient, anonymous, as_user, becomes_true, day, kill, power_loss, start, wait,
+}
 import server/two_worlds
 
 fn with_server(scenario: fn()) {
@@ -38,6 +40,8 @@ fn build_deck(player: TestClient, cards: [Text]) {
   ids = cards.map(card => player.post("/cards", card).text_at("id"))
   expect player.put("/deck", json.object().put("cards", ids).finish()).status() == 200
 }
+
+fn thorn() -> Text { card_json("Thorn", "knight", "hurt", "culprit", ["strike"]) }
 
 fn wait_for_night(number: Int) {
   expect becomes_true(2m, () => anonymous().get("/nights/{number}").contains(`"is_over":true`))
@@ -165,6 +169,90 @@ test "decks duel each midnight, and a server that was down catches up with one n
   })
 }
 
+test "both players see a duel, newest first, and nobody else does" with scenarios {
+  with_server(() => {
+    (ann, bo, cy, dee) = (sign_up("ann"), sign_up("bo"), sign_up("cy"), log_in("dee"))
+    build_deck(ann, [thorn()])
+    run_night(dee)
+    build_deck(bo, [medic()])
+    run_night(dee)
+
+    page = ann.get("/duels?limit=2")
+    expect page.int_at("duels.1.night") == 2 and page.text_at("duels.1.opponent") == "bo"
+    rest = ann.get("/duels?from={page.text_at("next")}")
+    expect rest.int_at("duels.size") == 1 and rest.text_at("duels.0.opponent") == "ann"
+
+    path = "/duels/{page.text_at("duels.0.id")}"
+    expect ann.get(path).text_at("outcome") == "won" and bo.get(path).text_at("outcome") == "lost"
+    expect ann.get(path).json_at("log") == bo.get(path).json_at("log")
+    expect cy.get(path).status() == 404 and cy.get("{path}/replay").status() == 404
+    expect cy.get("/duels").int_at("duels.size") == 0
+  })
+}
+
+test "a duel replays as it was, after its cards, its prices and a player have gone" with scenarios {
+  with_server(() => {
+    (ann, bo, dee) = (sign_up("ann"), sign_up("bo"), log_in("dee"))
+    build_deck(ann, [thorn()])
+    build_deck(bo, [medic()])
+    run_night(dee)
+    path = "/duels/{ann.get("/duels").text_at("duels.0.id")}"
+    original = ann.get(path).body
+
+    changes = `{"prices":{"strike":0,"heal":50},"strengths":{"strike":9},`
+      + `"frames":{"knight":{"allowance":9,"attack":9,"health":1,"charges":5}}}`
+
+    expect dee.patch("/tables", changes).status() == 200
+    run_night(dee)
+    expect ann.delete("/cards/{ann.get("/cards").text_at("cards.0.id")}").status() == 204
+    expect bo.delete("/me").status() == 204
+    wait(1m)
+    power_loss()
+    start([])
+
+    expected = original.replace(`"opponent":"bo"`, `"opponent":null`)
+    expect ann.get(path).body == expected and ann.get("{path}/replay").body == expected
+  })
+}
+
+test "whatever fails during a night, each deck duels exactly twice" with scenarios {
+  with_server(() => {
+    (players, dee) = (["ann", "bo", "cy"].map(name => sign_up(name)), log_in("dee"))
+    for player in players { build_deck(player, [medic()]) }
+    once = dee.with_header("idempotency-key", "tonight")
+    simulate(() => {
+      _ = once.post("/nights", "")
+      wait(3s)
+    })
+
+    run_night(once)
+    expect anonymous().get("/nights").int_at("nights.size") == 1
+    for player in players { expect player.get("/duels").int_at("duels.size") == 2 }
+  })
+}
+
+test "a deck that's changed as the night begins duels wholly old or wholly new" with scenarios {
+  with_server(() => {
+    (ann, bo, dee) = (sign_up("ann"), sign_up("bo"), log_in("dee"))
+    build_deck(ann, [medic(), thorn()])
+    build_deck(bo, [medic()])
+    path = "/cards/{ann.get("/cards").text_at("cards.0.id")}"
+    simulate(only: [], () => {
+      _ = tasks.map_index(2, i => if i == 0 { dee.post("/nights", "") } else { ann.delete(path) })
+      wait_for_night(1)
+    })
+
+    duels = ann.get("/duels")
+    expect duels.int_at("duels.size") == 2
+    decks = [0, 1].map(i => {
+      duel = ann.get("/duels/{duels.text_at("duels.{i}.id")}")
+      duel.json_at("{duel.text_at("side")}.cards")
+    })
+
+    expect decks[0] == decks[1]
+  })
+}
+
 test "an old session needs the password to delete the account" with scenarios {
   with_server(() => {
     ann = sign_up("ann")
@@ -189,6 +277,9 @@ fn set_up_customer(name: Str) -> Customer {
       + `"wisp":{"allowance":14,"attack":1,"health":7,"charges":3}}}`,
   )
   run_night(designer)
+
+  // Opponents see each other's cards, so keep this deck out of the next player's night.
+  _ = owner.put("/deck", `{"cards":[]}`)
   Customer {
     people: [owner],
     leavers: [(spare, spare.new_request("POST", "/logout", ""))],

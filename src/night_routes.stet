@@ -30,8 +30,8 @@ fn view(number: Int, night: Night) -> NightView {
   NightView { number, began_at: night.began_at, is_over: night.phase is :over, duels: night.duels }
 }
 
-type PageSize = Int where 1 <= it <= 100
-data Wanted is http.Query { from: Text = "", limit: PageSize = 20 }
+type PageSize = Int where 1 <= it <= 50
+pub data Wanted is http.Query { from: Text = "", limit: PageSize = 20 }
 
 data NightsView { nights: List<NightView>, next: Text? }
 NightsView is Json { writes_null = true }

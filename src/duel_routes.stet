@@ -1,0 +1,108 @@
+// A player's past duels. Only the two who fought one can see it, and all that's shown of its cards
+// and prices comes from the duel's own copy.
+import error
+import format
+import json { Json }
+import server/http { Request, SignedIn }
+import server/members { Members }
+import server/verbs { Verbs }
+import ./card_view { CardView }
+import ./duel { Lineup }
+import ./events { Battle, Side }
+import ./log_view { Line }
+import ./night_routes { Wanted }
+import ./state { database, PastDuel }
+import ./table_routes { TablesView }
+import ./tables { Tables }
+
+pub fn add_routes(edit router: http.Router<Text>) {
+  router.read("GET /duels", list)
+  router.read("GET /duels/:id", show)
+  router.read("GET /duels/:id/replay", replay)
+}
+
+type Outcome = won | lost | drew
+
+// `opponent` is null once they've deleted their account.
+data Summary { id: Text, night: Int, side: Side, opponent: Text?, outcome: Outcome }
+Summary is Json { writes_null = true }
+
+// Someone else's duel gets 404, as if it didn't exist.
+fn summary(id: Str, past: PastDuel, battle: Battle, player: Str, accounts: Members) -> Summary {
+  claim succeeds == (player == past.duel.host.player or player == past.duel.guest.player)
+
+  side = error.found(past.duel.side_of(player))
+  opponent = if side is :host { past.duel.guest.player } else { past.duel.host.player }
+  outcome: Outcome = match battle.winner {
+    some(winner) => if winner == side { :won } else { :lost }
+    none => :drew
+  }
+
+  Summary { id, night: past.night, side, opponent: accounts.get(opponent)?.name, outcome }
+}
+
+data DuelsView { duels: List<Summary>, next: Text? }
+DuelsView is Json { writes_null = true }
+
+fn list(caller: SignedIn<Text>, request: Request, wanted: Wanted) -> DuelsView {
+  accounts = database.members()
+  database.read(request, state => {
+    newest_first = state.duels.all_with_key(it => it.player, caller.id).reversed()
+    page = newest_first.page(wanted.from, wanted.limit, (id, past) => {
+      summary(id, past, past.duel.battle, caller.id, accounts)
+    })
+
+    DuelsView { duels: page.items, next: page.next }
+  })
+}
+
+data LineupView is Json { cards: List<CardView>, benched: List<CardView> }
+
+data DuelView is Json {
+  summary: format.Flat<Summary>,
+  first_to_move: Side,
+  host: LineupView,
+  guest: LineupView,
+  tables: TablesView,
+  log: List<Line>,
+}
+
+fn lineup_view(lineup: Lineup, tables: Tables) -> LineupView {
+  LineupView {
+    cards: lineup.fielded.map(card => card_view.of(card, tables)),
+    benched: lineup.benched.map(card => card_view.of(card, tables)),
+  }
+}
+
+fn view(id: Str, past: PastDuel, battle: Battle, player: Str, accounts: Members) -> DuelView {
+  claim if succeeds {
+    player == past.duel.host.player or player == past.duel.guest.player
+  }
+
+  DuelView {
+    summary: format.Flat(summary(id, past, battle, player, accounts)),
+    first_to_move: battle.lead,
+    host: lineup_view(past.duel.host, past.duel.tables),
+    guest: lineup_view(past.duel.guest, past.duel.tables),
+    tables: table_routes.view(past.duel.tables),
+    log: log_view.of(past.duel, battle.log),
+  }
+}
+
+// With the log that was saved on the night.
+fn show(caller: SignedIn<Text>, request: Request, id: Str) -> DuelView {
+  accounts = database.members()
+  database.read(request, state => {
+    past = error.found(state.duels.get(id))
+    view(id, past, past.duel.battle, caller.id, accounts)
+  })
+}
+
+// The same, but fought again just now.
+fn replay(caller: SignedIn<Text>, request: Request, id: Str) -> DuelView {
+  accounts = database.members()
+  database.read(request, state => {
+    past = error.found(state.duels.get(id))
+    view(id, past, past.duel.replay(), caller.id, accounts)
+  })
+}
