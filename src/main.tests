@@ -215,7 +215,8 @@ test "a duel replays as it was, after its cards, its prices and a player have go
   })
 }
 
-test "whatever fails during a night, each deck duels exactly twice" with scenarios {
+test "whatever fails during a night, each deck duels exactly twice and prices move once"
+    with scenarios {
   with_server(() => {
     (players, dee) = (["ann", "bo", "cy"].map(name => sign_up(name)), log_in("dee"))
     for player in players { build_deck(player, [medic()]) }
@@ -228,6 +229,7 @@ test "whatever fails during a night, each deck duels exactly twice" with scenari
     run_night(once)
     expect anonymous().get("/nights").int_at("nights.size") == 1
     for player in players { expect player.get("/duels").int_at("duels.size") == 2 }
+    expect anonymous().get("/tables").int_at("effects.1.surcharge") == 1
   })
 }
 
@@ -250,6 +252,26 @@ test "a deck that's changed as the night begins duels wholly old or wholly new" 
     })
 
     expect decks[0] == decks[1]
+  })
+}
+
+test "players wake to raised prices, and to a card that no longer fits" with scenarios {
+  with_server(() => {
+    (ann, bo, cy) = (sign_up("ann"), sign_up("bo"), sign_up("cy"))
+    for player in [ann, bo] { build_deck(player, [thorn()]) }
+    run_night(log_in("dee"))
+
+    night = anonymous().get("/nights/1")
+    expect night.int_at("price_changes.size") == 3
+    expect night.json_at("price_changes.2")
+      == `{"fragment":"strike","before":3,"after":4,"copies":2,"decks":2}`
+
+    deck = ann.get("/deck")
+    expect deck.int_at("cards.0.cost") == 10 and deck.json_at("cards.0.fits") == "false"
+    expect cy.post("/cards", thorn()).status() == 422
+
+    duel = ann.get("/duels/{ann.get("/duels").text_at("duels.0.id")}/replay")
+    expect duel.int_at("host.cards.0.cost") == 7 and duel.int_at("tables.effects.0.price") == 3
   })
 }
 

@@ -24,10 +24,27 @@ pub fn add_routes(edit router: http.Router<Text>) {
   })
 }
 
-data NightView is Json { number: Int, began_at: Moment, is_over: Bool, duels: Int }
+data PriceChangeView is Json { fragment: Text, before: Int, after: Int, copies: Int, decks: Int }
+
+data NightView is Json {
+  number: Int,
+  began_at: Moment,
+  is_over: Bool,
+  duels: Int,
+  price_changes: List<PriceChangeView>,
+}
 
 fn view(number: Int, night: Night) -> NightView {
-  NightView { number, began_at: night.began_at, is_over: night.phase is :over, duels: night.duels }
+  price_changes = night.price_changes.map(change => PriceChangeView {
+    fragment: change.fragment.name(),
+    before: change.before,
+    after: change.after,
+    copies: night.usage.copies_of(change.fragment),
+    decks: night.usage.decks_with(change.fragment),
+  })
+
+  is_over = night.phase is :over
+  NightView { number, began_at: night.began_at, is_over, duels: night.duels, price_changes }
 }
 
 type PageSize = Int where 1 <= it <= 50

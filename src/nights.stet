@@ -6,6 +6,7 @@
 import error
 import server/saved_state { Tx }
 import ./duel { Duel, Entry }
+import ./market
 import ./state { Night, PastDuel, State }
 
 // Players' writes wait for a step, so these are small.
@@ -50,7 +51,7 @@ fn gather(edit state: State, edit night: Night, last_player: Str) {
   } else if state.entries.all().limit(1).values() is [first] {
     night.phase = :dueling(first)
   } else {
-    night.phase = :over
+    finish(edit state, edit night)
   }
 }
 
@@ -60,14 +61,21 @@ fn hold_duels(edit state: State, edit tx: Tx, number: Int, edit night: Night, fi
     waiting = state.entries.all().limit(2).to_list()
     (key, host) = waiting.first() else break
     guest = waiting.get(1)?.1 else first
-    state.duels.insert(tx.new_id(), PastDuel {
-      night: number,
-      duel: Duel(night.tables, host, guest),
-    })
-
+    duel = Duel(night.tables, host, guest)
+    night.usage.add(duel.host.fielded)  // Each deck hosts once, so it's counted once.
+    state.duels.insert(tx.new_id(), PastDuel { night: number, duel })
     state.entries.remove(key)
     night.duels += 1
   }
 
-  if state.entries.size() == 0 { night.phase = :over }
+  if state.entries.size() == 0 { finish(edit state, edit night) }
+}
+
+// This starts from today's tables and not the night's, so a change that the designer has made
+// meanwhile is kept.
+fn finish(edit state: State, edit night: Night) {
+  next = market.next_tables(state.tables, night.usage)
+  night.price_changes = market.price_changes(state.tables, next)
+  night.phase = :over
+  state.tables = next
 }

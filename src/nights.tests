@@ -14,14 +14,14 @@ fn enter(edit state: State, player: Str, card: Card) {
   state.workshops.put(player, workshop)
 }
 
-fn finish(edit state: State, number: Int) {
+fn play_out(edit state: State, number: Int) {
   var tx = saved_state.fake_tx("", Moment.epoch())
   while state.nights.get(number)?.phase is not some(:over) { advance(edit state, edit tx, number) }
 }
 
 fn run_night(edit state: State) {
   number = begin(edit state, Moment.epoch())
-  finish(edit state, number)
+  play_out(edit state, number)
 }
 
 fn all_duels(state: State) -> List<Duel> { state.duels.all().values().map(past => past.duel) }
@@ -57,6 +57,30 @@ test "a night keeps the tables that it began with, and only one is under way at 
   expect begin(edit state, Moment.epoch()) fails error.Error { status: 409, .. }
 
   state.tables.set_base_price(:effect(:strike), 9)
-  finish(edit state, 1)
+  play_out(edit state, 1)
   expect all_duels(state)[0].tables == Tables() and all_duels(state)[0].host.fielded == [thorn]
+}
+
+test "a night's end moves today's prices, and keeps what the designer changed meanwhile" {
+  var state = State {}
+  for player in ["ann", "bo"] { enter(edit state, player, thorn) }
+  _ = begin(edit state, Moment.epoch())
+  state.tables.set_base_price(:effect(:strike), 9)
+  play_out(edit state, 1)
+  expect state.tables.price(:effect(:strike)) == 10 and state.tables.price(:effect(:heal)) == 2
+}
+
+test "benched cards don't count as use" {
+  var state = State {}
+  for player in ["ann", "bo"] {
+    var workshop = Workshop()
+    workshop.forge("a", medic, state.tables)
+    workshop.forge("b", thorn, state.tables)
+    workshop.set_deck(["a", "b"], state.tables)
+    state.workshops.put(player, workshop)
+  }
+
+  state.tables.set_base_price(:effect(:strike), 9)
+  run_night(edit state)
+  expect state.tables.price(:effect(:strike)) == 9 and state.tables.price(:effect(:heal)) == 3
 }

@@ -2,6 +2,7 @@
 import server/saved_state { Tx }
 import server/store
 import ./duel { Duel, Entry }
+import ./market { PriceChange, Usage }
 import ./tables { Tables }
 import ./workshop { Workshop }
 
@@ -16,6 +17,8 @@ pub data Night {
   phase: Phase = :gathering(""),
   due: Moment?,
   duels: Size = 0,
+  usage: Usage = Usage {},
+  price_changes: List<PriceChange> = [],
 }
 
 pub data NightIndexes { due: store.Due }

@@ -16,7 +16,9 @@ pub fn add_routes(edit router: http.Router<Text>) {
 }
 
 data FrameView is Json { name: Frame, stats: format.Flat<Stats> }
-data FragmentView is Json { name: Text, text: Text, price: Int, strength: Int? }
+
+// `price` includes `surcharge`.
+data FragmentView is Json { name: Text, text: Text, price: Int, surcharge: Int, strength: Int? }
 
 pub data TablesView is Json {
   frames: List<FrameView>,
@@ -33,7 +35,8 @@ fn fragment_view(tables: Tables, fragment: Fragment) -> FragmentView {
       (effect.words(tables.strength(effect), "the target"), tables.strength(effect))
   }
 
-  FragmentView { name: fragment.name(), text, price: tables.price(fragment), strength }
+  (price, surcharge) = (tables.price(fragment), tables.surcharge(fragment))
+  FragmentView { name: fragment.name(), text, price, surcharge, strength }
 }
 
 pub fn view(tables: Tables) -> TablesView {
@@ -52,7 +55,7 @@ fn show(_: Anyone, request: Request) -> TablesView {
   database.read(request, state => view(state.tables))
 }
 
-// Each is by name, and what isn't named stays as it is.
+// Each is by name, and what isn't named stays as it is. `prices` are before any surcharge.
 data Changes is Json {
   frames: Map<Text, Stats> = Map(),
   prices: Map<Text, Price> = Map(),

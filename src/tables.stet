@@ -1,5 +1,5 @@
 // The designer's tables: what each fragment costs, how strong each effect is, and what each frame
-// allows.
+// allows. The designer sets a fragment's base price, and overuse adds a surcharge to it.
 import json { Json }
 import server/store
 import ./fragments { all_fragments, Effect, Fragment, Price, Strength }
@@ -27,6 +27,7 @@ pub type Tables {
   frames: Map<Frame, Stats>,
   base_prices: Map<Fragment, Price>,
   strengths: Map<Effect, Strength>,
+  surcharges: Map<Fragment, Size>,
 }
 
 pub Tables is store.Row, Equal
@@ -36,13 +37,20 @@ pub fn Tables.new() -> Tables {
     frames: Map.of(Frame.all, frame => (frame, frame.first_stats)),
     base_prices: Map.of(all_fragments, fragment => (fragment, fragment.first_price())),
     strengths: Map.of(Effect.all, effect => (effect, effect.first_strength)),
+    surcharges: Map.of(all_fragments, fragment => (fragment, Size(0))),
   }
 }
 
 pub fn Tables.stats(self, frame: Frame) -> Stats { @frames.get(frame) else frame.first_stats }
 
-pub fn Tables.price(self, fragment: Fragment) -> Price {
+pub fn Tables.base_price(self, fragment: Fragment) -> Price {
   @base_prices.get(fragment) else fragment.first_price()
+}
+
+pub fn Tables.surcharge(self, fragment: Fragment) -> Size { @surcharges.get(fragment) else 0 }
+
+pub fn Tables.price(self, fragment: Fragment) -> Int {
+  @base_price(fragment) + @surcharge(fragment)
 }
 
 pub fn Tables.strength(self, effect: Effect) -> Strength {
@@ -57,4 +65,8 @@ pub fn Tables.set_base_price(edit self, fragment: Fragment, price: Price) {
 
 pub fn Tables.set_strength(edit self, effect: Effect, strength: Strength) {
   @strengths[effect] = strength
+}
+
+pub fn Tables.set_surcharge(edit self, fragment: Fragment, surcharge: Size) {
+  @surcharges[fragment] = surcharge
 }
