@@ -23,8 +23,17 @@ pub fn add_routes(edit router: http.Router<Text>) {
 
 type Outcome = won | lost | drew
 
-// `opponent` is null once they've deleted their account.
-data Summary { id: Text, night: Int, side: Side, opponent: Text?, outcome: Outcome }
+// `opponent` is null once they've deleted their account. `prizes` are the fragments that the caller
+// found.
+data Summary {
+  id: Text,
+  night: Int,
+  side: Side,
+  opponent: Text?,
+  outcome: Outcome,
+  prizes: List<Text>,
+}
+
 Summary is Json { writes_null = true }
 
 // Someone else's duel gets 404, as if it didn't exist.
@@ -38,7 +47,11 @@ fn summary(id: Str, past: PastDuel, battle: Battle, player: Str, accounts: Membe
     none => :drew
   }
 
-  Summary { id, night: past.night, side, opponent: accounts.get(opponent)?.name, outcome }
+  prizes: List<Text> = past.prizes
+    .filter(prize => past.duel.lineup(prize.side).player == player)
+    .map(prize => prize.fragment.name())
+
+  Summary { id, night: past.night, side, opponent: accounts.get(opponent)?.name, outcome, prizes }
 }
 
 data DuelsView { duels: List<Summary>, next: Text? }

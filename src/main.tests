@@ -43,6 +43,15 @@ fn build_deck(player: TestClient, cards: [Text]) {
 
 fn thorn() -> Text { card_json("Thorn", "knight", "hurt", "culprit", ["strike"]) }
 
+const kit_size = 27
+
+fn fragments_owned(player: TestClient) -> Int {
+  collection = player.get("/fragments")
+  List
+    .filled_by(collection.int_at("fragments.size"), i => collection.int_at("fragments.{i}.owned"))
+    .sum()
+}
+
 fn wait_for_night(number: Int) {
   expect becomes_true(2m, () => anonymous().get("/nights/{number}").contains(`"is_over":true`))
 }
@@ -228,7 +237,13 @@ test "whatever fails during a night, each deck duels exactly twice and prices mo
 
     run_night(once)
     expect anonymous().get("/nights").int_at("nights.size") == 1
-    for player in players { expect player.get("/duels").int_at("duels.size") == 2 }
+    for player in players {
+      duels = player.get("/duels")
+      expect duels.int_at("duels.size") == 2
+      prizes = duels.int_at("duels.0.prizes.size") + duels.int_at("duels.1.prizes.size")
+      expect prizes >= 2 and fragments_owned(player) == kit_size + prizes
+    }
+
     expect anonymous().get("/tables").int_at("effects.1.surcharge") == 1
   })
 }

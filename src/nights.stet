@@ -6,8 +6,10 @@
 import error
 import server/saved_state { Tx }
 import ./duel { Duel, Entry }
+import ./events { Side }
+import ./fragments { all_fragments }
 import ./market
-import ./state { Night, PastDuel, State }
+import ./state { Night, PastDuel, Prize, State }
 
 // Players' writes wait for a step, so these are small.
 const workshops_per_step = 200
@@ -63,12 +65,27 @@ fn hold_duels(edit state: State, edit tx: Tx, number: Int, edit night: Night, fi
     guest = waiting.get(1)?.1 else first
     duel = Duel(night.tables, host, guest)
     night.usage.add(duel.host.fielded)  // Each deck hosts once, so it's counted once.
-    state.duels.insert(tx.new_id(), PastDuel { night: number, duel })
+    prizes = award_prizes(edit state, duel)
+    state.duels.insert(tx.new_id(), PastDuel { night: number, duel, prizes })
     state.entries.remove(key)
     night.duels += 1
   }
 
   if state.entries.size() == 0 { finish(edit state, edit night) }
+}
+
+// Each side finds a fragment, and the winner finds another. A player who has left gets nothing.
+fn award_prizes(edit state: State, duel: Duel) -> List<Prize> {
+  var sides: List<Side> = [:host, :guest], prizes = List<Prize>()
+  if duel.battle.winner is some(winner) { sides.push(winner) }
+  for side in sides {
+    fragment = all_fragments[Random.below(all_fragments.size)]
+    if state.workshops.update(duel.lineup(side).player, workshop => workshop.collect(fragment)) {
+      prizes.push(Prize { side, fragment })
+    }
+  }
+
+  prizes
 }
 
 // This starts from today's tables and not the night's, so a change that the designer has made

@@ -84,3 +84,25 @@ test "benched cards don't count as use" {
   run_night(edit state)
   expect state.tables.price(:effect(:strike)) == 9 and state.tables.price(:effect(:heal)) == 3
 }
+
+fn prizes_of(state: State, player: Str) -> Int {
+  all_fragments.sum(fragment => state.workshop_of(player).owned(fragment) - fragment.in_kit())
+}
+
+test "a duel gives each side a fragment, and the winner two" {
+  var state = State {}
+  enter(edit state, "ann", thorn)
+  enter(edit state, "bo", medic)
+  run_night(edit state)
+  expect prizes_of(state, "ann") == 4 and prizes_of(state, "bo") == 2
+}
+
+test "a player who leaves during the night is still dueled, and isn't brought back by a prize" {
+  var state = State {}, tx = saved_state.fake_tx("bo", Moment.epoch())
+  for player in ["ann", "bo"] { enter(edit state, player, thorn) }
+  _ = begin(edit state, Moment.epoch())
+  advance(edit state, edit tx, 1)
+  state.remove_member(edit tx, "bo")
+  play_out(edit state, 1)
+  expect all_duels(state).size == 2 and state.workshops.all().keys() == ["ann"]
+}

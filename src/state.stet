@@ -2,6 +2,8 @@
 import server/saved_state { Tx }
 import server/store
 import ./duel { Duel, Entry }
+import ./events { Side }
+import ./fragments { all_fragments, Fragment }
 import ./market { PriceChange, Usage }
 import ./tables { Tables }
 import ./workshop { Workshop }
@@ -27,7 +29,8 @@ pub NightIndexes is store.Indexes<Int, Night> {
   fn add_keys(edit self, _number: Int, night: Night) { @due.add(night.due) }
 }
 
-pub data PastDuel { night: Int, duel: Duel }
+pub data Prize { side: Side, fragment: Fragment }
+pub data PastDuel { night: Int, duel: Duel, prizes: List<Prize> }
 pub data DuelIndexes { player: store.Index<Text> }
 
 pub DuelIndexes is store.Indexes<Text, PastDuel> {
@@ -76,9 +79,25 @@ pub State is saved_state.Stored {
     // A new table won't compile until it's listed here.
     State { tables: _, workshops, nights: _, entries: _, duels } = after
 
-    only_own = workshops.all_changes(before.workshops, (player, _, _) => player == tx.user_id)
-    kept_only_own = tx.keeps_rule("only its player changes a workshop", only_own)
+    only_own = workshops.all_changes(before.workshops, (player, earlier, later) => {
+      player == tx.user_id
+        or (earlier is some(was)
+          and later is some(now)
+          and now.cards == was.cards
+          and now.deck_ids == was.deck_ids)
+    })
+
+    kept_only_own = tx.keeps_rule("only their player changes cards or a deck", only_own)
     proved require kept_only_own
+
+    none_lost = workshops.all_changes(before.workshops, (_, earlier, later) => {
+      was = earlier else return true
+      now = later else return true
+      all_fragments.all(fragment => now.owned(fragment) >= was.owned(fragment))
+    })
+
+    kept_none_lost = tx.keeps_rule("a player never loses a fragment", none_lost)
+    proved require kept_none_lost
 
     duels_are_fixed = duels.all_old_rows(before.duels, _ => false)
     kept_duels_are_fixed = tx.keeps_rule("a past duel is never changed or removed", duels_are_fixed)

@@ -50,6 +50,14 @@ pub fn Workshop.spare(self, fragment: Fragment) -> Int {
   @owned(fragment) - @cards.sum(forged => forged.card.uses(fragment))
 }
 
+pub fn Workshop.collect(edit self, prize: Fragment) {
+  claim every fragment: Fragment {
+    @owned(fragment) == (old self).owned(fragment) + if fragment == prize { 1 } else { 0 }
+  }
+
+  @collected[prize] = @owned(prize) + 1
+}
+
 pub fn Workshop.card(self, id: Str) -> Card? { @cards.first_where(forged => forged.id == id)?.card }
 
 fn check_allowance(card: Card, tables: Tables) {
