@@ -125,7 +125,8 @@ fn list_of(spot: Spot?) -> List<Spot> {
   if spot is some(found) { [found] } else { [] }
 }
 
-// The standing cards that the effects of the card at `spot` would land on now.
+// The standing cards that the effects of the card at `spot` would land on now. Nobody is to
+// blame for the start of a duel or a round, so then the enemy opposite stands in for the culprit.
 pub fn Board.targets(self, spot: Spot, culprit: Spot?) -> List<Spot> {
   match @at(spot).card.target {
     :itself => @standing().filter(each => each == spot)
@@ -133,6 +134,7 @@ pub fn Board.targets(self, spot: Spot, culprit: Spot?) -> List<Spot> {
     :wounded_ally => list_of(@most_wounded(@allies(spot)))
     :all_allies => @allies(spot)
     :opposite => list_of(@opposite(spot))
+    :culprit if culprit is none => list_of(@opposite(spot))
     :culprit => @standing().filter(each => some(each) == culprit)
     :weakest_enemy => list_of(@enemies(spot).min_by(enemy => @at(enemy).health))
     :strongest_enemy => list_of(@enemies(spot).min_by(enemy => -@at(enemy).attack))

@@ -44,6 +44,8 @@ test "the fallen are passed over, and ties go to the left" {
   expect striker.targets(host(2), none) == [guest(1)]
 }
 
+expect board_with(:culprit, [:strike]).targets(host(2), none) == [guest(2)]
+
 test "nothing targets a fallen card" {
   var board = board_with(each(Target.all), [:heal])
   for spot in board.turn_order() { board.fell(spot) }

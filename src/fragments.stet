@@ -12,7 +12,7 @@ pub table Trigger | in_kit: Size | first_price: Price | words: Str {
   round_begins    | 1            | 4                  | "Whenever a round begins"
   attacks         | 1            | 4                  | "Whenever this attacks"
   hurt            | 2            | 3                  | "Whenever this is hurt"
-  healed          | 0            | 2                  | "Whenever this is healed"
+  healed          | 0            | 1                  | "Whenever this is healed"
   falls           | 1            | 0                  | "When this falls"
   ally_hurt       | 0            | 6                  | "Whenever an ally is hurt"
   ally_falls      | 1            | 1                  | "Whenever an ally falls"

@@ -24,6 +24,9 @@ fn label(duel: Duel, spot: Spot) -> Text {
 fn change_words(change: Change) -> Text {
   Change { kind, amount, now, .. } = change
   match kind {
+    :hurt if amount == 0 => "is unharmed"
+    :healed if amount == 0 => "is already at full health"
+    :weakened if amount == 0 => "has no attack to lose"
     :hurt => "takes {amount} damage, and has {now} health"
     :blocked => "blocks {amount} damage, and has {now} shield"
     :healed => "is healed for {amount}, and has {now} health"

@@ -22,14 +22,14 @@ pub fn Usage.add(edit self, fielded: Deck) {
 pub type Demand = overused | popular | quiet
 
 // A fragment's even share is what it would get if all those of its kind were used alike. It's
-// overused above twice that, unless that's all one player's doing.
+// overused above one and a half times that, unless that's all one player's doing.
 pub fn Usage.demand(self, fragment: Fragment) -> Demand {
   claim if result is :overused { @decks_with(fragment) >= 2 }
 
   rivals = all_fragments.filter(other => other.kind() == fragment.kind())
   total = rivals.sum(rival => @copies_of(rival))
   total_if_all_were_as_used = @copies_of(fragment) * rivals.size
-  if total_if_all_were_as_used > 2 * total and @decks_with(fragment) >= 2 {
+  if 2 * total_if_all_were_as_used > 3 * total and @decks_with(fragment) >= 2 {
     :overused
   } else if total_if_all_were_as_used > total {
     :popular

@@ -10,11 +10,11 @@ fn usage_of(effects: [Effect]) -> Usage {
 
 fn strike_demand(effects: [Effect]) -> Demand { usage_of(effects).demand(:effect(:strike)) }
 
-// There are six effects, so an even share is a sixth.
+// There are six effects, so an even share is a sixth, and overuse begins above a quarter.
 expect strike_demand([]) == :quiet
 expect strike_demand([:strike, :heal, :heal, :heal, :heal, :heal]) == :quiet
-expect strike_demand([:strike, :strike, :heal, :heal, :heal, :heal]) == :popular
-expect strike_demand([:strike, :strike, :heal, :heal, :heal]) == :overused
+expect strike_demand([:strike, :strike, :heal, :heal, :heal, :heal, :heal, :heal]) == :popular
+expect strike_demand([:strike, :strike, :heal, :heal, :heal, :heal, :heal]) == :overused
 
 test "one player can't raise a price" {
   var usage = Usage {}
