@@ -303,8 +303,6 @@ test "an old session needs the password to delete the account" with scenarios {
 // one here.
 fn set_up_customer(name: Str) -> Customer {
   (owner, spare) = (sign_up(name), log_in(name))
-
-  // The kit has the fragments for two of these, so the tests can forge another.
   build_deck(owner, [card_json(name, "wisp", "hurt", "itself", ["heal"])])
   designer = log_in("dee")
   _ = designer.patch(
@@ -330,6 +328,9 @@ test "each route keeps players apart" with scenarios {
   access_test.run(with_server, set_up_customer, [
     :shared_reply("GET /tables"),
     :shared("GET /nights/*"),
+
+    // Its requests soon use up a player's fragments. It takes no id, and the tests below try it.
+    :untested("POST /cards"),
   ])
 }
 

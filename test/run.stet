@@ -1,35 +1,166 @@
-// Tries the built server with real sockets and files.
+// Tries the built server at its largest: a full workshop, the longest kind of duel, a full page of
+// those, and a night for a crowd that's cut short by a kill.
 import exec
 import json { Json }
 import settings
+import tasks
 import unix
 import web
 
 data Login is Json { name: Text, password: Text }
-data Joined is Json { token: Text }
-data Owned is Json { name: Text, owned: Int }
-data Collection is Json { fragments: List<Owned> }
+data Card is Json { name: Text, frame: Text, trigger: Text, target: Text, effects: List<Text> }
+data Deck is Json { cards: List<Text> }
+
+const password = "a long password"
+const crowd = 60
 
 // Starts the server, and waits until it says that it's ready.
 fn start() -> exec.Child {
   program = settings.program("PROGRAM") else panic("PROGRAM isn't set")
-  options = exec.Start { output: :pipe, error: :inherit, overrides: exec.any_environment() }
+  options = exec.Start {
+    output: :pipe,
+    error: :inherit,
+    env: [
+      exec.Variable { name: "DESIGNER_NAME", value: "dee" },
+      exec.Variable { name: "DESIGNER_PASSWORD", value: password },
+    ],
+    overrides: exec.any_environment(),
+  }
+
   :started(server) = exec.start(program, options) else panic("the server didn't start")
   if Exec.stream(server, :output)?.next() is none { panic("the server didn't start") }
   server
 }
 
-fn main() {
-  url = settings.url("URL") else panic("URL isn't set")
-  var api = web.Client { site: web.site(url) }, server = start()
-  login = Login { name: "ann", password: "a long password" }
-  token = api.post_json<Joined>("/join", json.encode(login)).token
-  api.auth = web.bearer_from_secret(copy token, url)
+fn send(client: web.Client, method: Str, path: Url, body: Str) -> json.Doc {
+  client.request(path, web.Request { method, body: :bytes("application/json", body) }).json()
+}
 
-  // The account is really on the disk.
+fn enter(path: Url, name: Str) -> web.Client {
+  url = settings.url("URL") else panic("URL isn't set")
+  var client = web.Client { site: web.site(url) }
+  token = send(client, "POST", path, json.encode(Login { name, password })).at("token").text()
+  client.auth = web.bearer_from_secret(copy token, url)
+  client
+}
+
+fn forge(player: web.Client, card: Card) -> Text {
+  send(player, "POST", "/cards", json.encode(card)).at("id").text()
+}
+
+fn set_deck(player: web.Client, take cards: List<Text>) {
+  _ = send(player, "PUT", "/deck", json.encode(Deck { cards }))
+}
+
+fn enter_medic(player: web.Client) -> Text {
+  medic = Card {
+    name: "Medic",
+    frame: "golem",
+    trigger: "ally_falls",
+    target: "neighbor",
+    effects: ["heal"],
+  }
+
+  id = forge(player, medic)
+  set_deck(player, [id])
+  id
+}
+
+fn begin_night(designer: web.Client) -> Int {
+  send(designer, "POST", "/nights", "").at("number").int()
+}
+
+// Returns how many duels it had.
+fn wait_for_night(client: web.Client, number: Int) -> Int {
+  for _ in 0..12_000 {
+    night = client.get("/nights/{number}").json()
+    if night.at("is_over").bool() { return night.at("duels").int() }
+    _ = tasks.sleep(5ms)
+  }
+
+  panic("the night didn't end")
+}
+
+fn run_night(designer: web.Client) { _ = wait_for_night(designer, begin_night(designer)) }
+
+// The spare fragments of one kind, each as often as it's spare.
+fn spares(player: web.Client, kind: Str) -> List<Text> {
+  var names = List<Text>()
+  collection = player.get("/fragments").json()
+  for fragment in collection.at("fragments").items() {
+    if fragment.at("kind").text() != kind { continue }
+    for _ in 0..fragment.at("spare").int() { names.push(fragment.at("name").text()) }
+  }
+
+  names
+}
+
+// With these tables, five of the card below never fall, and use every charge in every round.
+const endless_tables = `{"strengths":{"shield":1,"strike":2,"heal":99},`
+  + `"frames":{"wisp":{"allowance":99,"attack":2,"health":99,"charges":5}}}`
+
+const storm = Card {
+  name: "🌩".repeat(40),
+  frame: "wisp",
+  trigger: "ally_hurt",
+  target: "all_enemies",
+  effects: ["shield", "strike", "heal"],
+}
+
+fn can_fill_workshop(player: web.Client) -> Bool {
+  kinds = [spares(player, "trigger"), spares(player, "target"), spares(player, "effect")]
+  all_spares = kinds.flat_map(names => copy names)
+  kinds.all(names => names.size >= 70)
+    and (storm.effects + [storm.trigger, storm.target]).all(
+      part => all_spares.count(name => name == part) >= 5
+    )
+}
+
+// A player who is alone duels their own deck, so prices stay put while they collect fragments.
+fn try_largest_player(designer: web.Client) {
+  ann = enter("/join", "ann")
+  _ = send(designer, "PATCH", "/tables", endless_tables)
+  _ = enter_medic(ann)
+  while not can_fill_workshop(ann) { run_night(designer) }
+
+  set_deck(ann, List.filled_by(5, _ => forge(ann, storm)))
+  (triggers, targets, effects) =
+    (spares(ann, "trigger"), spares(ann, "target"), spares(ann, "effect"))
+  for i in 0..54 {
+    _ = forge(ann, Card {
+      ..storm,
+      trigger: triggers[i],
+      target: targets[i],
+      effects: [effects[i]],
+    })
+  }
+
+  if ann.get("/cards").json().at("cards").items().count() != 60 { panic("a card is missing") }
+
+  for _ in 0..50 { run_night(designer) }
+  page = ann.get("/duels?limit=50").json()
+  id = page.at("duels").item(49).at("id").text()
+  (saved, replayed) = (ann.get("/duels/{id}"), ann.get("/duels/{id}/replay"))
+  if saved.json().at("log").items().count() < 12_000 { panic("the duel wasn't a long one") }
+  if saved.body != replayed.body { panic("the replay differs") }
+}
+
+fn main() {
+  var server = start()
+  designer = enter("/login", "dee")
+  try_largest_player(designer)
+
+  players = List.filled_by(crowd, i => enter("/join", "player{i}"))
+  for player in players { _ = enter_medic(player) }
+  number = begin_night(designer)
   _ = exec.stop(server, :kill, 0s)
   server = start()
-  if api.get_json<Collection>("/fragments").fragments.is_empty() { panic("there's no starter kit") }
+  if wait_for_night(designer, number) != crowd + 1 { panic("a duel was lost or repeated") }
+  for player in players {
+    if player.get("/duels").json().at("duels").items().count() != 2 {
+      panic("a deck didn't duel twice")
+    }
+  }
 
   // On Windows, :term is a kill.
   stopped = exec.stop(server, :term, 10s)
