@@ -37,6 +37,7 @@ pub Duel is store.Row, Equal
 pub fn Duel.new(tables: Tables, host_entry: Entry, guest_entry: Entry) -> Duel {
   claim identical(result.tables, tables)
   claim result.host == line_up(host_entry, tables) and result.guest == line_up(guest_entry, tables)
+  claim result.battle == fight.fight(tables, result.host.fielded, result.guest.fielded)
   claim result.replay() == result.battle
 
   (host, guest) = (line_up(host_entry, tables), line_up(guest_entry, tables))

@@ -338,9 +338,12 @@ test "no sequence of requests breaks a rule" (seed: request_search.Seed) with sc
   request_search.run(with_server, seed, set_up_customer)
 }
 
-test "nobody else can tell what Ann has forged" with scenarios {
+test "nobody else can tell what Ann has forged, or what's in her deck" with scenarios {
   two_worlds.run(with_server, worlds => {
     (ann, bo) = (sign_up("ann"), sign_up("bo"))
-    _ = worlds.secretly(owner: ann, outsiders: [bo, anonymous()], () => ann.post("/cards", medic()))
+    _ = worlds.secretly(owner: ann, outsiders: [bo, anonymous()], () => {
+      build_deck(ann, [medic()])
+      ann.get("/deck")
+    })
   })
 }
