@@ -17,3 +17,38 @@
 5. My deck gets its duels each night, and gets them once, even if the server stops halfway.
 6. A night raises only the prices of overused fragments.
 7. Nobody else changes my cards or my deck, or sees them before they meet in a duel.
+
+## Other rules
+Nights
+- A deck that's alone duels a copy of itself, once, and its player gets both sides' prizes. Two
+  decks duel each other twice, each hosting once.
+- A deck with no card that fits stays home, and finds nothing. Benched cards don't count as use.
+- A night uses the tables that it began with, and each deck as it was when the night came to it.
+- After an outage of any length, one night is made up. If midnight comes during a night, the next
+  begins when that one is over. A night with no decks still lets price rises wear off.
+- The designer's changes apply at once, so they can bench cards. They leave surcharges in place.
+  Prices and allowances are 0 to 99, attack 0 to 99, health and strengths 1 to 99, and charges 1 to 5.
+
+Cards
+- A name is 1 to 40 printable characters. An effect may come twice, and then takes two fragments.
+- A deck can't be set with a card that doesn't fit today. A dismantled card leaves the deck.
+
+Duels
+- If the decks cost the same, the host goes first. Equal health at the end is a draw, even at 0.
+- The cards close up over benched ones. Slots and log lines count from 0.
+- A card isn't its own ally. Its neighbor is the more wounded of the nearest standing allies on
+  either hand. The weakest enemy has the least health, and the strongest the most attack. Ties go to
+  the left.
+- The culprit is whoever did the hurting, healing or felling. For "whenever this attacks" it's the
+  card attacked, and at the start of a duel or a round it's the enemy opposite.
+- Cards that one event triggers react in turn order. A card's effects all land before anyone reacts
+  to them. The start of the duel has a set of charges of its own.
+- A reaction with no standing target is dropped, and takes no charge. So is that of a card that has
+  fallen meanwhile, unless its trigger is its own fall. Nothing brings back a fallen card.
+- Damage that a shield takes, and healing at full health, trigger nothing.
+- Shields, stuns and changes to attack add up, and last until they're used or the duel ends. A
+  stunned card still reacts.
+
+Accounts
+- Deleting an account removes its fragments, cards and deck. Its duels are kept, with the cards'
+  names, and opponents see null for the player's name. A deck that's already entered still duels.
