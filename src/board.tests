@@ -85,3 +85,11 @@ test "a stunned card misses one turn" {
   expect board.take_turn(guest(2)) == [:misses_turn(guest(2))]
   expect board.take_turn(guest(2))[0] == :attacks(guest(2), host(2))
 }
+
+test "one effect lands on every target before the next lands on any" {
+  var board = board_with(:all_enemies, [:shield, :stun])
+  landed = board.cast(host(2), [guest(0), guest(1)], first_tables)
+    .filter_map(event => if event is :changes(it) { (it.kind, it.card.slot) } else { none })
+
+  expect landed == [(:shielded, 0), (:shielded, 1), (:stunned, 0), (:stunned, 1)]
+}

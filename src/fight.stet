@@ -2,6 +2,7 @@
 //
 // Past duels are replayed by this module, board.stet and chains.stet. A change to how they play
 // out has to leave the old way in place for the duels that were fought under it.
+// duel.tests holds it to that, with duels that the first release fought.
 import ./board { Board }
 import ./card { Deck }
 import ./chains { Charges }

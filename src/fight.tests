@@ -140,6 +140,28 @@ test "each trigger answers its own event" {
   }
 }
 
+test "when a card attacks, the culprit is the card that it attacked" {
+  biter = sample(:wisp, :attacks, :culprit, [:stun])
+  log = fight(first_tables, [biter], [plain(:golem)]).log
+  reaction = log.find_where(event => event is :reacts(_, _)) else panic("the biter didn't react")
+  expect log[reaction + 1]
+    == :changes(Change { kind: :stunned, card: guest(0), by: host(0), amount: 1, now: 1 })
+}
+
+test "a blow of 0, a blocked blow and healing at full health trigger nothing" {
+  var tables = Tables()
+  tables.set_stats(:golem, Stats { allowance: 6, attack: each(0, 2), health: 20, charges: 1 })
+  tables.set_strength(:shield, 99)
+  guard = sample(:wisp, :duel_begins, :all_allies, [:shield, :heal])
+  listener = sample(:wisp, each(:hurt, :ally_hurt, :healed), :itself, [:empower])
+  golem = plain(:golem)
+  is_harmless = tables.stats(:golem).attack == 0
+  hosts: Deck = if is_harmless { [listener, listener] } else { [listener, listener, guard] }
+  log = fight(tables, hosts, [golem, golem]).log
+  expect log.has(:attacks(guest(0), host(0)))
+  expect reactions(log) == if is_harmless { [] } else { [host(2)] }
+}
+
 // Reads a log as a suspicious player would, knowing only the decks and the tables.
 test "any duel's log adds up" (hosts: Deck, guests: Deck, wisp: Stats, strike: Strength) {
   var tables = Tables(), health = Map<Spot, Int>(), cards = Map<Spot, Card>()
