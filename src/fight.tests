@@ -1,6 +1,8 @@
 import ./card { Card }
 import ./events { Change, Spot }
+import ./first_duels { Matchup, matchup }
 import ./fragments { Strength, Trigger }
+import ./plain_duel { plain_duel }
 import ./sample_cards { guest, host, sample }
 import ./tables { Frame, Stats }
 
@@ -199,4 +201,17 @@ test "any duel's log adds up" (hosts: Deck, guests: Deck, wisp: Stats, strike: S
 
   lead = health.map((spot, left) => if spot.side is :host { left } else { -left }).sum()
   expect (battle.winner == :host) == (lead > 0) and (battle.winner == :guest) == (lead < 0)
+}
+
+test "a close duel goes as the written rules say" (seed: u32) {
+  Matchup { tables, host: hosts, guest: guests } = matchup(seed)
+  expect fight(tables, hosts, guests) == plain_duel(tables, hosts, guests)
+}
+
+test "a duel with any decks and tables goes as the written rules say" (
+  tables: Tables,
+  hosts: Deck,
+  guests: Deck,
+) {
+  expect fight(tables, hosts, guests) == plain_duel(tables, hosts, guests)
 }
