@@ -81,8 +81,8 @@ Proved:
 - A workshop forges a card exactly when it fits its frame, the fragments are spare and there's room.
   A duel fields exactly those cards of a deck that fit. Looking up a price, and passing in the right
   day's tables, are only tested.
-- No chain of reactions, and no duel, goes on forever, whatever the cards and tables. That a duel
-  ends with a result, and not with a panic, is only tested.
+- Every chain of reactions ends, and every duel ends with a result and never with a panic, whatever
+  the cards and tables.
 - A new duel keeps the tables that it was given, and its replay gives the same log and winner. No
   route or job changes or removes a saved duel. Reading it back from disk and showing it are only
   tested, and so is that a later release plays it the same way.

@@ -13,6 +13,18 @@ pub type Unit {
   shield: Size = 0,
   turns_to_miss: Size = 0,
 }
+  claim @health <= @stats.health
+
+// The numbers that effects can pile up without a cap. Nothing overflows while the whole board's are
+// within `max_buildup`, and `fight` proves that a duel has too few charges to pass that.
+spec fn Unit.buildup(self) -> Int { @attack + @shield + @turns_to_miss }
+
+pub const max_buildup = 10_000_000
+
+// The most that one reaction adds: three effects of the greatest strength, on each card.
+pub const buildup_per_reaction = 3 * 99 * max_units
+
+pub const max_units = 2 * max_deck_size
 
 // A card that has fallen never stands again.
 pub fn Unit.is_standing(self) -> Bool { @health > 0 }
@@ -25,6 +37,9 @@ fn Unit.wounds(self) -> Int { @stats.health - @health }
 
 // The shield takes what it can first.
 fn Unit.take_damage(edit self, damage: Size, by: Spot) -> List<Event> {
+  claim never panics
+  claim @spot == old @spot and @buildup() <= (old self).buildup()
+
   var happened = List<Event>()
   blocked = min(damage, @shield)
   if blocked > 0 {
@@ -41,6 +56,10 @@ fn Unit.take_damage(edit self, damage: Size, by: Spot) -> List<Event> {
 }
 
 fn Unit.receive(edit self, effect: Effect, strength: Strength, by: Spot) -> List<Event> {
+  proved require @buildup() <= max_buildup
+  claim never panics
+  claim @spot == old @spot and @buildup() <= (old self).buildup() + strength
+
   match effect {
     :strike => @take_damage(strength, by)
     :heal => {
@@ -70,12 +89,23 @@ fn Unit.receive(edit self, effect: Effect, strength: Strength, by: Spot) -> List
 
 // The units are in turn order: slot by slot from the left, with the leading side's first.
 pub type Board { pub readonly units: List<Unit> }
+  claim @units.size <= max_units
+
+pub spec fn Board.spots(self) -> [Spot] { @units.map(unit => unit.spot) }
+pub spec fn Board.buildup(self) -> Int { @units.sum(unit => unit.buildup()) }
 
 pub fn Board.new(tables: Tables, host: Deck, guest: Deck, lead: Side) -> Board {
+  claim never panics
+  claim result.buildup() <= 99 * max_units
+
   sides: [Side; 2] = if lead is :host { [:host, :guest] } else { [:guest, :host] }
   var units = List<Unit>()
   for slot in 0..max_deck_size {
-    for side in sides {
+    invariant units.size <= 2 * slot and units.sum(unit => unit.buildup()) <= 99 * units.size
+
+    for at, side in sides {
+      invariant units.size <= 2 * slot + at and units.sum(unit => unit.buildup()) <= 99 * units.size
+
       deck = if side is :host { host } else { guest }
       card = deck.get(slot) else continue
       stats = tables.stats(card.frame)
@@ -128,6 +158,10 @@ fn list_of(spot: Spot?) -> List<Spot> {
 // The standing cards that the effects of the card at `spot` would land on now. Nobody is to
 // blame for the start of a duel or a round, so then the enemy opposite stands in for the culprit.
 pub fn Board.targets(self, spot: Spot, culprit: Spot?) -> List<Spot> {
+  proved require @spots().has(spot)
+  claim never panics
+  claim result.size <= max_units and every target in result { @spots().has(target) }
+
   match @at(spot).card.target {
     :itself => @standing().filter(each => each == spot)
     :neighbor => list_of(@most_wounded(@neighbors(spot)))
@@ -144,10 +178,23 @@ pub fn Board.targets(self, spot: Spot, culprit: Spot?) -> List<Spot> {
 
 // Lands each of the card's effects in turn, on those of the targets that still stand.
 pub fn Board.cast(edit self, spot: Spot, targets: [Spot], tables: Tables) -> List<Event> {
+  proved require @spots().has(spot)
+  proved require targets.size <= max_units and every target in targets { @spots().has(target) }
+  proved require @buildup() + buildup_per_reaction <= max_buildup
+  claim never panics
+  claim @spots() == (old self).spots()
+  claim @buildup() <= (old self).buildup() + buildup_per_reaction
+
   var happened = List<Event>()
   effects = copy @at(spot).card.effects
-  for effect in effects {
-    for target in targets {
+  for done, effect in effects {
+    invariant @spots() == (old self).spots()
+    invariant @buildup() <= (old self).buildup() + done * 99 * max_units
+
+    for hit, target in targets {
+      invariant @spots() == (old self).spots()
+      invariant @buildup() <= (old self).buildup() + done * 99 * max_units + hit * 99
+
       edit unit = @at(target)
       if unit.is_standing() {
         happened.append(unit.receive(effect, tables.strength(effect), spot))
@@ -160,6 +207,10 @@ pub fn Board.cast(edit self, spot: Spot, targets: [Spot], tables: Tables) -> Lis
 
 // A standing card attacks the enemy opposite, or else the nearest.
 pub fn Board.take_turn(edit self, spot: Spot) -> List<Event> {
+  proved require @spots().has(spot)
+  claim never panics
+  claim @spots() == (old self).spots() and @buildup() <= (old self).buildup()
+
   if not @at(spot).is_standing() { return [] }
   target = @opposite(spot) else return []
   if @at(spot).turns_to_miss > 0 {

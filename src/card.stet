@@ -43,6 +43,9 @@ pub spec fn is_within_allowance(card: Card, tables: Tables) -> Bool {
 }
 
 pub fn Card.cost(self, tables: Tables) -> Int {
+  claim never panics
+  claim 0 <= result <= 5 << 57
+
   var cost: Int = tables.price(:trigger(@trigger)) + tables.price(:target(@target))
   for effect in @effects { cost += tables.price(:effect(effect)) }
   cost

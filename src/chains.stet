@@ -1,7 +1,7 @@
 // Chains of reactions. Whatever happens may trigger cards, and what they do may trigger more. They
 // react one at a time, in the order that they were triggered. Each reaction uses up one of its
 // card's charges, which only come back between chains, and that's why every chain ends.
-import ./board { Board, Unit }
+import ./board { Board, buildup_per_reaction, max_buildup, max_units, Unit }
 import ./events { ChangeKind, Event, Spot }
 import ./fragments { Trigger }
 import ./tables { Tables }
@@ -52,12 +52,29 @@ fn culprit(event: Event) -> Spot? {
 pub type Charges { left: Map<Spot, Size>, noted: Set<Spot> = Set() }
 
 pub fn Charges.full(board: Board) -> Charges {
+  claim never panics
+  claim result.covers(board.spots()) and result.total() <= 5 * max_units
+
   Charges { left: Map.of(board.units, unit => (unit.spot, Size(unit.stats.charges))) }
 }
 
-spec fn Charges.total(self) -> Int { @left.values().sum() }
+pub spec fn Charges.total(self) -> Int { @left.values().sum() }
+
+pub spec fn Charges.covers(self, spots: [Spot]) -> Bool {
+  every spot in spots { @left.has(spot) }
+}
+
+// The most that the board's buildup can come to before the charges are used up.
+pub spec fn ceiling(board: Board, charges: Charges) -> Int {
+  claim result >= board.buildup()
+
+  board.buildup() + buildup_per_reaction * charges.total()
+}
 
 fn Charges.spend(edit self, spot: Spot) -> Bool {
+  proved require @left.has(spot)
+  claim never panics
+  claim every each: Spot { @left.has(each) == (old @left).has(each) }
   claim @total() == (old self).total() - if result { 1 } else { 0 }
 
   left = @left.get(spot) else panic("every card on the board has charges")
@@ -69,10 +86,22 @@ fn Charges.spend(edit self, spot: Spot) -> Bool {
 // A card that has been triggered by the log's event number `cause`.
 data Reaction { card: Spot, cause: Size }
 
+spec fn are_known(waiting: Deque<Reaction>, spots: [Spot], log_size: Int) -> Bool {
+  every reaction in waiting { spots.has(reaction.card) and reaction.cause < log_size }
+}
+
 // Logs the events, and has each card that they trigger wait its turn.
 fn announce(board: Board, happened: [Event], edit log: List<Event>, edit waiting: Deque<Reaction>) {
+  proved require are_known(waiting, board.spots(), log.size)
+  claim never panics
+  claim are_known(waiting, board.spots(), log.size)
+
   for event in happened {
+    invariant are_known(waiting, board.spots(), log.size)
+
     for unit in board.units {
+      invariant are_known(waiting, board.spots(), log.size + 1)
+
       if trigger_for(event, unit.spot) == unit.card.trigger {
         waiting.push_back(Reaction { card: unit.spot, cause: log.size })
       }
@@ -93,12 +122,19 @@ pub fn resolve(
   edit charges: Charges,
   edit log: List<Event>,
 ) {
+  proved require charges.covers(board.spots()) and ceiling(board, charges) <= max_buildup
   claim terminates
+  claim never panics
+  claim board.spots() == (old board).spots() and charges.covers(board.spots())
+  claim ceiling(board, charges) <= ceiling(old board, old charges)
 
   var waiting = Deque<Reaction>()
   announce(board, happened, edit log, edit waiting)
   loop {
     decreases (charges.total(), waiting.size)
+    invariant board.spots() == (old board).spots() and charges.covers(board.spots())
+    invariant ceiling(board, charges) <= ceiling(old board, old charges)
+    invariant are_known(waiting, board.spots(), log.size)
 
     Reaction { card, cause } = waiting.pop_front() else break
     targets = board.targets(card, culprit(log[cause]))

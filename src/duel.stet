@@ -35,6 +35,8 @@ pub type Duel {
 pub Duel is store.Row, Equal
 
 pub fn Duel.new(tables: Tables, host_entry: Entry, guest_entry: Entry) -> Duel {
+  claim terminates
+  claim never panics
   claim identical(result.tables, tables)
   claim result.host == line_up(host_entry, tables) and result.guest == line_up(guest_entry, tables)
   claim result.battle == fight.fight(tables, result.host.fielded, result.guest.fielded)

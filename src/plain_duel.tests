@@ -94,7 +94,10 @@ fn Arena.land(edit self, effect: Effect, power: Int, card: Spot, by: Spot) {
     :strike => {
       now.shield = max(was.shield - power, 0)
       now.health = max(was.health - max(power - was.shield, 0), 0)
-      if now.shield < was.shield { changes.push((:blocked, was.shield - now.shield, now.shield)) }
+      if now.shield < was.shield {
+        changes.push((:blocked, was.shield - now.shield, now.shield))
+      }
+
       if power == 0 or power > was.shield {
         changes.push((:hurt, was.health - now.health, now.health))
       }
@@ -191,8 +194,11 @@ pub fn plain_duel(tables: Tables, host: Deck, guest: Deck) -> Battle {
     for side in [lead, other(lead)] {
       card = (if side is :host { host } else { guest }).get(slot) else continue
       stats = tables.stats(card.frame)
-      arena.fighters[Spot { side, slot }] =
-        Fighter { card, health: stats.health, attack: stats.attack }
+      arena.fighters[Spot { side, slot }] = Fighter {
+        card,
+        health: stats.health,
+        attack: stats.attack,
+      }
     }
   }
 
