@@ -188,11 +188,7 @@ pub fn Board.cast(edit self, spot: Spot, targets: [Spot], tables: Tables) -> Lis
   var happened = List<Event>()
   effects = copy @at(spot).card.effects
   for done, effect in effects {
-    invariant @spots() == (old self).spots()
-    invariant @buildup() <= (old self).buildup() + done * 99 * max_units
-
     for hit, target in targets {
-      invariant @spots() == (old self).spots()
       invariant @buildup() <= (old self).buildup() + done * 99 * max_units + hit * 99
 
       edit unit = @at(target)

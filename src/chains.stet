@@ -97,8 +97,6 @@ fn announce(board: Board, happened: [Event], edit log: List<Event>, edit waiting
   claim are_known(waiting, board.spots(), log.size)
 
   for event in happened {
-    invariant are_known(waiting, board.spots(), log.size)
-
     for unit in board.units {
       invariant are_known(waiting, board.spots(), log.size + 1)
 

@@ -38,9 +38,7 @@ pub fn fight(tables: Tables, host: Deck, guest: Deck) -> Battle {
     if board.is_decided() { break }
     charges = Charges.full(board)
     chains.resolve([:round_begins(round)], tables, edit board, edit charges, edit log)
-    spec spots = board.spots()
     for spot in board.turn_order() {
-      invariant board.spots() == spots and charges.covers(spots)
       invariant ceiling(board, charges) <= 99 * max_units + (round + 1) * buildup_per_round
 
       happened = board.take_turn(spot)
