@@ -79,7 +79,8 @@ NOTES.md has the finer points.
 
 Proved:
 - A workshop forges a card exactly when it fits its frame, the fragments are spare and there's room.
-  A duel fields exactly those cards of a deck that fit. Looking up a price, and passing in the right
+  It sets a deck exactly when each card is the player's own, comes once and fits. A duel fields
+  exactly those cards of a deck that fit, in order, and benches the rest. Looking up a price, and passing in the right
   day's tables, are only tested.
 - Every chain of reactions ends, and every duel ends with a result and never with a panic, whatever
   the cards and tables.
@@ -87,7 +88,7 @@ Proved:
   route or job changes or removes a saved duel. Reading it back from disk and showing it are only
   tested, and so is that a later release plays it the same way.
 - A player's cards never use more of a fragment than they own, and no route or job lowers what they
-  own while they have an account. Counting one card's fragments is only tested.
+  own while they have an account.
 - No route or job changes a player's cards or deck unless it acts for that player. A deck has only
   their own cards, each once.
 - The step that moves prices raises just those that it finds overused, which takes two decks. It

@@ -20,6 +20,8 @@ pub type Deck = List<Card> where it.size <= max_deck_size
 
 // The fragments that it's made of, each as often as it's used.
 pub fn Card.parts(self) -> List<Fragment> {
+  claim result == [:trigger(@trigger), :target(@target)] + @effects.map(it => Fragment.effect(it))
+
   var parts: List<Fragment> = [:trigger(@trigger), :target(@target)]
   for effect in @effects { parts.push(:effect(effect)) }
   parts
@@ -27,6 +29,8 @@ pub fn Card.parts(self) -> List<Fragment> {
 
 // How many copies of the fragment it's made of.
 pub fn Card.uses(self, fragment: Fragment) -> Size {
+  claim result == @parts().count(part => part == fragment)
+
   match fragment {
     :trigger(trigger) => if trigger == @trigger { 1 } else { 0 }
     :target(target) => if target == @target { 1 } else { 0 }
@@ -44,7 +48,8 @@ pub spec fn is_within_allowance(card: Card, tables: Tables) -> Bool {
 
 pub fn Card.cost(self, tables: Tables) -> Int {
   claim never panics
-  claim 0 <= result <= 5 << 57
+  claim result == @parts().sum(part => tables.price(part))
+  claim 0 <= result <= 5 << 57  // So a deck's cost can't overflow.
 
   var cost: Int = tables.price(:trigger(@trigger)) + tables.price(:target(@target))
   for effect in @effects { cost += tables.price(:effect(effect)) }

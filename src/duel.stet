@@ -18,6 +18,10 @@ pub fn line_up(entry: Entry, tables: Tables) -> Lineup {
     result.fielded.has(card) == is_within_allowance(card, tables)
   }
 
+  // No card is added, lost or moved.
+  claim result.fielded == entry.deck.filter(card => is_within_allowance(card, tables))
+  claim result.benched == entry.deck.filter(card => not is_within_allowance(card, tables))
+
   Lineup {
     player: entry.player,
     fielded: entry.deck.filter(card => card.fits(tables)),

@@ -47,6 +47,8 @@ pub fn Workshop.owned(self, fragment: Fragment) -> Size { @collected.get(fragmen
 
 // How many of those aren't in a card.
 pub fn Workshop.spare(self, fragment: Fragment) -> Int {
+  claim 0 <= result <= @owned(fragment)
+
   @owned(fragment) - @cards.sum(forged => forged.card.uses(fragment))
 }
 
@@ -55,10 +57,19 @@ pub fn Workshop.collect(edit self, prize: Fragment) {
     @owned(fragment) == (old self).owned(fragment) + if fragment == prize { 1 } else { 0 }
   }
 
+  claim @cards == old @cards and @deck_ids == old @deck_ids
+
   @collected[prize] = @owned(prize) + 1
 }
 
-pub fn Workshop.card(self, id: Str) -> Card? { @cards.first_where(forged => forged.id == id)?.card }
+pub fn Workshop.card(self, id: Str) -> Card? {
+  claim (result is not none) == @cards.any(forged => forged.id == id)
+  claim if result is some(card) {
+    @cards.any(forged => forged.id == id and forged.card == card)
+  }
+
+  @cards.first_where(forged => forged.id == id)?.card
+}
 
 fn check_allowance(card: Card, tables: Tables) {
   if not card.fits(tables) {
@@ -72,7 +83,7 @@ pub fn Workshop.forge(edit self, id: Str, card: Card, tables: Tables) {
       and (old @cards).size < max_cards
       and every fragment in all_fragments { card.uses(fragment) <= (old self).spare(fragment) })
   claim @cards == if succeeds { old @cards + [Forged { id, card }] } else { old @cards }
-  claim identical(@collected, old @collected)
+  claim identical(@collected, old @collected) and @deck_ids == old @deck_ids
 
   check_allowance(card, tables)
   if @cards.size >= max_cards { fail Refusal.too_many_cards }
@@ -88,6 +99,7 @@ pub fn Workshop.forge(edit self, id: Str, card: Card, tables: Tables) {
 pub fn Workshop.dismantle(edit self, id: Str) {
   claim succeeds == (old @cards).any(forged => forged.id == id)
   claim @cards == (old @cards).filter(forged => forged.id != id)
+  claim @deck_ids == (old @deck_ids).filter(each => each != id)
   claim identical(@collected, old @collected)
 
   if @card(id) is none { fail Refusal.no_such_card }
@@ -96,6 +108,12 @@ pub fn Workshop.dismantle(edit self, id: Str) {
 }
 
 pub fn Workshop.set_deck(edit self, ids: CardIds, tables: Tables) {
+  claim succeeds == every id in ids {
+    ids.count(each => each == id) == 1
+      and (old self).card(id) is some(card)
+      and is_within_allowance(card, tables)
+  }
+
   claim @deck_ids == if succeeds { ids } else { old @deck_ids }
   claim identical(@collected, old @collected) and @cards == old @cards
 
@@ -108,5 +126,9 @@ pub fn Workshop.set_deck(edit self, ids: CardIds, tables: Tables) {
 }
 
 pub fn Workshop.deck(self) -> Deck {
+  claim never panics
+  claim result.size == @deck_ids.size
+  claim every slot, id in @deck_ids { @card(id) == result[slot] }
+
   @deck_ids.map(id => @card(id) else panic("the deck has only the workshop's cards"))
 }
