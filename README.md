@@ -80,22 +80,23 @@ NOTES.md has the finer points.
 Proved:
 - A workshop forges a card exactly when it fits its frame, the fragments are spare and there's room.
   It sets a deck exactly when each card is the player's own, comes once and fits. A duel fields
-  exactly those cards of a deck that fit, in order, and benches the rest. Looking up a price, and passing in the right
-  day's tables, are only tested.
+  exactly those cards of a deck that fit, in order, and benches the rest.
+- No route or job saves a new card that doesn't fit that day's tables. A night keeps the tables that
+  it began with, and its duels have those. Looking up a price is only tested.
 - Every chain of reactions ends, and every duel ends with a result and never with a panic, whatever
   the cards and tables.
 - A new duel keeps the tables that it was given, and its replay gives the same log and winner. No
   route or job changes or removes a saved duel. Reading it back from disk and showing it are only
   tested, and so is that a later release plays it the same way.
-- A player's cards never use more of a fragment than they own, and no route or job lowers what they
-  own while they have an account.
+- A player's cards never use more of a fragment than they own, and no route or job lowers a count
+  in their workshop. That the workshop lasts as long as their account is checked on every write.
 - No route or job changes a player's cards or deck unless it acts for that player. A deck has only
   their own cards, each once.
 - The step that moves prices raises just those that it finds overused, which takes two decks. It
   moves none by more than 1, or below the designer's price. Counting use, and where overuse begins,
   are only tested.
 
-The three rules about what routes and jobs may change are also checked on every write.
+The rules about what routes and jobs may change are also checked on every write.
 
 Only tested:
 - What triggers, targets and effects do, and the order of reactions, by examples and by auditing the

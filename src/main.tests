@@ -6,6 +6,7 @@ import server/request_search
 import server/scenarios {
   TestClient, anonymous, as_user, becomes_true, day, kill, power_loss, start, wait,
 }
+import server/scenarios_disk { disk_store_rows }
 import server/two_worlds
 
 fn with_server(scenario: fn()) {
@@ -287,6 +288,17 @@ test "players wake to raised prices, and to a card that no longer fits" with sce
 
     duel = ann.get("/duels/{ann.get("/duels").text_at("duels.0.id")}/replay")
     expect duel.int_at("host.cards.0.cost") == 7 and duel.int_at("tables.effects.0.price") == 3
+  })
+}
+
+test "a deleted account's workshop goes, and its deck stays home from then on" with scenarios {
+  with_server(() => {
+    (ann, bo) = (sign_up("ann"), sign_up("bo"))
+    for player in [ann, bo] { build_deck(player, [medic()]) }
+    expect bo.delete("/me").status() == 204
+    expect becomes_true(1m, () => disk_store_rows("workshops").size == 1)
+    run_night(log_in("dee"))
+    expect anonymous().get("/nights/1").int_at("duels") == 1
   })
 }
 

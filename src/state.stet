@@ -77,7 +77,7 @@ pub State is saved_state.Stored {
 
   fn rules(before: State, after: State, edit tx: Tx) {
     // A new table won't compile until it's listed here.
-    State { tables: _, workshops, nights: _, entries: _, duels } = after
+    State { tables: _, workshops, nights, entries: _, duels } = after
 
     only_own = workshops.all_changes(before.workshops, (player, earlier, later) => {
       player == tx.user_id
@@ -98,6 +98,40 @@ pub State is saved_state.Stored {
 
     kept_none_lost = tx.keeps_rule("a player never loses a fragment", none_lost)
     proved require kept_none_lost
+
+    // Otherwise they would find themselves back at the starter kit.
+    none_reset = workshops.all_changes(before.workshops, (player, _, later) => {
+      later is not none or tx.members.get(player) is none
+    })
+
+    tx.guard_rule("a workshop lasts as long as its player's account", none_reset)
+
+    new_cards_fit = workshops.all_changes(before.workshops, (_, earlier, later) => {
+      now = later else return true
+      was = earlier else return now.cards.all(forged => forged.card.fits(before.tables))
+      now.cards == was.cards
+        or now.cards.all(forged => was.cards.has(forged) or forged.card.fits(before.tables))
+    })
+
+    kept_new_cards_fit = tx.keeps_rule("a new card fits its frame today", new_cards_fit)
+    proved require kept_new_cards_fit
+
+    nights_keep_tables = nights.all_changes(before.nights, (_, earlier, later) => {
+      night = later else return false
+      night.tables == if earlier is some(was) { was.tables } else { before.tables }
+    })
+
+    kept_nights_keep_tables =
+      tx.keeps_rule("a night keeps the tables that it began with", nights_keep_tables)
+    proved require kept_nights_keep_tables
+
+    duels_use_night = duels.all_changes(before.duels, (_, _, later) => {
+      past = later else return true
+      nights.get(past.night) is some(night) and past.duel.tables == night.tables
+    })
+
+    kept_duels_use_night = tx.keeps_rule("a duel has its night's tables", duels_use_night)
+    proved require kept_duels_use_night
 
     duels_are_fixed = duels.all_old_rows(before.duels, _ => false)
     kept_duels_are_fixed = tx.keeps_rule("a past duel is never changed or removed", duels_are_fixed)

@@ -1,6 +1,7 @@
 // These tests break each rule in `State.rules` on purpose. The routes never do, so nothing else
 // would notice if a rule were weakened or removed.
 
+import server/members
 import ./sample_cards { sample }
 import ./workshop { Refusal }
 
@@ -17,6 +18,7 @@ fn with_players(players: [Str]) -> State {
   state
 }
 
+// No member has an account in a fake Tx.
 test "only its player makes or removes a workshop" {
   before = with_players(["ann"])
   expect is_allowed(before, "ann", state => state.workshops.remove("ann"))
@@ -47,13 +49,68 @@ test "a player never loses a fragment" {
   expect not is_allowed(before, each("ann", ""), state => state.workshops.put("ann", Workshop()))
 }
 
-fn past_duel(night: Int) -> PastDuel {
+test "not even its player removes a workshop while they have an account" {
+  var tx = saved_state.fake_tx("", Moment.epoch())
+  ann = members.add_account(edit tx, "ann", members.no_password(), database).id
+  saved_state.act_as(edit tx, ann)
+  saved_state.run_rules(with_players([ann]), State {}, edit tx)
+  expect tx.broken_rule?.text() == "a workshop lasts as long as its player's account"
+}
+
+// A medic doesn't fit its golem at these prices.
+fn dear_tables() -> Tables {
+  var tables = Tables()
+  tables.set_base_price(:effect(:heal), 9)
+  tables
+}
+
+test "a new card has to fit today, and an old one needn't" {
+  medic = sample(:golem, :ally_falls, :neighbor, [:heal])
+  thorn = sample(:knight, :hurt, :culprit, [:strike])
+  var before = with_players(["ann"]), stale = Workshop()
+  before.tables = dear_tables()
+  stale.forge("a", medic, Tables())
+  player = each("ann", "bo")
+  expect not is_allowed(before, player, state => state.workshops.put(player, stale))
+
+  before.workshops.put("ann", stale)
+  expect is_allowed(before, "ann", state => {
+    edit_ann(edit state, it => it.forge("b", thorn, dear_tables()))
+  })
+}
+
+fn new_night(tables: Tables) -> Night { Night { began_at: Moment.epoch(), tables, due: none } }
+
+fn with_two_nights() -> State {
+  var state = State {}
+  for number in [1, 2] { state.nights.insert(number, new_night(Tables())) }
+  state
+}
+
+test "a night begins with today's tables, and keeps them" {
+  var before = with_two_nights()
+  before.tables = dear_tables()
+  expect is_allowed(before, "", state => state.nights.insert(3, new_night(dear_tables())))
+  expect not is_allowed(before, "", state => state.nights.insert(3, new_night(Tables())))
+  expect not is_allowed(before, "", state => state.nights.put(2, new_night(dear_tables())))
+  expect not is_allowed(before, "", state => state.nights.remove(2))
+}
+
+fn past_duel(night: Int, tables: Tables = Tables()) -> PastDuel {
   entry = Entry { player: "ann", deck: [] }
-  PastDuel { night, duel: Duel(Tables(), entry, entry), prizes: [] }
+  PastDuel { night, duel: Duel(tables, entry, entry), prizes: [] }
+}
+
+test "a duel has its night's tables, and not today's" {
+  var before = with_two_nights()
+  before.tables = dear_tables()
+  expect is_allowed(before, "", state => state.duels.insert("a", past_duel(2)))
+  expect not is_allowed(before, "", state => state.duels.insert("a", past_duel(2, dear_tables())))
+  expect not is_allowed(before, "", state => state.duels.insert("a", past_duel(3)))
 }
 
 test "a past duel is never changed or removed" {
-  var before = State {}
+  var before = with_two_nights()
   before.duels.insert("a", past_duel(1))
   expect is_allowed(before, "", state => state.duels.insert("b", past_duel(2)))
   expect not is_allowed(before, each("", "ann"), state => state.duels.put("a", past_duel(2)))
