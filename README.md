@@ -92,9 +92,11 @@ Proved:
   in their workshop. That the workshop lasts as long as their account is checked on every write.
 - No route or job changes a player's cards or deck unless it acts for that player. A deck has only
   their own cards, each once.
-- The step that moves prices raises just those that it finds overused, which takes two decks. It
-  moves none by more than 1, or below the designer's price. Counting use, and where overuse begins,
-  are only tested.
+- The step that moves prices raises exactly those that are overused, and lowers exactly those with a
+  rise to wear off and no more than average use. It moves none by more than 1, and leaves the
+  designer's numbers alone. No route or job moves a surcharge except as a night ends, and then only
+  what that night overused gets dearer. A deck's fragments are counted exactly. That a night counts
+  each deck once, without its benched cards, is only tested.
 
 The rules about what routes and jobs may change are also checked on every write.
 

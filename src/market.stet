@@ -1,7 +1,7 @@
 // How a night's play moves prices.
 import ./card { Deck }
-import ./fragments { all_fragments, Fragment }
-import ./tables { Tables }
+import ./fragments { all_fragments, Effect, Fragment, Target, Trigger }
+import ./tables { Frame, Tables }
 
 // How many copies of each fragment were fielded, and how many decks fielded it.
 pub data Usage { copies: Map<Fragment, Size> = Map(), decks: Map<Fragment, Size> = Map() }
@@ -9,8 +9,22 @@ pub data Usage { copies: Map<Fragment, Size> = Map(), decks: Map<Fragment, Size>
 pub fn Usage.copies_of(self, fragment: Fragment) -> Size { @copies.get(fragment) else 0 }
 pub fn Usage.decks_with(self, fragment: Fragment) -> Size { @decks.get(fragment) else 0 }
 
+spec fn copies_in(deck: Deck, fragment: Fragment) -> Int { deck.sum(card => card.uses(fragment)) }
+
 pub fn Usage.add(edit self, fielded: Deck) {
-  for fragment in all_fragments {
+  claim every fragment in all_fragments {
+    @copies_of(fragment) == (old self).copies_of(fragment) + copies_in(fielded, fragment)
+      and @decks_with(fragment)
+        == (old self).decks_with(fragment) + min(copies_in(fielded, fragment), 1)
+  }
+
+  for done, fragment in all_fragments {
+    invariant every at, each in all_fragments {
+      added = if at < done { copies_in(fielded, each) } else { 0 }
+      @copies_of(each) == (old self).copies_of(each) + added
+        and @decks_with(each) == (old self).decks_with(each) + min(added, 1)
+    }
+
     copies = fielded.sum(card => card.uses(fragment))
     if copies > 0 {
       @copies[fragment] = @copies_of(fragment) + copies
@@ -21,12 +35,29 @@ pub fn Usage.add(edit self, fielded: Deck) {
 
 pub type Demand = overused | popular | quiet
 
+// These two are for claims alone. Keep them apart from `demand`, which they check.
+spec fn same_kind(fragment: Fragment) -> [Fragment] {
+  match fragment {
+    :trigger(_) => Trigger.all.map(it => Fragment.trigger(it))
+    :target(_) => Target.all.map(it => Fragment.target(it))
+    :effect(_) => Effect.all.map(it => Fragment.effect(it))
+  }
+}
+
+// Whether it was fielded more than `percent` percent as often as the average one of its kind.
+spec fn Usage.is_above(self, percent: Int, fragment: Fragment) -> Bool {
+  100 * (@copies_of(fragment) * same_kind(fragment).size)
+    > percent * same_kind(fragment).sum(it => @copies_of(it))
+}
+
 // A fragment's even share is what it would get if all those of its kind were used alike. It's
 // overused above one and a half times that, unless that's all one player's doing.
 pub fn Usage.demand(self, fragment: Fragment) -> Demand {
-  claim if result is :overused { @decks_with(fragment) >= 2 }
+  claim (result is :overused) == (@is_above(150, fragment) and @decks_with(fragment) >= 2)
+  claim (result is :quiet) == not @is_above(100, fragment)
 
   rivals = all_fragments.filter(other => other.kind() == fragment.kind())
+  prove rivals == same_kind(fragment) by { cases fragment }
   total = rivals.sum(rival => @copies_of(rival))
   total_if_all_were_as_used = @copies_of(fragment) * rivals.size
   if 2 * total_if_all_were_as_used > 3 * total and @decks_with(fragment) >= 2 {
@@ -50,6 +81,19 @@ pub fn next_tables(tables: Tables, usage: Usage) -> Tables {
   claim every fragment in all_fragments {
     (result.price(fragment) > tables.price(fragment)) == (usage.demand(fragment) is :overused)
   }
+
+  claim every fragment in all_fragments {
+    (result.price(fragment) < tables.price(fragment))
+      == (usage.demand(fragment) is :quiet and tables.surcharge(fragment) > 0)
+  }
+
+  // What the designer set is left alone.
+  claim every fragment in all_fragments {
+    result.base_price(fragment) == tables.base_price(fragment)
+  }
+
+  claim every frame: Frame { result.stats(frame) == tables.stats(frame) }
+  claim every effect: Effect { result.strength(effect) == tables.strength(effect) }
 
   // Nobody wakes up to a leap in prices, and the designer's own price is the floor.
   claim every fragment in all_fragments {

@@ -77,7 +77,7 @@ pub State is saved_state.Stored {
 
   fn rules(before: State, after: State, edit tx: Tx) {
     // A new table won't compile until it's listed here.
-    State { tables: _, workshops, nights, entries: _, duels } = after
+    State { tables, workshops, nights, entries: _, duels } = after
 
     only_own = workshops.all_changes(before.workshops, (player, earlier, later) => {
       player == tx.user_id
@@ -132,6 +132,25 @@ pub State is saved_state.Stored {
 
     kept_duels_use_night = tx.keeps_rule("a duel has its night's tables", duels_use_night)
     proved require kept_duels_use_night
+
+    nights_ended =
+      nights.total_change(before.nights, night => if night.phase is :over { 1 } else { 0 })
+    surcharges_wait = nights_ended > 0
+      or all_fragments.all(it => tables.surcharge(it) == before.tables.surcharge(it))
+
+    kept_surcharges_wait = tx.keeps_rule("surcharges only move as a night ends", surcharges_wait)
+    proved require kept_surcharges_wait
+
+    rises_are_earned = nights.all_changes(before.nights, (_, _, later) => {
+      night = later else return true
+      all_fragments.all(fragment => {
+        tables.price(fragment) <= before.tables.price(fragment)
+          or night.usage.demand(fragment) is :overused
+      })
+    })
+
+    kept_rises_are_earned = tx.keeps_rule("a night only raises what it overused", rises_are_earned)
+    proved require kept_rises_are_earned
 
     duels_are_fixed = duels.all_old_rows(before.duels, _ => false)
     kept_duels_are_fixed = tx.keeps_rule("a past duel is never changed or removed", duels_are_fixed)

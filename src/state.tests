@@ -96,6 +96,31 @@ test "a night begins with today's tables, and keeps them" {
   expect not is_allowed(before, "", state => state.nights.remove(2))
 }
 
+fn end_night(edit state: State) { _ = state.nights.update(2, night => night.phase = :over) }
+
+test "a surcharge moves only as a night ends, and rises only for overuse" {
+  var before = with_two_nights()
+  before.tables.set_surcharge(:effect(:heal), 1)
+  _ = before.nights.update(2, night => {
+    for _ in 0..2 {
+      night.usage.add([sample(:knight, :hurt, :culprit, [:strike])])
+    }
+  })
+
+  (fragment, surcharge, is_fair): (Fragment, Size, Bool) =
+    each((:effect(:strike), 1, true), (:effect(:heal), 0, true), (:effect(:heal), 2, false))
+
+  expect not is_allowed(before, "", state => state.tables.set_surcharge(fragment, surcharge))
+  var after = copy before
+  end_night(edit after)
+  after.tables.set_surcharge(fragment, surcharge)
+  expect is_allowed(before, "", state => state = copy after) == is_fair
+
+  // A night that's already over doesn't end again.
+  end_night(edit before)
+  expect not is_allowed(before, "", state => state = copy after)
+}
+
 fn past_duel(night: Int, tables: Tables = Tables()) -> PastDuel {
   entry = Entry { player: "ann", deck: [] }
   PastDuel { night, duel: Duel(tables, entry, entry), prizes: [] }
