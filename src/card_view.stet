@@ -1,7 +1,7 @@
 // A card as players see it, priced from the tables of some day.
 import format
 import json { Json }
-import ./card { Card }
+import ./card { Card, is_within_allowance }
 import ./fragments { Effect, Target, Trigger }
 import ./tables { Frame, Stats, Tables }
 
@@ -20,7 +20,20 @@ pub data CardView is Json {
   fits: Bool,
 }
 
+// The view is of this card, and prices it from these tables.
+pub spec fn shows(view: CardView, card: Card, tables: Tables) -> Bool {
+  view.name == card.name
+    and view.frame == card.frame
+    and view.trigger == card.trigger
+    and view.target == card.target
+    and view.effects == card.effects
+    and view.cost == card.cost(tables)
+    and view.fits == is_within_allowance(card, tables)
+}
+
 pub fn of(card: Card, tables: Tables) -> CardView {
+  claim shows(result, card, tables)
+
   CardView {
     name: card.name,
     text: card.rules_text(tables),

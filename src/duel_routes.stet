@@ -6,6 +6,7 @@ import json { Json }
 import server/http { Request, SignedIn }
 import server/members { Members }
 import server/verbs { Verbs }
+import ./card { Deck }
 import ./card_view { CardView }
 import ./duel { Lineup }
 import ./events { Battle, Side }
@@ -80,7 +81,17 @@ data DuelView is Json {
   log: List<Line>,
 }
 
+spec fn shows_all(views: [CardView], cards: Deck, tables: Tables) -> Bool {
+  views.size == cards.size and every at, card in cards { card_view.shows(views[at], card, tables) }
+}
+
+spec fn LineupView.shows(self, lineup: Lineup, tables: Tables) -> Bool {
+  shows_all(@cards, lineup.fielded, tables) and shows_all(@benched, lineup.benched, tables)
+}
+
 fn lineup_view(lineup: Lineup, tables: Tables) -> LineupView {
+  claim result.shows(lineup, tables)
+
   LineupView {
     cards: lineup.fielded.map(card => card_view.of(card, tables)),
     benched: lineup.benched.map(card => card_view.of(card, tables)),
@@ -88,8 +99,13 @@ fn lineup_view(lineup: Lineup, tables: Tables) -> LineupView {
 }
 
 fn view(id: Str, past: PastDuel, battle: Battle, player: Str, accounts: Members) -> DuelView {
+  claim succeeds == (player == past.duel.host.player or player == past.duel.guest.player)
+
+  // Every card of both decks is there, fielded or benched, at the duel's own prices.
   claim if succeeds {
-    player == past.duel.host.player or player == past.duel.guest.player
+    result.host.shows(past.duel.host, past.duel.tables)
+      and result.guest.shows(past.duel.guest, past.duel.tables)
+      and result.log.size == battle.log.size
   }
 
   DuelView {

@@ -1,6 +1,8 @@
-import ./card { Card }
+import ./card { Card, Deck }
 import ./duel { Entry }
-import ./sample_cards { sample }
+import ./events { ChangeKind }
+import ./first_duels { Matchup, matchup }
+import ./sample_cards { guest, host, sample }
 import ./tables { Tables }
 
 test "a log reads as a story" {
@@ -28,4 +30,53 @@ test "a log reads as a story" {
     16 Guard (guest 0) takes 2 damage, and has 0 health.
     17 Guard (guest 0) falls.
     """
+}
+
+fn words(kind: ChangeKind, amount: Size, now: Size) -> Text {
+  change_words(Change { kind, card: host(0), by: guest(0), amount, now })
+}
+
+test words {
+  :hurt, 0, 5      => "is unharmed"
+  :healed, 0, 5    => "is already at full health"
+  :healed, 2, 5    => "is healed for 2, and has 5 health"
+  :empowered, 1, 3 => "gains 1 attack, and has 3"
+  :weakened, 0, 0  => "has no attack to lose"
+  :weakened, 1, 2  => "loses 1 attack, and has 2"
+  :stunned, 1, 2   => "is stunned, and will miss 2 attacks"
+}
+
+// Each card is named for where it stands.
+fn named(deck: Deck, side: Str) -> Deck {
+  List.filled_by(deck.size, slot => Card { ..deck[slot], name: "{side}-{slot}" })
+}
+
+test "each line has its event's fields, and names its card" (seed: u32) {
+  Matchup { tables, host: hosts, guest: guests } = matchup(seed)
+  duel = Duel(
+    tables,
+    Entry { player: "ann", deck: named(hosts, "host") },
+    Entry { player: "bo", deck: named(guests, "guest") },
+  )
+
+  for at, line in of(duel, duel.battle.log) {
+    var expected = Line { line: at, kind: "", text: line.text }
+    (expected.kind, expected.card, expected.other) = match duel.battle.log[at] {
+      :duel_begins => ("duel_begins", none, none)
+      :round_begins(_) => ("round_begins", none, none)
+      :attacks(card, target) => ("attacks", card, target)
+      :misses_turn(card) => ("misses_turn", card, none)
+      :reacts(card, _) => ("reacts", card, none)
+      :out_of_charges(card) => ("out_of_charges", card, none)
+      :changes(change) => (change.kind.name, change.card, change.by)
+      :falls(card, by) => ("falls", card, by)
+    }
+
+    if duel.battle.log[at] is :reacts(_, cause) { expected.cause = cause }
+    if duel.battle.log[at] is :changes(it) { (expected.amount, expected.now) = (it.amount, it.now) }
+    expect line == expected
+    if line.card is some(card) {
+      expect line.text.starts_with("{card.side.name}-{card.slot} (")
+    }
+  }
 }

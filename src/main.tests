@@ -225,6 +225,33 @@ test "a duel replays as it was, after its cards, its prices and a player have go
   })
 }
 
+test "a duel shows both decks with their benched cards, and goes on showing them" with scenarios {
+  with_server(() => {
+    (ann, bo, dee) = (sign_up("ann"), sign_up("bo"), log_in("dee"))
+    build_deck(ann, [thorn(), medic("Ann's medic")])
+    build_deck(bo, [medic("Bo's medic")])
+    expect dee.patch("/tables", `{"prices":{"strike":5}}`).status() == 200
+    run_night(dee)
+    expect dee.patch("/tables", `{"prices":{"strike":0}}`).status() == 200
+
+    for at in 0..2 {
+      summary = ann.get("/duels")
+      (id, side) = (summary.text_at("duels.{at}.id"), summary.text_at("duels.{at}.side"))
+      other = if side == "host" { "guest" } else { "host" }
+      for duel in [ann.get("/duels/{id}"), ann.get("/duels/{id}/replay"), bo.get("/duels/{id}")] {
+        expect duel.int_at("{side}.cards.size") == 1 and duel.int_at("{side}.benched.size") == 1
+        expect duel.text_at("{side}.cards.0.name") == "Ann's medic"
+        expect duel.text_at("{side}.benched.0.name") == "Thorn"
+        expect duel.int_at("{side}.benched.0.cost") == 9
+        expect duel.json_at("{side}.benched.0.fits") == "false"
+        expect duel.text_at("{other}.cards.0.name") == "Bo's medic"
+        expect duel.json_at("{other}.benched") == "[]"
+        expect duel.text_at("first_to_move") == "host"
+      }
+    }
+  })
+}
+
 test "whatever fails during a night, each deck duels exactly twice and prices move once"
     with scenarios {
   with_server(() => {
