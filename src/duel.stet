@@ -50,8 +50,14 @@ pub fn Duel.new(tables: Tables, host_entry: Entry, guest_entry: Entry) -> Duel {
   Duel { tables, host, guest, battle: fight.fight(tables, host.fielded, guest.fielded) }
 }
 
-// Fights it again, from the saved cards and tables.
-pub fn Duel.replay(self) -> Battle { fight.fight(@tables, @host.fielded, @guest.fielded) }
+// Fights it again, from the saved cards and tables. It's none if that doesn't give the saved log,
+// which means that this release plays duels differently from the one that fought it.
+pub fn Duel.replay(self) -> Battle? {
+  claim if result is some(battle) { battle == @battle }
+
+  battle = fight.fight(@tables, @host.fielded, @guest.fielded)
+  if battle == @battle { battle } else { none }
+}
 
 pub fn Duel.lineup(self, side: Side) -> read Lineup {
   if side is :host { @host } else { @guest }

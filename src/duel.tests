@@ -23,6 +23,14 @@ expect Duel(Tables(), Entry { player: "ann", deck: [] }, Entry { player: "bo", d
     .side_of("cy")
   is none
 
+test "a duel that another release would have fought differently isn't replayed" {
+  entry = Entry { player: "ann", deck: [sample(:knight, :hurt, :culprit, [:strike])] }
+  var duel = Duel(Tables(), entry, entry)
+  expect duel.replay() == duel.battle
+  _ = duel.battle.log.pop()
+  expect duel.replay() is none
+}
+
 fn place(spot: Spot) -> Text { "{spot.side.name}{spot.slot}" }
 
 fn spelled(event: Event) -> Text {
@@ -42,7 +50,7 @@ fn spelled(event: Event) -> Text {
 fn record_of(seed: Int) -> Text {
   Matchup { tables, host, guest } = matchup(seed)
   duel = Duel(tables, Entry { player: "ann", deck: host }, Entry { player: "bo", deck: guest })
-  Battle { lead, log, winner } = duel.replay()
+  Battle { lead, log, winner } = duel.replay() else panic("a new duel replays")
   digest = codec.hex(sha256.sha256(log.map(spelled).join("\n"))[..4])
   "{seed} {lead.name} {winner?.name else "draw"} {log.size} {digest}"
 }

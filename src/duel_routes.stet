@@ -132,6 +132,8 @@ fn replay(caller: SignedIn<Text>, request: Request, id: Str) -> DuelView {
   accounts = database.members()
   database.read(request, state => {
     past = error.found(state.duels.get(id))
-    view(id, past, past.duel.replay(), caller.id, accounts)
+    _ = error.found(past.duel.side_of(caller.id))  // First, so that others always get 404.
+    battle = past.duel.replay() else fail error.other("duel {id} doesn't replay as it was fought")
+    view(id, past, battle, caller.id, accounts)
   })
 }
