@@ -6,6 +6,10 @@
   cards kept their old prices, a rise would only hurt newcomers.
 - **Do raised prices ever come down?** The spec only raises them. Here a rise wears off once the
   fragment is out of fashion, or in the end no card would fit any frame.
+- **May a night's public totals give away part of a deck?** Rule 7 keeps cards secret, but prices
+  have to move with use, and `GET /nights` shows the counts behind each move. With few decks, those
+  tell anyone which fragments were fielded (README.md, What others can see). Here they're still shown.
+  An opponent also sees a deck's benched cards, which never fought.
 - **When is night?** Here it's midnight UTC, for everyone.
 
 ## What must always hold

@@ -75,6 +75,23 @@ fragment's use is no more than average. A card that no longer fits its frame sit
 
 NOTES.md has the finer points.
 
+## What others can see
+
+Your opponent in a duel sees your name and your whole deck for that night, with its benched cards.
+Nobody else is shown your collection, or the cards that you leave out of your deck.
+
+Anyone, signed in or not, can read these totals for each night:
+- How many duels it had, which is how many decks had a card that fit.
+- For each fragment whose price rose or fell, how many copies were fielded, and by how many decks.
+  A rise takes two decks, but a fall can show the count of just one.
+- That a fragment with a surcharge was used more than average, if its price stayed put.
+
+The totals have no players, names, frames or benched cards, and don't say which fragments shared a
+card. But nothing blurs them, so on a night with few decks they can tell what was in one: if two
+players each field the same single card, anyone can read off its trigger, target and effect. A
+player can also subtract their own deck and their opponents'. The designer can learn more, by
+changing the tables between extra nights and seeing what drops out of the totals.
+
 ## What's proved, and what's tested
 
 Proved:

@@ -386,3 +386,78 @@ test "nobody else can tell what Ann has forged, or what's in her deck" with scen
     })
   })
 }
+
+test "a night doesn't tell even her opponent of the cards that Ann left out of her deck"
+    with scenarios {
+  two_worlds.run(with_server, worlds => {
+    (ann, bo, cy, dee) = (sign_up("ann"), sign_up("bo"), sign_up("cy"), log_in("dee"))
+    for player in [ann, bo] { build_deck(player, [thorn()]) }
+    _ = worlds.secretly(owner: ann, outsiders: [bo, cy, anonymous()], () => {
+      ann.post("/cards", medic())
+    })
+
+    run_night(dee)
+  })
+}
+
+test "a night tells onlookers which fragments were fielded, and not in what cards, or by whom"
+    with scenarios {
+  two_worlds.run(with_server, worlds => {
+    (ann, bo, cy, dee) = (sign_up("ann"), sign_up("bo"), sign_up("cy"), log_in("dee"))
+
+    // Both worlds field the same fragments. The decks change hands, and the larger one has other
+    // names, frames and pairings. In one world it also has a card that a rise has benched.
+    _ = worlds.secretly_either(
+      owner: ann,
+      outsiders: [cy, anonymous()],
+      () => {
+        build_deck(ann, [
+          thorn(),
+          medic(),
+          card_json("Bench", "wisp", "falls", "itself", ["weaken"]),
+        ])
+        build_deck(bo, [thorn()])
+        ann.get("/deck")
+      },
+      () => {
+        build_deck(ann, [thorn()])
+        build_deck(bo, [
+          card_json("Avenger", "scout", "ally_falls", "culprit", ["strike"]),
+          card_json("Nurse", "wisp", "hurt", "neighbor", ["heal"]),
+        ])
+        ann.get("/deck")
+      },
+    )
+
+    expect dee.patch("/tables", `{"prices":{"weaken":50}}`).status() == 200
+    run_night(dee)
+    expect anonymous().get("/nights/1").int_at("price_changes.size") == 3
+  })
+}
+
+// This is what README.md warns of. If it stops being so, say that there.
+test "when one deck duels alone, falling and steady prices give its fragments away" with scenarios {
+  with_server(() => {
+    (ann, bo, dee) = (sign_up("ann"), sign_up("bo"), log_in("dee"))
+    for player in [ann, bo] { build_deck(player, [medic()]) }
+    run_night(dee)
+    expect bo.put("/deck", `{"cards":[]}`).status() == 200
+    expect ann.delete("/cards/{ann.get("/cards").text_at("cards.0.id")}").status() == 204
+
+    // Of the three fragments that rose, she keeps `heal`, which is a sixth of her effects, and
+    // `neighbor`, which is half of her targets.
+    build_deck(ann, [
+      card_json("One", "wisp", "duel_begins", "neighbor", ["heal", "shield", "shield"]),
+      card_json("Two", "wisp", "falls", "opposite", ["strike", "strike", "strike"]),
+    ])
+
+    run_night(dee)
+    night = anonymous().get("/nights/2")
+    expect night.int_at("duels") == 1
+    expect night.json_at("price_changes")
+      == `[{"fragment":"ally_falls","before":2,"after":1,"copies":0,"decks":0},`
+        + `{"fragment":"heal","before":3,"after":2,"copies":1,"decks":1}]`
+
+    expect anonymous().get("/tables").int_at("targets.1.surcharge") == 1
+  })
+}

@@ -47,6 +47,19 @@ fn view(number: Int, night: Night) -> NightView {
   NightView { number, began_at: night.began_at, is_over, duels: night.duels, price_changes }
 }
 
+// All that a night's view gives away about the decks is how many have dueled, and the totals for
+// the fragments whose prices moved. README.md says what can be worked out from those.
+pub proof fn shows_only_totals(number: Int, a: Night, b: Night) {
+  require a.began_at == b.began_at and (a.phase is :over) == (b.phase is :over)
+  require a.duels == b.duels and a.price_changes == b.price_changes
+  require every change in a.price_changes {
+    a.usage.copies_of(change.fragment) == b.usage.copies_of(change.fragment)
+      and a.usage.decks_with(change.fragment) == b.usage.decks_with(change.fragment)
+  }
+
+  claim view(number, a) == view(number, b)
+}
+
 type PageSize = Int where 1 <= it <= 50
 pub data Wanted is http.Query { from: Text = "", limit: PageSize = 20 }
 
