@@ -48,18 +48,20 @@ fn edit_own(edit state: State, tx: Tx, work: fn(edit Workshop, Tables) fails Ref
 data OwnedView is Json { name: Text, kind: Text, owned: Int, spare: Int }
 data CollectionView is Json { fragments: List<OwnedView> }
 
+fn collection_view(state: State, player: Str) -> CollectionView {
+  workshop = state.workshop_of(player)
+  CollectionView {
+    fragments: all_fragments.map(fragment => OwnedView {
+      name: fragment.name(),
+      kind: fragment.kind(),
+      owned: workshop.owned(fragment),
+      spare: workshop.spare(fragment),
+    }),
+  }
+}
+
 fn list_fragments(caller: SignedIn<Text>, request: Request) -> CollectionView {
-  database.read(request, state => {
-    workshop = state.workshop_of(caller.id)
-    CollectionView {
-      fragments: all_fragments.map(fragment => OwnedView {
-        name: fragment.name(),
-        kind: fragment.kind(),
-        owned: workshop.owned(fragment),
-        spare: workshop.spare(fragment),
-      }),
-    }
-  })
+  database.read(request, state => collection_view(state, caller.id))
 }
 
 data ForgedView is Json { id: Text, card: format.Flat<CardView> }
@@ -69,11 +71,13 @@ fn forged_view(id: Str, card: Card, tables: Tables) -> ForgedView {
   ForgedView { id, card: format.Flat(card_view.of(card, tables)) }
 }
 
+fn cards_view(state: State, player: Str) -> CardsView {
+  cards = state.workshop_of(player).cards
+  CardsView { cards: cards.map(forged => forged_view(forged.id, forged.card, state.tables)) }
+}
+
 fn list_cards(caller: SignedIn<Text>, request: Request) -> CardsView {
-  database.read(request, state => {
-    cards = state.workshop_of(caller.id).cards
-    CardsView { cards: cards.map(forged => forged_view(forged.id, forged.card, state.tables)) }
-  })
+  database.read(request, state => cards_view(state, caller.id))
 }
 
 data NewCard is Json {
@@ -101,14 +105,17 @@ fn dismantle(caller: SignedIn<Text>, request: Request, id: Str) -> Response {
   })
 }
 
-fn deck_view(state: State, player: Str) -> CardsView {
-  workshop = state.workshop_of(player)
+fn deck_cards(workshop: Workshop, tables: Tables) -> List<ForgedView> {
   var cards = List<ForgedView>()
   for slot, card in workshop.deck() {
-    cards.push(forged_view(workshop.deck_ids[slot], card, state.tables))
+    cards.push(forged_view(workshop.deck_ids[slot], card, tables))
   }
 
-  CardsView { cards }
+  cards
+}
+
+fn deck_view(state: State, player: Str) -> CardsView {
+  CardsView { cards: deck_cards(state.workshop_of(player), state.tables) }
 }
 
 fn show_deck(caller: SignedIn<Text>, request: Request) -> CardsView {
@@ -122,4 +129,21 @@ fn set_deck(caller: SignedIn<Text>, request: Request, new: NewDeck) -> Response 
     edit_own(edit state, tx, (workshop, tables) => workshop.set_deck(new.cards, tables))
     http.json_of(200, deck_view(state, tx.user_id))
   })
+}
+
+// Whatever is in someone else's workshop makes no difference to what a player reads of their own.
+// Nothing calls this. It's here to be proved.
+pub fn reads_keep_secret(
+  edit state: State,
+  player: Str,
+  other: Str,
+  secret: Workshop,
+) -> ProofOnly<Bool> fails nothing {
+  claim result
+
+  if other == player { return proof_only(true) }
+  before = (collection_view(state, player), cards_view(state, player), deck_view(state, player))
+  state.workshops.put(other, secret)
+  after = (collection_view(state, player), cards_view(state, player), deck_view(state, player))
+  proof_only(identical(before, after))
 }
