@@ -414,7 +414,7 @@ test "a night tells onlookers which fragments were fielded, and not in what card
         build_deck(ann, [
           thorn(),
           medic(),
-          card_json("Bench", "wisp", "falls", "itself", ["weaken"]),
+          card_json("Bench", "wisp", "falls", "itself", ["strike", "weaken"]),
         ])
         build_deck(bo, [thorn()])
         ann.get("/deck")
