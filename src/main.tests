@@ -8,6 +8,7 @@ import server/scenarios {
 }
 import server/scenarios_disk { disk_store_rows }
 import server/two_worlds
+import ./tables { Stats }
 
 fn with_server(scenario: fn()) {
   scenarios.run(main, settings: ["DESIGNER_NAME=dee", "DESIGNER_PASSWORD=dee password"], scenario)
@@ -338,22 +339,31 @@ test "an old session needs the password to delete the account" with scenarios {
   })
 }
 
+fn set_scout_allowance(designer: TestClient, allowance: Int) {
+  scout = json.encode(Stats { allowance, attack: 2, health: 10, charges: 2 })
+  changes = `{"prices":{"heal":2,"stun":4},"strengths":{"heal":2,"stun":1},`
+    + `"frames":{"golem":{"allowance":6,"attack":2,"health":20,"charges":1},"scout":`
+    + "{scout}}}"
+
+  expect designer.patch("/tables", changes).status() == 200
+}
+
 // The tests below find each route by themselves. If one can't make a request work, send that route
 // one here.
 fn set_up_customer(name: Str) -> Customer {
-  (owner, spare) = (sign_up(name), log_in(name))
-  build_deck(owner, [card_json(name, "wisp", "hurt", "itself", ["heal"])])
-  designer = log_in("dee")
-  _ = designer.patch(
-    "/tables",
-    `{"prices":{"heal":2,"stun":4},"strengths":{"heal":2,"stun":1},`
-      + `"frames":{"golem":{"allowance":6,"attack":2,"health":20,"charges":1},`
-      + `"wisp":{"allowance":14,"attack":1,"health":7,"charges":3}}}`,
-  )
-  run_night(designer)
+  (owner, spare, designer) = (sign_up(name), log_in(name), log_in("dee"))
 
-  // Opponents see each other's cards, so keep this deck out of the next player's night.
-  _ = owner.put("/deck", `{"cards":[]}`)
+  // Opponents see each other's cards, so each player duels alone, with a wisp. The deck that they
+  // keep is of scouts, which sit out the next player's night.
+  build_deck(owner, [card_json(name, "wisp", "hurt", "itself", ["heal"])])
+  set_scout_allowance(designer, 0)
+  run_night(designer)
+  set_scout_allowance(designer, 11)
+  build_deck(owner, [
+    card_json("{name} left", "scout", "falls", "opposite", ["strike"]),
+    card_json("{name} right", "scout", "attacks", "neighbor", ["shield"]),
+  ])
+
   Customer {
     people: [owner],
     leavers: [(spare, spare.new_request("POST", "/logout", ""))],
