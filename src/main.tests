@@ -4,7 +4,7 @@ import tasks
 import server/access_test { Customer }
 import server/request_search
 import server/scenarios {
-  TestClient, anonymous, as_user, becomes_true, day, kill, power_loss, start, wait,
+  TestClient, anonymous, as_user, becomes_true, day, kill, power_loss, set_disk_fault, start, wait,
 }
 import server/scenarios_disk { disk_store_rows }
 import server/two_worlds
@@ -274,6 +274,36 @@ test "whatever fails during a night, each deck duels exactly twice and prices mo
     }
 
     expect anonymous().get("/tables").int_at("effects.1.surcharge") == 1
+  })
+}
+
+// A step holds ten duels, so with more decks than that there's a save in the middle of the ring.
+test "a night that's cut off between duels goes on where it was" with scenarios {
+  with_server(() => {
+    (players, dee) = (List.filled_by(12, i => sign_up("player{i}")), log_in("dee"))
+    for player in players { build_deck(player, [medic()]) }
+    set_disk_fault(:slow(1s))
+    expect dee.post("/nights", "").status() == 202
+    expect becomes_true(1m, () => anonymous().get("/nights/1").int_at("duels") > 0)
+    expect anonymous().get("/nights/1").int_at("duels") == 10
+    if each(false, true) { power_loss() } else { kill() }
+    set_disk_fault(:ok)
+
+    // Midnight passes meanwhile, and the next night has to wait for this one.
+    wait(day)
+    start([])
+    wait_for_night(2)
+    expect anonymous().get("/nights").int_at("nights.size") == 2
+    expect anonymous().get("/nights/1").int_at("duels") == 12
+
+    // After the first night's rises a medic no longer fits, so the second has no duels.
+    for player in players {
+      duels = player.get("/duels")
+      expect duels.int_at("duels.size") == 2
+      expect duels.text_at("duels.0.side") != duels.text_at("duels.1.side")
+      prizes = duels.int_at("duels.0.prizes.size") + duels.int_at("duels.1.prizes.size")
+      expect prizes >= 2 and fragments_owned(player) == kit_size + prizes
+    }
   })
 }
 

@@ -1,5 +1,5 @@
 // Tries the built server at its largest: a full workshop, the longest kind of duel, a full page of
-// those, and a night for a crowd that's cut short by a kill.
+// those, a night of nothing else, and a night for a crowd that's cut short by a kill.
 import exec
 import json { Json }
 import settings
@@ -13,6 +13,7 @@ data Deck is Json { cards: List<Text> }
 
 const password = "a long password"
 const crowd = 60
+const rivals = 10  // As many duels as a night holds in one step.
 
 // Starts the server, and waits until it says that it's ready.
 fn start() -> exec.Child {
@@ -107,23 +108,29 @@ const storm = Card {
   effects: ["shield", "strike", "heal"],
 }
 
+const kinds: List<Text> = ["trigger", "target", "effect"]
+
+fn can_forge_storms(player: web.Client) -> Bool {
+  all_spares = kinds.flat_map(kind => spares(player, kind))
+  parts = storm.effects + [storm.trigger, storm.target]
+  parts.all(part => all_spares.count(name => name == part) >= 5)
+}
+
 fn can_fill_workshop(player: web.Client) -> Bool {
-  kinds = [spares(player, "trigger"), spares(player, "target"), spares(player, "effect")]
-  all_spares = kinds.flat_map(names => copy names)
-  kinds.all(names => names.size >= 70)
-    and (storm.effects + [storm.trigger, storm.target]).all(
-      part => all_spares.count(name => name == part) >= 5
-    )
+  kinds.all(kind => spares(player, kind).size >= 70) and can_forge_storms(player)
+}
+
+fn enter_storms(player: web.Client) {
+  set_deck(player, List.filled_by(5, _ => forge(player, storm)))
 }
 
 // A player who is alone duels their own deck, so prices stay put while they collect fragments.
 fn try_largest_player(designer: web.Client) {
   ann = enter("/join", "ann")
-  _ = send(designer, "PATCH", "/tables", endless_tables)
   _ = enter_medic(ann)
   while not can_fill_workshop(ann) { run_night(designer) }
 
-  set_deck(ann, List.filled_by(5, _ => forge(ann, storm)))
+  enter_storms(ann)
   (triggers, targets, effects) =
     (spares(ann, "trigger"), spares(ann, "target"), spares(ann, "effect"))
   for i in 0..54 {
@@ -145,9 +152,32 @@ fn try_largest_player(designer: web.Client) {
   if saved.body != replayed.body { panic("the replay differs") }
 }
 
+// A step that passed the store's limits on time or size would fail for good, and so would the
+// night.
+fn try_longest_step(designer: web.Client) {
+  players = List.filled_by(rivals, i => enter("/join", "rival{i}"))
+  for player in players { _ = enter_medic(player) }
+  for player in players {
+    while not can_forge_storms(player) { run_night(designer) }
+  }
+
+  for player in players { enter_storms(player) }
+  if wait_for_night(designer, begin_night(designer)) != rivals { panic("a storm stayed home") }
+  for player in players {
+    id = player.get("/duels?limit=1").json().at("duels").item(0).at("id").text()
+    lines = player.get("/duels/{id}").json().at("log").items().count()
+    if lines < 12_000 { panic("the duel wasn't a long one") }
+    set_deck(player, [])
+  }
+
+  for _ in 0..2 { run_night(designer) }  // The last rises wear off.
+}
+
 fn main() {
   var server = start()
   designer = enter("/login", "dee")
+  _ = send(designer, "PATCH", "/tables", endless_tables)
+  try_longest_step(designer)
   try_largest_player(designer)
 
   players = List.filled_by(crowd, i => enter("/join", "player{i}"))
