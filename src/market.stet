@@ -57,7 +57,7 @@ pub fn Usage.demand(self, fragment: Fragment) -> Demand {
   claim (result is :quiet) == not @is_above(100, fragment)
 
   rivals = all_fragments.filter(other => other.kind() == fragment.kind())
-  prove rivals == same_kind(fragment) by { cases fragment }
+  prove rivals == same_kind(fragment)
   total = rivals.sum(rival => @copies_of(rival))
   total_if_all_were_as_used = @copies_of(fragment) * rivals.size
   if 2 * total_if_all_were_as_used > 3 * total and @decks_with(fragment) >= 2 {
