@@ -27,6 +27,7 @@ pub spec fn shows(view: CardView, card: Card, tables: Tables) -> Bool {
     and view.trigger == card.trigger
     and view.target == card.target
     and view.effects == card.effects
+    and view.parts.map(part => part.price) == card.parts().map(part => tables.price(part))
     and view.cost == card.cost(tables)
     and view.fits == is_within_allowance(card, tables)
 }

@@ -105,6 +105,7 @@ fn view(id: Str, past: PastDuel, battle: Battle, player: Str, accounts: Members)
   claim if succeeds {
     result.host.shows(past.duel.host, past.duel.tables)
       and result.guest.shows(past.duel.guest, past.duel.tables)
+      and result.first_to_move == battle.lead
       and result.log.size == battle.log.size
   }
 

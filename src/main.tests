@@ -124,6 +124,28 @@ test "a card is forged, priced, kept through a crash and dismantled" with scenar
   })
 }
 
+test "a card is shown with today's prices, strengths and frame" with scenarios {
+  with_server(() => {
+    (ann, bo, dee) = (sign_up("ann"), sign_up("bo"), log_in("dee"))
+    for player in [ann, bo] { build_deck(player, [thorn()]) }
+    run_night(dee)
+    changes = `{"prices":{"culprit":0},"strengths":{"strike":7},`
+      + `"frames":{"knight":{"allowance":9,"attack":4,"health":5,"charges":3}}}`
+
+    expect dee.patch("/tables", changes).status() == 200
+    cards = ann.get("/cards")
+    expect cards.json_at("cards.0")
+      == `{"id":"`
+        + cards.text_at("cards.0.id")
+        + `","name":"Thorn",`
+        + `"text":"Whenever this is hurt, strike the culprit for 7.","frame":"knight",`
+        + `"allowance":9,"attack":4,"health":5,"charges":3,`
+        + `"trigger":"hurt","target":"culprit","effects":["strike"],`
+        + `"parts":[{"name":"hurt","price":4},{"name":"culprit","price":1},`
+        + `{"name":"strike","price":4}],"cost":9,"fits":true}`
+  })
+}
+
 test "a refused card is told why, and isn't saved" with scenarios {
   with_server(() => {
     ann = sign_up("ann")
@@ -161,6 +183,23 @@ test "a deck takes only the player's own cards, and can be emptied" with scenari
   })
 }
 
+test "a deck is shown in its order, and is judged at today's prices" with scenarios {
+  with_server(() => {
+    (ann, dee) = (sign_up("ann"), log_in("dee"))
+    forged = [medic(), thorn()].map(card => ann.post("/cards", card))
+    deck = json.object().put("cards", forged.reversed().map(card => card.text_at("id"))).finish()
+
+    expect dee.patch("/tables", `{"prices":{"strike":5}}`).status() == 200
+    refused = ann.put("/deck", deck)
+    expect refused.status() == 422 and refused.text_at("error") == "over_allowance"
+    expect ann.get("/deck").int_at("cards.size") == 0
+
+    expect dee.patch("/tables", `{"prices":{"strike":3}}`).status() == 200
+    expect ann.put("/deck", deck).status() == 200
+    expect ann.get("/deck").json_at("cards") == "[{forged[1].body},{forged[0].body}]"
+  })
+}
+
 test "decks duel each midnight, and a server that was down catches up with one night"
     with scenarios {
   with_server(() => {
@@ -195,9 +234,24 @@ test "both players see a duel, newest first, and nobody else does" with scenario
 
     path = "/duels/{page.text_at("duels.0.id")}"
     expect ann.get(path).text_at("outcome") == "won" and bo.get(path).text_at("outcome") == "lost"
+    expect ann.get(path).text_at("first_to_move") == bo.get(path).text_at("side")
     expect ann.get(path).json_at("log") == bo.get(path).json_at("log")
     expect cy.get(path).status() == 404 and cy.get("{path}/replay").status() == 404
     expect cy.get("/duels").int_at("duels.size") == 0
+  })
+}
+
+test "a deck that draws with itself finds both sides' prizes" with scenarios {
+  with_server(() => {
+    (ann, dee) = (sign_up("ann"), log_in("dee"))
+    build_deck(ann, [medic()])
+    peaceful = `{"frames":{"golem":{"allowance":6,"attack":0,"health":20,"charges":1}}}`
+    expect dee.patch("/tables", peaceful).status() == 200
+    run_night(dee)
+
+    duels = ann.get("/duels")
+    expect duels.int_at("duels.size") == 1 and duels.text_at("duels.0.outcome") == "drew"
+    expect duels.int_at("duels.0.prizes.size") == 2 and fragments_owned(ann) == kit_size + 2
   })
 }
 
