@@ -52,7 +52,7 @@ Duels
 - Damage that a shield takes, and healing at full health, trigger nothing.
 - Shields, stuns and changes to attack add up, and last until they're used or the duel ends. A
   stunned card still reacts.
-- A replay that wouldn't match the saved log gets 500, and is logged. The saved log can still be read.
+- A replay that wouldn't match the saved log gets 500. The saved log can still be read.
 
 Accounts
 - Deleting an account removes its fragments, cards and deck. Its duels are kept, with the cards'

@@ -94,34 +94,56 @@ changing the tables between extra nights and seeing what drops out of the totals
 
 ## What's proved, and what's tested
 
-Proved:
-- A workshop forges a card exactly when it fits its frame, the fragments are spare and there's room.
-  It sets a deck exactly when each card is the player's own, comes once and fits. A duel fields
-  exactly those cards of a deck that fit, in order, and benches the rest.
-- No route or job saves a new card that doesn't fit that day's tables. A night keeps the tables that
-  it began with, and its duels have those. Looking up a price is only tested.
-- Every chain of reactions ends, and every duel ends with a result and never with a panic, whatever
-  the cards and tables.
-- A new duel keeps the tables that it was given, and its replay gives the same log and winner. No
-  route or job changes or removes a saved duel. Reading it back from disk and showing it are only
-  tested, and so is that a later release plays it the same way.
-- A player's cards never use more of a fragment than they own, and no route or job lowers a count
-  in their workshop. That the workshop lasts as long as their account is checked on every write.
-- No route or job changes a player's cards or deck unless it acts for that player. A deck has only
-  their own cards, each once.
-- The step that moves prices raises exactly those that are overused, and lowers exactly those with a
-  rise to wear off and no more than average use. It moves none by more than 1, and leaves the
-  designer's numbers alone. No route or job moves a surcharge except as a night ends, and then only
-  what that night overused gets dearer. A deck's fragments are counted exactly. That a night counts
-  each deck once, without its benched cards, is only tested.
+The numbers are those of the rules in NOTES.md. The proofs take the store's word that it keeps rows
+as they were saved, and don't cover running out of memory or time.
 
-The rules about what routes and jobs may change are also checked on every write.
+1. **A card has to fit its frame.**
+   - Proved: a workshop forges a card exactly when it fits, the fragments are spare and there's
+     room. It sets a deck exactly when each card is the player's own, comes once and fits. No route
+     or job saves a new card that doesn't fit that day's tables. A duel fields exactly those cards
+     of a deck that fit, in order, and benches the rest.
+   - Only tested: looking up a price, and that `PUT /deck` passes in today's tables.
+2. **Chains and duels end.**
+   - Proved: every chain of reactions ends, and every duel ends with a result and never with a
+     panic, whatever the cards and tables.
+   - Only tested: what triggers, targets and effects do, and the order of reactions. There are
+     examples, an audit of generated logs, and a plain version of the rules that every generated
+     duel has to match line for line (src/plain_duel.tests).
+3. **A past duel replays as it was.**
+   - Proved: a night keeps the tables that it began with, and its duels have those. No route or job
+     changes or removes a saved duel. The release that fought a duel replays it with the same log
+     and winner. A duel's view has every card of both decks, fielded or benched, at the duel's own
+     prices.
+   - Checked on every call: a replay is only shown if it matches the saved log.
+   - Only tested: that a later release plays duels the same way, on 300 that the first release
+     fought (src/recorded/duels.txt). So are reading a duel back from disk, and the rest of its
+     view, such as the log's lines and the outcome.
+4. **Fragments aren't lost or used twice.**
+   - Proved: a player's cards never use more of a fragment than they own, and no route or job
+     lowers a count in their workshop.
+   - Checked on every write: a workshop isn't removed while its player has an account.
+5. **Each deck duels each night, once.**
+   - Only tested: that it gets its duels and prizes once, through crashes, power cuts and a full
+     disk, and that nothing around the duels stops a night.
+6. **A night raises only overused fragments.**
+   - Proved: the step that moves prices raises exactly those that are overused, as The game defines
+     it, and lowers exactly those with a rise to wear off and no more than average use. It moves
+     none by more than 1, and leaves the designer's numbers alone. No route or job moves a
+     surcharge except as a night ends, and then only what that night overused gets dearer. A deck's
+     fragments are counted exactly.
+   - Only tested: that a night counts each deck once, without its benched cards, and then takes
+     that step.
+7. **Cards and decks are their player's.**
+   - Proved: no route or job changes a player's cards or deck unless it acts for that player. A
+     deck has only their own cards, each once. The views of a player's fragments, cards and deck
+     don't depend on anyone else's workshop. A duel's view is given to its two players, and
+     refused to anyone else. A night's view has nothing of the decks but the totals that are listed
+     above.
+   - Only tested: that each route passes in the real caller and sends those views, that no other
+     reply or refusal gives a card away, and that only the designer changes the tables. How long a
+     reply takes isn't checked.
 
-Only tested:
-- What triggers, targets and effects do, and the order of reactions, by examples and by auditing the
-  logs of generated duels.
-- That each deck gets its duels and prizes once a night, through crashes, power cuts and a full disk.
-- That only a duel's two players see it, that nobody sees another's cards before then, and that only
-  the designer changes the tables.
-- The largest workshop, duels of 12,000 lines and a night for 61 decks, on the built server
-  (test/run.stet).
+The proved rules about what routes and jobs may change are also checked on every write.
+
+test/run.stet tries the built server at its largest: a full workshop, duels of 12,000 lines, a night
+of ten of those, and a night for 61 decks that's cut short by a kill.
