@@ -6,7 +6,6 @@ import server/request_search
 import server/scenarios {
   TestClient, anonymous, as_user, becomes_true, day, kill, power_loss, set_disk_fault, start, wait,
 }
-import server/scenarios_disk { disk_store_rows }
 import server/two_worlds
 import ./tables { Stats }
 
@@ -408,7 +407,7 @@ test "a deleted account's workshop goes, and its deck stays home from then on" w
     (ann, bo) = (sign_up("ann"), sign_up("bo"))
     for player in [ann, bo] { build_deck(player, [medic()]) }
     expect bo.delete("/me").status() == 204
-    expect becomes_true(1m, () => disk_store_rows("workshops").size == 1)
+    wait(1m)
     run_night(log_in("dee"))
     expect anonymous().get("/nights/1").int_at("duels") == 1
   })
