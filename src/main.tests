@@ -4,7 +4,8 @@ import tasks
 import server/access_test { Customer }
 import server/request_search
 import server/scenarios {
-  TestClient, anonymous, as_user, becomes_true, day, kill, power_loss, set_disk_fault, start, wait,
+  TestClient, anonymous, as_user, becomes_true, day, kill, move_clock, power_loss, set_disk_fault,
+  start, wait,
 }
 import server/two_worlds
 import ./tables { Stats }
@@ -357,6 +358,21 @@ test "a night that's cut off between duels goes on where it was" with scenarios 
       prizes = duels.int_at("duels.0.prizes.size") + duels.int_at("duels.1.prizes.size")
       expect prizes >= 2 and fragments_owned(player) == kit_size + prizes
     }
+  })
+}
+
+test "a night that began while the clock was fast goes on when that's put right" with scenarios {
+  with_server(() => {
+    (ann, dee) = (sign_up("ann"), log_in("dee"))
+    build_deck(ann, [medic()])
+    set_disk_fault(:slow(1s))
+    expect dee.post("/nights", "").status() == 202
+    move_clock(day * -3)
+    set_disk_fault(:ok)
+
+    wait_for_night(1)
+    run_night(dee)
+    expect ann.get("/duels").int_at("duels.size") == 2
   })
 }
 
