@@ -376,6 +376,31 @@ test "a night that began while the clock was fast goes on when that's put right"
   })
 }
 
+type ClockMove = Int where -100_000 <= it <= 100_000  // In hours.
+type StepsDone = Int where 0 <= it <= 2
+
+test "however the clock moves during a night, the night ends, with each deck's duels" (
+  hours: ClockMove,
+  steps: StepsDone,
+  restarts: Bool,
+) with scenarios {
+  with_server(() => {
+    for name in ["ann", "bo"] { build_deck(sign_up(name), [medic()]) }
+    dee = log_in("dee")
+    set_disk_fault(:slow(1s))
+    expect dee.post("/nights", "").status() == 202
+    wait(1s * steps)
+    expect anonymous().get("/nights/1").json_at("is_over") == "false"
+
+    if restarts { kill() }
+    move_clock(1h * hours)
+    set_disk_fault(:ok)
+    if restarts { start([]) }
+    wait_for_night(1)
+    expect anonymous().get("/nights/1").int_at("duels") == 2
+  })
+}
+
 test "a deck that's changed as the night begins duels wholly old or wholly new" with scenarios {
   with_server(() => {
     (ann, bo, dee) = (sign_up("ann"), sign_up("bo"), log_in("dee"))
