@@ -26,7 +26,13 @@ pub data Night {
 pub data NightIndexes { due: store.Due }
 
 pub NightIndexes is store.Indexes<Int, Night> {
-  fn add_keys(edit self, _number: Int, night: Night) { @due.add(night.due) }
+  fn add_keys(edit self, _number: Int, night: Night) {
+    @due.add(night.due)
+
+    // It's also due at a time long past, so a clock that's set back can't put it off. That alone
+    // would begin each night late, since the job only looks back about once a second.
+    @due.add(night.due.map(due => Moment.epoch() + (due - night.began_at)))
+  }
 }
 
 pub data Prize { side: Side, fragment: Fragment }
