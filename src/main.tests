@@ -454,6 +454,18 @@ test "a deleted account's workshop goes, and its deck stays home from then on" w
   })
 }
 
+// Workshops are removed in the background, one at a time, so a night can get to them first.
+test "a night that begins just after players have left has none of their decks" with scenarios {
+  with_server(() => {
+    (players, dee) = (List.filled_by(8, i => sign_up("player{i}")), log_in("dee"))
+    for player in players { build_deck(player, [medic()]) }
+    set_disk_fault(:slow(1s))
+    expect tasks.map(players, player => player.delete("/me").status()).all(status => status == 204)
+    run_night(dee)
+    expect anonymous().get("/nights/1").int_at("duels") == 0
+  })
+}
+
 test "an old session needs the password to delete the account" with scenarios {
   with_server(() => {
     ann = sign_up("ann")
