@@ -83,7 +83,7 @@ pub State is saved_state.Stored {
 
   fn rules(before: State, after: State, edit tx: Tx) {
     // A new table won't compile until it's listed here.
-    State { tables, workshops, nights, entries: _, duels } = after
+    State { tables, workshops, nights, entries, duels } = after
 
     only_own = workshops.all_changes(before.workshops, (player, earlier, later) => {
       player == tx.user_id
@@ -121,6 +121,15 @@ pub State is saved_state.Stored {
 
     kept_new_cards_fit = tx.keeps_rule("a new card fits its frame today", new_cards_fit)
     proved require kept_new_cards_fit
+
+    only_members_enter = entries.all_changes(before.entries, (_, _, later) => {
+      entry = later else return true
+      tx.members.get(entry.player) is not none
+    })
+
+    kept_only_members_enter =
+      tx.keeps_rule("a deck is only entered for a player with an account", only_members_enter)
+    proved require kept_only_members_enter
 
     nights_keep_tables = nights.all_changes(before.nights, (_, earlier, later) => {
       night = later else return false

@@ -79,6 +79,20 @@ test "a new card has to fit today, and an old one needn't" {
   })
 }
 
+test "a deck is only entered for a player with an account" {
+  var tx = saved_state.fake_tx("", Moment.epoch())
+  ann = members.add_account(edit tx, "ann", members.no_password(), database).id
+  player = each(ann, "gone")
+  before = with_players([player])
+  var after = copy before
+  after.entries.insert((0, player), Entry { player, deck: [] })
+  saved_state.run_rules(before, after, edit tx)
+  expect (tx.broken_rule is none) == (player == ann)
+
+  // One that was entered in time can still duel.
+  expect is_allowed(after, "", state => state.entries.remove((0, player)))
+}
+
 fn new_night(tables: Tables) -> Night { Night { began_at: Moment.epoch(), tables, due: none } }
 
 fn with_two_nights() -> State {
