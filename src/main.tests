@@ -4,8 +4,8 @@ import tasks
 import server/access_test { Customer }
 import server/request_search
 import server/scenarios {
-  TestClient, anonymous, as_user, becomes_true, day, kill, move_clock, power_loss, set_disk_fault,
-  start, wait,
+  TestClient, anonymous, as_user, becomes_true, count_files_containing, day, kill, move_clock,
+  power_loss, set_disk_fault, start, wait,
 }
 import server/two_worlds
 import ./tables { Stats }
@@ -443,7 +443,7 @@ test "players wake to raised prices, and to a card that no longer fits" with sce
   })
 }
 
-test "a deleted account's workshop goes, and its deck stays home from then on" with scenarios {
+test "a deleted account's deck stays home from then on" with scenarios {
   with_server(() => {
     (ann, bo) = (sign_up("ann"), sign_up("bo"))
     for player in [ann, bo] { build_deck(player, [medic()]) }
@@ -451,6 +451,17 @@ test "a deleted account's workshop goes, and its deck stays home from then on" w
     wait(1m)
     run_night(log_in("dee"))
     expect anonymous().get("/nights/1").int_at("duels") == 1
+  })
+}
+
+test "a deleted account's cards are erased from the disk" with scenarios {
+  with_server(() => {
+    ann = sign_up("ann")
+    build_deck(ann, [medic("Quixotic")])
+    expect count_files_containing("Quixotic") > 0
+    expect ann.delete("/me").status() == 204
+    wait(day + 1h)
+    expect count_files_containing("Quixotic") == 0
   })
 }
 

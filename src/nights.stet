@@ -29,7 +29,7 @@ pub fn begin(edit state: State, now: Moment) -> Int {
 pub fn advance(edit state: State, edit tx: Tx, number: Int) {
   var night = state.nights.get(number) else panic("a night that's due is there")
   match copy night.phase {
-    :gathering(last_player) => gather(edit state, edit night, last_player)
+    :gathering(last_player) => gather(edit state, tx, edit night, last_player)
     :dueling(first) => hold_duels(edit state, edit tx, number, edit night, first)
     :over => panic("a night that's over isn't due")
   }
@@ -39,9 +39,12 @@ pub fn advance(edit state: State, edit tx: Tx, number: Int) {
 }
 
 // Enters a copy of each deck that has a card to field, so later edits wait for the next night.
-fn gather(edit state: State, edit night: Night, last_player: Str) {
+fn gather(edit state: State, tx: Tx, edit night: Night, last_player: Str) {
   batch = state.workshops.all().after(last_player).limit(workshops_per_step).to_list()
   for (player, workshop) in batch {
+    // The workshop of a player who has left is removed a little after their account.
+    if tx.members.get(player) is none { continue }
+
     deck = workshop.deck()
     if deck.any(card => card.fits(night.tables)) {
       state.entries.insert((Random.below(1 << 60), player), Entry { player, deck })

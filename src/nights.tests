@@ -1,108 +1,120 @@
+import server/members
 import server/saved_state
 import ./card { Card }
+import ./fragments { Effect }
 import ./sample_cards { sample }
+import ./state { database }
 import ./tables { Tables }
 import ./workshop { Workshop }
 
 const medic = sample(:golem, :ally_falls, :neighbor, [:heal])
 const thorn = sample(:knight, :hurt, :culprit, [:strike])
 
-fn enter(edit state: State, player: Str, card: Card) {
+// The players' accounts are in `tx`.
+data Game { state: State, tx: Tx }
+
+fn Game.new() -> Game {
+  Game { state: State {}, tx: saved_state.fake_tx("", Moment.epoch()) }
+}
+
+// Adds a player who has this deck, and returns their id.
+fn Game.join(edit self, name: Str, deck: [Card]) -> ignorable Text {
+  player = members.add_account(edit @tx, name, members.no_password(), database).id
   var workshop = Workshop()
-  workshop.forge("a", card, state.tables)
-  workshop.set_deck(["a"], state.tables)
-  state.workshops.put(player, workshop)
+  for slot, card in deck { workshop.forge("{slot}", card, @state.tables) }
+  workshop.set_deck(workshop.cards.map(forged => forged.id), @state.tables)
+  @state.workshops.put(player, workshop)
+  player
 }
 
-fn play_out(edit state: State, number: Int) {
-  var tx = saved_state.fake_tx("", Moment.epoch())
-  while state.nights.get(number)?.phase is not some(:over) { advance(edit state, edit tx, number) }
+fn Game.begin_night(edit self) -> ignorable Int { begin(edit @state, Moment.epoch()) }
+
+fn Game.play_out(edit self, number: Int) {
+  while @state.nights.get(number)?.phase is not some(:over) {
+    advance(edit @state, edit @tx, number)
+  }
 }
 
-fn run_night(edit state: State) {
-  number = begin(edit state, Moment.epoch())
-  play_out(edit state, number)
+fn Game.run_night(edit self) {
+  number = @begin_night()
+  @play_out(number)
 }
 
-fn all_duels(state: State) -> List<Duel> { state.duels.all().values().map(past => past.duel) }
+fn Game.duels(self) -> List<Duel> { @state.duels.all().values().map(past => past.duel) }
+
+fn Game.price(self, effect: Effect) -> Int { @state.tables.price(:effect(effect)) }
 
 test "each deck hosts once and visits once, and meets itself only when it's alone" {
   players = each(0, 1, 2, 3, 10, 11, 200, 201, 450)
-  var state = State {}
-  for i in 0..players { enter(edit state, "player {i}", medic) }
-  run_night(edit state)
+  var game = Game()
+  for i in 0..players { game.join("player{i}", [medic]) }
+  game.run_night()
 
-  duels = all_duels(state)
-  expect duels.size == players and state.nights.get(1)?.duels == players
+  duels = game.duels()
+  expect duels.size == players and game.state.nights.get(1)?.duels == players
   expect Set.of(duels.map(duel => duel.host.player)).size == players
   expect Set.of(duels.map(duel => duel.guest.player)).size == players
   expect duels.all(duel => (duel.host.player == duel.guest.player) == (players == 1))
-  expect state.entries.size() == 0
+  expect game.state.entries.size() == 0
 }
 
-test "a player with no deck, or no card that fits, stays home" {
-  var state = State {}
-  enter(edit state, "ann", medic)
-  enter(edit state, "bo", thorn)
-  state.workshops.put("cy", Workshop())
-  state.tables.set_base_price(:effect(:strike), 9)
-  run_night(edit state)
-  expect all_duels(state).map(duel => (duel.host.player, duel.guest.player)) == [("ann", "ann")]
+test "a player with no deck, no card that fits or no account stays home" {
+  var game = Game()
+  ann = game.join("ann", [medic])
+  game.join("bo", [thorn])
+  game.join("cy", [])
+  game.state.workshops.put("gone", game.state.workshop_of(ann))
+  game.state.tables.set_base_price(:effect(:strike), 9)
+  game.run_night()
+  expect game.duels().map(duel => (duel.host.player, duel.guest.player)) == [(ann, ann)]
 }
 
 test "a night keeps the tables that it began with, and only one is under way at a time" {
-  var state = State {}
-  enter(edit state, "ann", thorn)
-  _ = begin(edit state, Moment.epoch())
-  expect begin(edit state, Moment.epoch()) fails error.Error { status: 409, .. }
+  var game = Game()
+  game.join("ann", [thorn])
+  game.begin_night()
+  expect game.begin_night() fails error.Error { status: 409, .. }
 
-  state.tables.set_base_price(:effect(:strike), 9)
-  play_out(edit state, 1)
-  expect all_duels(state)[0].tables == Tables() and all_duels(state)[0].host.fielded == [thorn]
+  game.state.tables.set_base_price(:effect(:strike), 9)
+  game.play_out(1)
+  expect game.duels()[0].tables == Tables() and game.duels()[0].host.fielded == [thorn]
 }
 
 test "a night's end moves today's prices, and keeps what the designer changed meanwhile" {
-  var state = State {}
-  for player in ["ann", "bo"] { enter(edit state, player, thorn) }
-  _ = begin(edit state, Moment.epoch())
-  state.tables.set_base_price(:effect(:strike), 9)
-  play_out(edit state, 1)
-  expect state.tables.price(:effect(:strike)) == 10 and state.tables.price(:effect(:heal)) == 2
+  var game = Game()
+  for name in ["ann", "bo"] { game.join(name, [thorn]) }
+  game.begin_night()
+  game.state.tables.set_base_price(:effect(:strike), 9)
+  game.play_out(1)
+  expect game.price(:strike) == 10 and game.price(:heal) == 2
 }
 
 test "benched cards don't count as use" {
-  var state = State {}
-  for player in ["ann", "bo"] {
-    var workshop = Workshop()
-    workshop.forge("a", medic, state.tables)
-    workshop.forge("b", thorn, state.tables)
-    workshop.set_deck(["a", "b"], state.tables)
-    state.workshops.put(player, workshop)
-  }
-
-  state.tables.set_base_price(:effect(:strike), 9)
-  run_night(edit state)
-  expect state.tables.price(:effect(:strike)) == 9 and state.tables.price(:effect(:heal)) == 3
+  var game = Game()
+  for name in ["ann", "bo"] { game.join(name, [medic, thorn]) }
+  game.state.tables.set_base_price(:effect(:strike), 9)
+  game.run_night()
+  expect game.price(:strike) == 9 and game.price(:heal) == 3
 }
 
-fn prizes_of(state: State, player: Str) -> Int {
-  all_fragments.sum(fragment => state.workshop_of(player).owned(fragment) - fragment.in_kit())
+fn Game.prizes_of(self, player: Str) -> Int {
+  all_fragments.sum(fragment => @state.workshop_of(player).owned(fragment) - fragment.in_kit())
 }
 
 test "a duel gives each side a fragment, and the winner two" {
-  var state = State {}
-  enter(edit state, "ann", thorn)
-  enter(edit state, "bo", medic)
-  run_night(edit state)
-  expect prizes_of(state, "ann") == 4 and prizes_of(state, "bo") == 2
+  var game = Game()
+  (ann, bo) = (game.join("ann", [thorn]), game.join("bo", [medic]))
+  game.run_night()
+  expect game.prizes_of(ann) == 4 and game.prizes_of(bo) == 2
 }
 
 test "a player who leaves during the night is still dueled, and isn't brought back by a prize" {
-  var state = State {}, tx = saved_state.fake_tx("bo", Moment.epoch())
-  for player in ["ann", "bo"] { enter(edit state, player, thorn) }
-  _ = begin(edit state, Moment.epoch())
-  advance(edit state, edit tx, 1)
-  state.remove_member(edit tx, "bo")
-  play_out(edit state, 1)
-  expect all_duels(state).size == 2 and state.workshops.all().keys() == ["ann"]
+  var game = Game()
+  (ann, bo) = (game.join("ann", [thorn]), game.join("bo", [thorn]))
+  game.begin_night()
+  advance(edit game.state, edit game.tx, 1)
+  var leaving = saved_state.fake_tx(bo, Moment.epoch())
+  game.state.remove_member(edit leaving, bo)
+  game.play_out(1)
+  expect game.duels().size == 2 and game.state.workshops.all().keys() == [ann]
 }
