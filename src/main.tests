@@ -172,6 +172,33 @@ test "when two requests want the last of a fragment, only one gets it" with scen
   })
 }
 
+fn with_key(player: TestClient, key: Int) -> TestClient {
+  player.with_header("idempotency-key", "key-{key}")
+}
+
+test "a player can have 1,000 replies a day saved for retries, and no more" with scenarios {
+  with_server(() => {
+    (ann, bo, no_deck) = (sign_up("ann"), sign_up("bo"), `{"cards":[]}`)
+
+    // That's enough to forge and dismantle a full workshop's cards eight times over.
+    for round in 0..500 {
+      id = with_key(ann, 2 * round).post("/cards", medic()).text_at("id")
+      expect with_key(ann, 2 * round + 1).delete("/cards/{id}").status() == 204
+    }
+
+    expect with_key(ann, 1000).put("/deck", no_deck).status() == 429
+
+    // Her retries and her writes without a key still work, and so do other players' keys.
+    expect with_key(ann, 0).post("/cards", medic()).status() == 201
+    expect ann.get("/cards").int_at("cards.size") == 0
+    expect ann.put("/deck", no_deck).status() == 200
+    expect with_key(bo, 1000).put("/deck", no_deck).status() == 200
+
+    wait(day + 1h)
+    expect with_key(ann, 1000).put("/deck", no_deck).status() == 200
+  })
+}
+
 test "a deck takes only the player's own cards, and can be emptied" with scenarios {
   with_server(() => {
     (ann, bo) = (sign_up("ann"), sign_up("bo"))
