@@ -57,3 +57,5 @@ Duels
 Accounts
 - Deleting an account removes its fragments, cards and deck. Its duels are kept, with the cards'
   names, and opponents see null for the player's name. A deck that's already entered still duels.
+- An account may use 1,000 `idempotency-key`s in a day, which is enough to rebuild a full workshop
+  eight times. A write with one more gets 429. Retries, and writes without a key, still work.

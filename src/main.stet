@@ -19,6 +19,9 @@ import ./workshop_routes
 
 const designer_role = 1
 
+// Each key keeps a reply of up to 3 KB on the disk for a day.
+const store_options = saved_state.Options { max_idempotency_keys_per_caller: 1_000 }
+
 fn add_routes(edit router: http.Router<Text>) {
   accounts.add_routes(edit router)
   table_routes.add_routes(edit router)
@@ -46,7 +49,7 @@ fn main() {
 
   // Check the settings first, since opening the data may upgrade it, and that can't be undone.
   http_config.validate(host)
-  with saved_state.Store = saved_state_disk.open(database) {
+  with saved_state.Store = saved_state_disk.open(database, store_options) {
     members.add_admin_from_env("DESIGNER_NAME", "DESIGNER_PASSWORD", database, designer_role)
     cores.each(config.core_count(port), _ => {
       http.serve(
