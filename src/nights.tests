@@ -69,6 +69,23 @@ test "a player with no deck, no card that fits or no account stays home" {
   expect game.duels().map(duel => (duel.host.player, duel.guest.player)) == [(ann, ann)]
 }
 
+test "a full deck duels with all of its cards, in order, as host and as guest" {
+  deck = [
+    medic,
+    thorn,
+    sample(:scout, :falls, :opposite, [:strike]),
+    sample(:wisp, :attacks, :itself, [:shield]),
+    sample(:wisp, :duel_begins, :itself, [:empower]),
+  ]
+
+  var game = Game()
+  ann = game.join("ann", deck)
+  game.join("bo", [medic])
+  game.run_night()
+  lineups = game.duels().flat_map(duel => [duel.host, duel.guest]).filter(it => it.player == ann)
+  expect lineups.size == 2 and lineups.all(lineup => lineup.fielded == deck)
+}
+
 test "a night keeps the tables that it began with, and only one is under way at a time" {
   var game = Game()
   game.join("ann", [thorn])

@@ -131,6 +131,15 @@ pub State is saved_state.Stored {
       tx.keeps_rule("a deck is only entered for a player with an account", only_members_enter)
     proved require kept_only_members_enter
 
+    entries_are_copies = entries.all_changes(before.entries, (_, earlier, later) => {
+      entry = later else return true
+      earlier is none and workshops.get(entry.player) is some(own) and entry.deck == own.deck()
+    })
+
+    kept_entries_are_copies =
+      tx.keeps_rule("a deck is entered as its player left it, and stays so", entries_are_copies)
+    proved require kept_entries_are_copies
+
     nights_keep_tables = nights.all_changes(before.nights, (_, earlier, later) => {
       night = later else return false
       night.tables == if earlier is some(was) { was.tables } else { before.tables }

@@ -2,6 +2,7 @@
 // would notice if a rule were weakened or removed.
 
 import server/members
+import ./card { Deck }
 import ./sample_cards { sample }
 import ./workshop { Refusal }
 
@@ -91,6 +92,28 @@ test "a deck is only entered for a player with an account" {
 
   // One that was entered in time can still duel.
   expect is_allowed(after, "", state => state.entries.remove((0, player)))
+}
+
+test "a deck is entered as its player left it, and stays so" {
+  var tx = saved_state.fake_tx("", Moment.epoch()), before = State {}, workshop = Workshop()
+  ann = members.add_account(edit tx, "ann", members.no_password(), database).id
+  medic = sample(:golem, :ally_falls, :neighbor, [:heal])
+  thorn = sample(:knight, :hurt, :culprit, [:strike])
+  workshop.forge("a", medic, Tables())
+  workshop.forge("b", thorn, Tables())
+  workshop.set_deck(["a", "b"], Tables())
+  before.workshops.put(ann, workshop)
+  was_entered = each(false, true)
+  if was_entered {
+    before.entries.insert((0, ann), Entry { player: ann, deck: [thorn] })
+  }
+
+  decks: List<Deck> = [[medic, thorn], [thorn, medic], [medic]]
+  deck = each(decks)
+  var after = copy before
+  after.entries.put((0, ann), Entry { player: ann, deck })
+  saved_state.run_rules(before, after, edit tx)
+  expect (tx.broken_rule is none) == (deck == [medic, thorn] and not was_entered)
 }
 
 fn new_night(tables: Tables) -> Night { Night { began_at: Moment.epoch(), tables, due: none } }
