@@ -112,6 +112,12 @@ pub fn next_tables(tables: Tables, usage: Usage) -> Tables {
 pub data PriceChange { fragment: Fragment, before: Int, after: Int }
 
 pub fn price_changes(before: Tables, after: Tables) -> List<PriceChange> {
+  claim every change in result {
+    change.before == before.price(change.fragment)
+      and change.after == after.price(change.fragment)
+      and change.before != change.after
+  }
+
   all_fragments
     .map(fragment => PriceChange {
       fragment,

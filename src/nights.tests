@@ -2,6 +2,7 @@ import server/members
 import server/saved_state
 import ./card { Card }
 import ./fragments { Effect }
+import ./market { PriceChange }
 import ./sample_cards { sample }
 import ./state { database }
 import ./tables { Tables }
@@ -104,6 +105,11 @@ test "a night's end moves today's prices, and keeps what the designer changed me
   game.state.tables.set_base_price(:effect(:strike), 9)
   game.play_out(1)
   expect game.price(:strike) == 10 and game.price(:heal) == 2
+  expect game.state.nights.get(1)?.price_changes == [
+    PriceChange { fragment: :trigger(:hurt), before: 3, after: 4 },
+    PriceChange { fragment: :target(:culprit), before: 1, after: 2 },
+    PriceChange { fragment: :effect(:strike), before: 9, after: 10 },
+  ]
 }
 
 test "benched cards don't count as use" {

@@ -176,6 +176,26 @@ pub State is saved_state.Stored {
     kept_rises_are_earned = tx.keeps_rule("a night only raises what it overused", rises_are_earned)
     proved require kept_rises_are_earned
 
+    // A night's view shows totals for just the fragments in this list.
+    lists_only_moves = nights.all_changes(before.nights, (_, earlier, later) => {
+      night = later else return true
+      if earlier is some(was) and night.price_changes == was.price_changes { return true }
+      night.price_changes.all(change => {
+        change.before == before.tables.price(change.fragment)
+          and change.after == tables.price(change.fragment)
+          and change.before != change.after
+      })
+    })
+
+    kept_lists_only_moves =
+      tx.keeps_rule("a night lists only the prices that it moved", lists_only_moves)
+    proved require kept_lists_only_moves
+
+    // Otherwise one could be opened again, and move prices a second time.
+    ended_are_fixed = nights.all_old_rows(before.nights, night => night.phase is not :over)
+    kept_ended_are_fixed = tx.keeps_rule("a night that's over is never changed", ended_are_fixed)
+    proved require kept_ended_are_fixed
+
     duels_are_fixed = duels.all_old_rows(before.duels, _ => false)
     kept_duels_are_fixed = tx.keeps_rule("a past duel is never changed or removed", duels_are_fixed)
     proved require kept_duels_are_fixed

@@ -158,6 +158,29 @@ test "a surcharge moves only as a night ends, and rises only for overuse" {
   expect not is_allowed(before, "", state => state = copy after)
 }
 
+test "a night lists only the prices that it moved" {
+  var before = with_two_nights()
+  before.tables.set_surcharge(:effect(:heal), 1)
+  (change, is_true): (PriceChange, Bool) = each(
+    (PriceChange { fragment: :effect(:heal), before: 3, after: 2 }, true),
+    (PriceChange { fragment: :effect(:heal), before: 4, after: 2 }, false),
+    (PriceChange { fragment: :effect(:heal), before: 3, after: 1 }, false),
+    (PriceChange { fragment: :effect(:stun), before: 4, after: 4 }, false),
+  )
+
+  var after = copy before
+  end_night(edit after)
+  after.tables.set_surcharge(:effect(:heal), 0)
+  _ = after.nights.update(2, night => night.price_changes = [change])
+  expect is_allowed(before, "", state => state = copy after) == is_true
+}
+
+test "a night that's over isn't opened again" {
+  var before = with_two_nights()
+  end_night(edit before)
+  expect not is_allowed(before, "", state => state.nights.put(2, new_night(Tables())))
+}
+
 fn past_duel(night: Int, tables: Tables = Tables()) -> PastDuel {
   entry = Entry { player: "ann", deck: [] }
   PastDuel { night, duel: Duel(tables, entry, entry), prizes: [] }
