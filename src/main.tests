@@ -246,6 +246,18 @@ test "decks duel each midnight, and a server that was down catches up with one n
   })
 }
 
+test "nights are listed newest first, a page at a time" with scenarios {
+  with_server(() => {
+    dee = log_in("dee")
+    for _ in 0..3 { run_night(dee) }
+    page = anonymous().get("/nights?limit=2")
+    expect page.int_at("nights.0.number") == 3 and page.int_at("nights.1.number") == 2
+    rest = anonymous().get("/nights?from={page.text_at("next")}")
+    expect rest.int_at("nights.size") == 1 and rest.int_at("nights.0.number") == 1
+    expect rest.json_at("next") == "null"
+  })
+}
+
 test "both players see a duel, newest first, and nobody else does" with scenarios {
   with_server(() => {
     (ann, bo, cy, dee) = (sign_up("ann"), sign_up("bo"), sign_up("cy"), log_in("dee"))
@@ -265,6 +277,30 @@ test "both players see a duel, newest first, and nobody else does" with scenario
     expect ann.get(path).json_at("log") == bo.get(path).json_at("log")
     expect cy.get(path).status() == 404 and cy.get("{path}/replay").status() == 404
     expect cy.get("/duels").int_at("duels.size") == 0
+  })
+}
+
+test "a player's duels name their opponent, and just the fragments that they found" with scenarios {
+  with_server(() => {
+    (ann, bo) = (sign_up("ann"), sign_up("bo"))
+    build_deck(ann, [thorn()])
+    build_deck(bo, [medic()])
+    kit = ann.get("/fragments")
+    run_night(log_in("dee"))
+
+    for (player, opponent) in [(ann, "bo"), (bo, "ann")] {
+      (duels, collection) = (player.get("/duels"), player.get("/fragments"))
+      var prizes = List<Text>()
+      for at in 0..2 {
+        expect duels.text_at("duels.{at}.opponent") == opponent
+        prizes.append(json.decode<List<Text>>(duels.json_at("duels.{at}.prizes")))
+      }
+
+      for at in 0..kit.int_at("fragments.size") {
+        (name, owned) = (kit.text_at("fragments.{at}.name"), "fragments.{at}.owned")
+        expect collection.int_at(owned) == kit.int_at(owned) + prizes.count(prize => prize == name)
+      }
+    }
   })
 }
 
@@ -467,6 +503,21 @@ test "players wake to raised prices, and to a card that no longer fits" with sce
 
     duel = ann.get("/duels/{ann.get("/duels").text_at("duels.0.id")}/replay")
     expect duel.int_at("host.cards.0.cost") == 7 and duel.int_at("tables.effects.0.price") == 3
+  })
+}
+
+test "the tables show a rise, which stays on top of the designer's next price" with scenarios {
+  with_server(() => {
+    (ann, bo, dee) = (sign_up("ann"), sign_up("bo"), log_in("dee"))
+    build_deck(ann, [thorn()])
+    build_deck(bo, [card_json("Twice", "wisp", "falls", "opposite", ["strike", "strike"])])
+    run_night(dee)
+    expect anonymous().get("/nights/1").json_at("price_changes")
+      == `[{"fragment":"strike","before":3,"after":4,"copies":3,"decks":2}]`
+
+    expect anonymous().get("/tables").int_at("effects.0.price") == 4
+    tables = dee.patch("/tables", `{"prices":{"strike":7}}`)
+    expect tables.int_at("effects.0.price") == 8 and tables.int_at("effects.0.surcharge") == 1
   })
 }
 

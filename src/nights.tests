@@ -131,6 +131,24 @@ test "a duel gives each side a fragment, and the winner two" {
   expect game.prizes_of(ann) == 4 and game.prizes_of(bo) == 2
 }
 
+test "over many nights, every deck meets every other, and every fragment is found" {
+  var game = Game()
+
+  // These share no fragment, so no price rises.
+  players = [
+    game.join("ann", [medic]),
+    game.join("bo", [thorn]),
+    game.join("cy", [sample(:scout, :falls, :opposite, [:weaken])]),
+    game.join("di", [sample(:wisp, :attacks, :itself, [:shield])]),
+  ]
+
+  for _ in 0..60 { game.run_night() }
+  expect Set.of(game.duels().map(duel => (duel.host.player, duel.guest.player))).size == 4 * 3
+  expect all_fragments.all(fragment => {
+    players.any(player => game.state.workshop_of(player).owned(fragment) > fragment.in_kit())
+  })
+}
+
 test "a player who leaves during the night is still dueled, and isn't brought back by a prize" {
   var game = Game()
   (ann, bo) = (game.join("ann", [thorn]), game.join("bo", [thorn]))
