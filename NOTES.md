@@ -6,10 +6,20 @@
   cards kept their old prices, a rise would only hurt newcomers.
 - **Do raised prices ever come down?** The spec only raises them. Here a rise wears off once the
   fragment is out of fashion, or in the end no card would fit any frame.
+- **May one player keep a rise from wearing off?** Here they can, as long as their use is above
+  average, which it is when the rise has benched everyone else. In a trial, one player kept ten
+  others' decks at home for 39 nights running. If a rise wore off whenever fewer than two players
+  fielded the fragment, those ten would duel every other night. A second account would defeat that.
+- **Should rises bench so many decks?** With the first tables, of 100 random starter decks that
+  nobody touched, only 27 to 44 dueled on any night from the tenth on. A cap on each surcharge, or
+  letting old cards keep their prices, would keep more of them playing.
 - **May a night's public totals give away part of a deck?** Rule 7 keeps cards secret, but prices
   have to move with use, and `GET /nights` shows the counts behind each move. With few decks, those
   tell anyone which fragments were fielded (README.md, What others can see). Here they're still shown.
-  An opponent also sees a deck's benched cards, which never fought.
+  An opponent also sees a deck's benched cards, which never fought. To hide a lone deck, its counts
+  would have to be left out, and one player couldn't keep a rise from wearing off.
+- **Should a deck duel for ever, for a player who never comes back?** Here it does, anyone may join,
+  and duels are kept for good. With the first tables that's about 1.5 KB a night for each deck.
 - **When is night?** Here it's midnight UTC, for everyone.
 
 ## What must always hold
@@ -57,5 +67,7 @@ Duels
 Accounts
 - Deleting an account removes its fragments, cards and deck. Its duels are kept, with the cards'
   names, and opponents see null for the player's name. A deck that's already entered still duels.
+- The designer can delete their own account too. The `DESIGNER_` settings then need a new name to
+  add another, and anyone may join under the old one.
 - An account may use 1,000 `idempotency-key`s in a day, which is enough to rebuild a full workshop
   eight times. A write with one more gets 429. Retries, and writes without a key, still work.

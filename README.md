@@ -123,8 +123,11 @@ as they were saved, and don't cover running out of memory or time.
      lowers a count in their workshop.
    - Checked on every write: a workshop isn't removed while its player has an account.
 5. **Each deck duels each night, once.**
-   - Only tested: that it gets its duels and prizes once, through crashes, power cuts and a full
-     disk, and that nothing around the duels stops a night.
+   - Proved: a deck is only entered for a player who has an account. It's entered as they left it,
+     and no route or job alters that copy. A night that's over is never changed.
+   - Only tested: that each deck is entered, that its duels use that copy, and that it gets its
+     duels and prizes once, through crashes, power cuts and a full disk. So is that nothing around
+     the duels stops a night, such as a clock that's set back.
 6. **A night raises only overused fragments.**
    - Proved: the step that moves prices raises exactly those that are overused, as The game defines
      it, and lowers exactly those with a rise to wear off and no more than average use. It moves
@@ -138,7 +141,7 @@ as they were saved, and don't cover running out of memory or time.
      deck has only their own cards, each once. The views of a player's fragments, cards and deck
      don't depend on anyone else's workshop. A duel's view is given to its two players, and
      refused to anyone else. A night's view has nothing of the decks but the totals that are listed
-     above.
+     above, and no route or job has it list a fragment whose price didn't move.
    - Only tested: that each route passes in the real caller and sends those views, that no other
      reply or refusal gives a card away, and that only the designer changes the tables. How long a
      reply takes isn't checked.
