@@ -4,8 +4,8 @@ import tasks
 import server/access_test { Customer }
 import server/request_search
 import server/scenarios {
-  TestClient, anonymous, as_user, becomes_true, count_files_containing, day, kill, move_clock,
-  power_loss, set_disk_fault, start, wait,
+  Reply, TestClient, anonymous, as_user, becomes_true, count_files_containing, day, kill,
+  move_clock, power_loss, set_disk_fault, start, wait,
 }
 import server/two_worlds
 import ./tables { Stats }
@@ -45,6 +45,9 @@ fn build_deck(player: TestClient, cards: [Text]) {
 
 fn thorn() -> Text { card_json("Thorn", "knight", "hurt", "culprit", ["strike"]) }
 
+// It still fits after two rises of each part.
+fn spite() -> Text { card_json("Spite", "wisp", "hurt", "culprit", ["strike"]) }
+
 const kit_size = 27
 
 fn fragments_owned(player: TestClient) -> Int {
@@ -58,8 +61,22 @@ fn wait_for_night(number: Int) {
   expect becomes_true(2m, () => anonymous().get("/nights/{number}").contains(`"is_over":true`))
 }
 
-fn run_night(designer: TestClient) {
-  wait_for_night(designer.post("/nights", "").int_at("number"))
+// Returns the night as anyone can read it.
+fn run_night(designer: TestClient) -> ignorable Reply {
+  number = designer.post("/nights", "").int_at("number")
+  wait_for_night(number)
+  anonymous().get("/nights/{number}")
+}
+
+// One field of each of the night's price changes, as in "3, 1, 3".
+fn changes_in(night: Reply, field: Str) -> Text {
+  List
+    .filled_by(night.int_at("price_changes.size"), i => night.json_at("price_changes.{i}.{field}"))
+    .join(", ")
+}
+
+fn moves_in(night: Reply) -> Text {
+  "{changes_in(night, "before")} to {changes_in(night, "after")}"
 }
 
 test "a new player has the starter kit" with scenarios {
@@ -503,6 +520,41 @@ test "players wake to raised prices, and to a card that no longer fits" with sce
 
     duel = ann.get("/duels/{ann.get("/duels").text_at("duels.0.id")}/replay")
     expect duel.int_at("host.cards.0.cost") == 7 and duel.int_at("tables.effects.0.price") == 3
+  })
+}
+
+test "a rise that benches all but one deck wears off, and the others duel again" with scenarios {
+  with_server(() => {
+    for (name, frame) in [("ann", "knight"), ("bob", "knight"), ("cat", "wisp")] {
+      build_deck(sign_up(name), [card_json("Rash", frame, "round_begins", "itself", ["strike"])])
+    }
+
+    dee = log_in("dee")
+    for _ in 0..2 {
+      crowded = run_night(dee)
+      expect crowded.int_at("duels") == 3 and moves_in(crowded) == "4, 1, 3 to 5, 2, 4"
+      expect changes_in(crowded, "copies") == "3, 3, 3"
+      expect changes_in(crowded, "decks") == "3, 3, 3"
+
+      lone = run_night(dee)
+      expect lone.int_at("duels") == 1 and moves_in(lone) == "5, 2, 4 to 4, 1, 3"
+    }
+  })
+}
+
+test "rises stop at 2 above the designer's price" with scenarios {
+  with_server(() => {
+    (ann, bob, dee) = (sign_up("ann"), sign_up("bob"), log_in("dee"))
+    for player in [ann, bob] { build_deck(player, [spite()]) }
+    expect moves_in(run_night(dee)) == "3, 1, 3 to 4, 2, 4"
+    expect moves_in(run_night(dee)) == "4, 2, 4 to 5, 3, 5"
+    for _ in 0..2 {
+      night = run_night(dee)
+      expect night.int_at("duels") == 2 and night.json_at("price_changes") == "[]"
+    }
+
+    deck = ann.get("/deck")
+    expect deck.int_at("cards.0.cost") == 13 and deck.json_at("cards.0.fits") == "true"
   })
 }
 

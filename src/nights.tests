@@ -5,7 +5,7 @@ import ./fragments { Effect }
 import ./market { PriceChange }
 import ./sample_cards { sample }
 import ./state { database }
-import ./tables { Tables }
+import ./tables { Stats, Tables }
 import ./workshop { Workshop }
 
 const medic = sample(:golem, :ally_falls, :neighbor, [:heal])
@@ -110,6 +110,21 @@ test "a night's end moves today's prices, and keeps what the designer changed me
     PriceChange { fragment: :target(:culprit), before: 1, after: 2 },
     PriceChange { fragment: :effect(:strike), before: 9, after: 10 },
   ]
+}
+
+test "surcharges that an earlier release left above 2 come down to 2, even while overused" {
+  var game = Game()
+  spite = sample(:wisp, :hurt, :culprit, [:strike])
+  for name in ["ann", "bob"] { game.join(name, [spite]) }
+  for part in spite.parts() { game.state.tables.set_surcharge(part, 3) }
+  game.state.tables.set_stats(:wisp, Stats { ..Tables().stats(:wisp), allowance: 20 })
+  for _ in 0..2 { game.run_night() }
+
+  [first, second] = game.state.nights.all().values() else panic("two nights were played")
+  expect first.duels == 2
+  expect first.price_changes.map(it => (it.before, it.after)) == [(6, 5), (4, 3), (6, 5)]
+  expect spite.parts().all(it => first.usage.copies_of(it) == 2 and first.usage.decks_with(it) == 2)
+  expect second.duels == 2 and second.price_changes.is_empty()
 }
 
 test "benched cards don't count as use" {
