@@ -176,6 +176,33 @@ pub State is saved_state.Stored {
     kept_rises_are_earned = tx.keeps_rule("a night only raises what it overused", rises_are_earned)
     proved require kept_rises_are_earned
 
+    rises_are_bounded = nights.all_changes(before.nights, (_, _, _) => {
+      all_fragments.all(fragment => {
+        (was, now) = (before.tables.price(fragment), tables.price(fragment))
+        -1 <= now - was <= 1 and (now <= was or now <= tables.base_price(fragment) + 2)
+      })
+    })
+
+    kept_rises_are_bounded = tx.keeps_rule(
+      "a night moves a price by at most 1, and raises none past 2 above the designer's",
+      rises_are_bounded,
+    )
+    proved require kept_rises_are_bounded
+
+    // Otherwise the one deck that a rise hadn't benched could keep all the others at home.
+    rises_wear_off = nights.all_changes(before.nights, (_, _, later) => {
+      night = later else return true
+      night.phase is not :over or all_fragments.all(fragment => {
+        was = before.tables.surcharge(fragment)
+        is_held = night.usage.decks_with(fragment) >= 2 and was <= 2
+        is_held or tables.surcharge(fragment) == max(was - 1, 0)
+      })
+    })
+
+    kept_rises_wear_off =
+      tx.keeps_rule("it takes two decks to hold a rise, and none holds above 2", rises_wear_off)
+    proved require kept_rises_wear_off
+
     // A night's view shows totals for just the fragments in this list.
     lists_only_moves = nights.all_changes(before.nights, (_, earlier, later) => {
       night = later else return true

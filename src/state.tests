@@ -135,15 +135,24 @@ test "a night begins with today's tables, and keeps them" {
 
 fn end_night(edit state: State) { _ = state.nights.update(2, night => night.phase = :over) }
 
-test "a surcharge moves only as a night ends, and rises only for overuse" {
-  var before = with_two_nights()
-  before.tables.set_surcharge(:effect(:heal), 1)
-  _ = before.nights.update(2, night => {
+// Two decks have dueled on night 2. They overused strike, and used heal as much as the average.
+fn with_strike_overused() -> State {
+  var state = with_two_nights()
+  _ = state.nights.update(2, night => {
     for _ in 0..2 {
-      night.usage.add([sample(:knight, :hurt, :culprit, [:strike])])
+      night.usage.add([
+        sample(:wisp, :hurt, :culprit, [:strike, :strike, :strike]),
+        sample(:wisp, :hurt, :culprit, [:strike, :strike, :heal]),
+      ])
     }
   })
 
+  state
+}
+
+test "a surcharge moves only as a night ends, and rises only for overuse" {
+  var before = with_strike_overused()
+  before.tables.set_surcharge(:effect(:heal), 1)
   (fragment, surcharge, is_fair): (Fragment, Size, Bool) =
     each((:effect(:strike), 1, true), (:effect(:heal), 0, true), (:effect(:heal), 2, false))
 
@@ -156,6 +165,34 @@ test "a surcharge moves only as a night ends, and rises only for overuse" {
   // A night that's already over doesn't end again.
   end_night(edit before)
   expect not is_allowed(before, "", state => state = copy after)
+}
+
+fn may_end_with(played: State, fragment: Fragment, was: Size, now: Size) -> Bool {
+  var before = copy played
+  before.tables.set_surcharge(fragment, was)
+  is_allowed(before, "", state => {
+    end_night(edit state)
+    state.tables.set_surcharge(fragment, now)
+  })
+}
+
+test "a surcharge moves by at most 1, and neither rises nor stays above 2" {
+  (was, now): (Size, Size) = (each(0..5), each(0..6))
+  fair = [(0, 0), (0, 1), (1, 0), (1, 1), (1, 2), (2, 1), (2, 2), (3, 2), (4, 3)]
+  expect may_end_with(with_strike_overused(), :effect(:strike), was, now) == fair.has((was, now))
+}
+
+test "it takes two decks to hold a rise" {
+  var before = with_two_nights()
+  decks = each(0..3)
+  _ = before.nights.update(2, night => {
+    for _ in 0..decks {
+      night.usage.add(List.filled(5, sample(:wisp, :hurt, :itself, [:strike])))
+    }
+  })
+
+  expect may_end_with(before, :effect(:strike), 1, 1) == (decks == 2)
+  expect may_end_with(before, :effect(:strike), 1, 0)
 }
 
 test "a night lists only the prices that it moved" {
