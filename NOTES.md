@@ -4,20 +4,11 @@
 - **What becomes of a card when a price rise takes it over its frame's allowance?** Here it stays
   in the deck, but sits out each night until it fits again, and the rest of the deck duels. If old
   cards kept their old prices, a rise would only hurt newcomers.
-- **Do raised prices ever come down?** The spec only raises them. Here a rise wears off once the
-  fragment is out of fashion, or in the end no card would fit any frame.
-- **May one player keep a rise from wearing off?** Here they can, as long as their use is above
-  average, which it is when the rise has benched everyone else. In a trial, one player kept ten
-  others' decks at home for 39 nights running. If a rise wore off whenever fewer than two players
-  fielded the fragment, those ten would duel every other night. A second account would defeat that.
-- **Should rises bench so many decks?** With the first tables, of 100 random starter decks that
-  nobody touched, only 27 to 44 dueled on any night from the tenth on. A cap on each surcharge, or
-  letting old cards keep their prices, would keep more of them playing.
 - **May a night's public totals give away part of a deck?** Rule 7 keeps cards secret, but prices
   have to move with use, and `GET /nights` shows the counts behind each move. With few decks, those
   tell anyone which fragments were fielded (README.md, What others can see). Here they're still shown.
   An opponent also sees a deck's benched cards, which never fought. To hide a lone deck, its counts
-  would have to be left out, and one player couldn't keep a rise from wearing off.
+  would have to be left out.
 - **Should a deck duel for ever, for a player who never comes back?** Here it does, anyone may join,
   and duels are kept for good. With the first tables that's about 1.5 KB a night for each deck.
 - **When is night?** Here it's midnight UTC, for everyone.
@@ -29,7 +20,8 @@
 3. A past duel always replays with the cards and prices that it had.
 4. I never lose a fragment, and nobody uses one in two cards at once.
 5. My deck gets its duels each night, and gets them once, even if the server stops halfway.
-6. A night raises only the prices of overused fragments.
+6. A night raises only overused fragments, never to more than 2 above the designer's price, and moves
+   no price by more than 1. One deck alone can't keep a rise from wearing off.
 7. Nobody else changes my cards or my deck, or sees them before they meet in a duel.
 
 ## Other rules

@@ -68,10 +68,19 @@ Each takes one of the card's charges, which come back when the next round begins
 keep setting each other off stop when one runs out.
 
 **Each night** the decks are drawn into a ring, and each duels both of its neighbors there. Both
-sides of a duel find a random fragment, and the winner finds two. Then a fragment gets 1 dearer if it
-was overused: fielded by at least two players, and more than one and a half times as often as the
-average trigger, target or effect, whichever it is. A rise wears off by 1 on each night that the
-fragment's use is no more than average. A card that no longer fits its frame sits out until it does.
+sides of a duel find a random fragment, and the winner finds two.
+
+**Prices** are the designer's, plus a surcharge. As a night ends, the first of these that applies
+moves each fragment's surcharge:
+- It falls by 1 if it's above 2, as it may be in an earlier release's data.
+- It falls by 1, but not below 0, if fewer than two decks fielded the fragment, or its use was no
+  more than average.
+- It rises by 1 if it's below 2 and the fragment was overused: fielded more than one and a half times
+  as often as the average trigger, target or effect, whichever it is.
+- Otherwise it stays.
+
+A card that no longer fits its frame sits out until it does. One deck can't hold a rise, but any two
+can, so a player with a second account can keep others' cards on the bench. That's accepted.
 
 NOTES.md has the finer points.
 
@@ -84,7 +93,8 @@ Anyone, signed in or not, can read these totals for each night:
 - How many duels it had, which is how many decks had a card that fit.
 - For each fragment whose price rose or fell, how many copies were fielded, and by how many decks.
   A rise takes two decks, but a fall can show the count of just one.
-- That a fragment with a surcharge was used more than average, if its price stayed put.
+- That a fragment with a surcharge was in two or more decks and used more than average, if its price
+  stayed put.
 
 The totals have no players, names, frames or benched cards, and don't say which fragments shared a
 card. But nothing blurs them, so on a night with few decks they can tell what was in one: if two
@@ -128,12 +138,12 @@ as they were saved, and don't cover running out of memory or time.
    - Only tested: that each deck is entered, that its duels use that copy, and that it gets its
      duels and prizes once, through crashes, power cuts and a full disk. So is that nothing around
      the duels stops a night, such as a clock that's set back.
-6. **A night raises only overused fragments.**
-   - Proved: the step that moves prices raises exactly those that are overused, as The game defines
-     it, and lowers exactly those with a rise to wear off and no more than average use. It moves
-     none by more than 1, and leaves the designer's numbers alone. No route or job moves a
-     surcharge except as a night ends, and then only what that night overused gets dearer. A deck's
-     fragments are counted exactly.
+6. **A night raises only overused fragments, and not far.**
+   - Proved: the step that moves prices follows the four rules under Prices exactly, and leaves the
+     designer's numbers alone. No route or job moves a surcharge except as a night ends. Then no
+     price moves by more than 1, and only what that night overused gets dearer, never to more than 2
+     above the designer's price. Every surcharge falls that's above 2, or that the night counted
+     fewer than two decks for. A deck's fragments are counted exactly.
    - Only tested: that a night counts each deck once, without its benched cards, and then takes
      that step.
 7. **Cards and decks are their player's.**

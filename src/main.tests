@@ -722,8 +722,7 @@ test "a night tells onlookers which fragments were fielded, and not in what card
   })
 }
 
-// This is what README.md warns of. If it stops being so, say that there.
-test "when one deck duels alone, falling and steady prices give its fragments away" with scenarios {
+test "when one deck duels alone, every rise wears off, and its counts are shown" with scenarios {
   with_server(() => {
     (ann, bo, dee) = (sign_up("ann"), sign_up("bo"), log_in("dee"))
     for player in [ann, bo] { build_deck(player, [medic()]) }
@@ -743,8 +742,7 @@ test "when one deck duels alone, falling and steady prices give its fragments aw
     expect night.int_at("duels") == 1
     expect night.json_at("price_changes")
       == `[{"fragment":"ally_falls","before":2,"after":1,"copies":0,"decks":0},`
+        + `{"fragment":"neighbor","before":2,"after":1,"copies":1,"decks":1},`
         + `{"fragment":"heal","before":3,"after":2,"copies":1,"decks":1}]`
-
-    expect anonymous().get("/tables").int_at("targets.1.surcharge") == 1
   })
 }

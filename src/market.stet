@@ -51,16 +51,18 @@ spec fn Usage.is_above(self, percent: Int, fragment: Fragment) -> Bool {
 }
 
 // A fragment's even share is what it would get if all those of its kind were used alike. It's
-// overused above one and a half times that, unless that's all one player's doing.
+// overused above one and a half times that. What only one player fields is quiet, however much.
 pub fn Usage.demand(self, fragment: Fragment) -> Demand {
   claim (result is :overused) == (@is_above(150, fragment) and @decks_with(fragment) >= 2)
-  claim (result is :quiet) == not @is_above(100, fragment)
+  claim (result is :quiet) == (not @is_above(100, fragment) or @decks_with(fragment) < 2)
+
+  if @decks_with(fragment) < 2 { return :quiet }
 
   rivals = all_fragments.filter(other => other.kind() == fragment.kind())
   prove rivals == same_kind(fragment)
   total = rivals.sum(rival => @copies_of(rival))
   total_if_all_were_as_used = @copies_of(fragment) * rivals.size
-  if 2 * total_if_all_were_as_used > 3 * total and @decks_with(fragment) >= 2 {
+  if 2 * total_if_all_were_as_used > 3 * total {
     :overused
   } else if total_if_all_were_as_used > total {
     :popular
@@ -69,22 +71,25 @@ pub fn Usage.demand(self, fragment: Fragment) -> Demand {
   }
 }
 
-// Between overused and quiet a price holds, so that it can settle.
+// Between overused and quiet a price holds, so that it can settle. Rises stop at 2, and only an
+// earlier release's data has more.
 table next_surcharge(demand: Demand, surcharge: Size) -> Size {
-  :overused | _ => surcharge + 1
-  :popular  | _ => surcharge
-  :quiet    | 0 => 0
-  :quiet    | _ => surcharge - 1
+  _         | 3..    => surcharge - 1
+  :quiet    | 1 or 2 => surcharge - 1
+  :overused | 0 or 1 => surcharge + 1
+  _         | _      => surcharge
 }
 
 pub fn next_tables(tables: Tables, usage: Usage) -> Tables {
   claim every fragment in all_fragments {
-    (result.price(fragment) > tables.price(fragment)) == (usage.demand(fragment) is :overused)
+    (result.price(fragment) > tables.price(fragment))
+      == (usage.demand(fragment) is :overused and tables.surcharge(fragment) < 2)
   }
 
   claim every fragment in all_fragments {
     (result.price(fragment) < tables.price(fragment))
-      == (usage.demand(fragment) is :quiet and tables.surcharge(fragment) > 0)
+      == (tables.surcharge(fragment) > 2
+        or (usage.demand(fragment) is :quiet and tables.surcharge(fragment) > 0))
   }
 
   // What the designer set is left alone.

@@ -13,6 +13,9 @@ fn strike_demand(effects: [Effect]) -> Demand { usage_of(effects).demand(:effect
 // There are six effects, so an even share is a sixth, and overuse begins above a quarter.
 expect strike_demand([]) == :quiet
 expect strike_demand([:strike, :heal, :heal, :heal, :heal, :heal]) == :quiet
+expect strike_demand([:strike]) == :quiet
+expect strike_demand(List.filled(2, Effect.strike) + List.filled(10, Effect.heal)) == :quiet
+expect strike_demand(List.filled(2, Effect.strike) + List.filled(9, Effect.heal)) == :popular
 expect strike_demand([:strike, :strike, :heal, :heal, :heal, :heal, :heal, :heal]) == :popular
 expect strike_demand([:strike, :strike, :heal, :heal, :heal, :heal, :heal]) == :overused
 
@@ -23,15 +26,16 @@ test "one player can't raise a price" {
   expect next_tables(Tables(), usage) == Tables()
 }
 
-test "a price climbs while it's overused, holds while it's popular, and then comes back" {
-  (craze, fashion) = (usage_of([:strike, :strike]), usage_of([:strike, :heal, :heal]))
+test "a price climbs by up to 2 while overused, holds while popular, and then comes back" {
+  craze = usage_of([:strike, :strike])
+  fashion = usage_of([:strike, :strike] + List.filled(6, Effect.heal))
   var tables = Tables(), prices = List<Int>()
-  for usage in [craze, craze, fashion, Usage {}, Usage {}, Usage {}] {
+  for usage in [craze, fashion, craze, craze, fashion, Usage {}, Usage {}, Usage {}] {
     tables = next_tables(tables, usage)
     prices.push(tables.price(:effect(:strike)))
   }
 
-  expect prices == [4, 5, 5, 4, 3, 3]
+  expect prices == [4, 4, 5, 5, 5, 4, 3, 3]
 }
 
 test "only fragments that several decks fielded get dearer" (decks: List<Deck>) {
