@@ -48,6 +48,10 @@ fn thorn() -> Text { card_json("Thorn", "knight", "hurt", "culprit", ["strike"])
 // It still fits after two rises of each part.
 fn spite() -> Text { card_json("Spite", "wisp", "hurt", "culprit", ["strike"]) }
 
+fn wall() -> Text {
+  card_json("Wall", "knight", "duel_begins", "itself", ["shield"])
+}
+
 const kit_size = 27
 
 fn fragments_owned(player: TestClient) -> Int {
@@ -383,6 +387,61 @@ test "a duel shows both decks with their benched cards, and goes on showing them
         expect duel.json_at("{other}.benched") == "[]"
         expect duel.text_at("first_to_move") == "host"
       }
+    }
+  })
+}
+
+// Each of the player's duels, as it was saved and as it's replayed.
+fn duels_and_replays(player: TestClient) -> List<Reply> {
+  duels = player.get("/duels")
+  List
+    .filled_by(duels.int_at("duels.size"), i => "/duels/{duels.text_at("duels.{i}.id")}")
+    .flat_map(path => [player.get(path), player.get("{path}/replay")])
+}
+
+// The sides of whoever is reading the duel, and of their opponent.
+fn sides_in(duel: Reply) -> (Text, Text) {
+  if duel.text_at("side") == "host" { ("host", "guest") } else { ("guest", "host") }
+}
+
+test "a player sees their own benched cards, and null for their opponent's" with scenarios {
+  with_server(() => {
+    (ann, bob, dee) = (sign_up("ann"), sign_up("bob"), log_in("dee"))
+    build_deck(ann, [thorn(), medic("Secret")])
+    build_deck(bob, [wall()])
+    expect dee.patch("/tables", `{"prices":{"heal":5}}`).status() == 200
+    run_night(dee)
+
+    (anns, bobs) = (duels_and_replays(ann), duels_and_replays(bob))
+    expect anns.size == 4 and bobs.size == 4
+    for duel in bobs {
+      (own, other) = sides_in(duel)
+      expect not duel.contains("Secret")
+      expect duel.text_at("{other}.cards.0.name") == "Thorn"
+      expect duel.json_at("{other}.benched") == "null"
+      expect duel.text_at("{own}.cards.0.name") == "Wall" and duel.json_at("{own}.benched") == "[]"
+    }
+
+    for duel in anns {
+      (own, other) = sides_in(duel)
+      expect duel.text_at("{own}.benched.0.name") == "Secret"
+      expect duel.json_at("{other}.benched") == "null"
+    }
+  })
+}
+
+test "a player who duels their own deck sees its benched cards on both sides" with scenarios {
+  with_server(() => {
+    (ann, _, dee) = (sign_up("ann"), sign_up("bob"), log_in("dee"))
+    build_deck(ann, [thorn(), medic("Secret")])
+    expect dee.patch("/tables", `{"prices":{"heal":5}}`).status() == 200
+    run_night(dee)
+
+    duels = duels_and_replays(ann)
+    expect duels.size == 2
+    for duel in duels {
+      expect duel.text_at("host.benched.0.name") == "Secret"
+      expect duel.text_at("guest.benched.0.name") == "Secret"
     }
   })
 }
