@@ -119,6 +119,36 @@ fn view(id: Str, past: PastDuel, battle: Battle, player: Str, accounts: Members)
   }
 }
 
+// All that a duel's view tells a player of someone else's deck is the cards that fought them.
+pub proof fn shows_only_what_fought(
+  id: Str,
+  a: PastDuel,
+  b: PastDuel,
+  battle: Battle,
+  player: Str,
+  accounts: Members,
+) {
+  require a.night == b.night and a.prizes == b.prizes and identical(a.duel.tables, b.duel.tables)
+  require looks_alike(a.duel.host, b.duel.host, player)
+  require looks_alike(a.duel.guest, b.duel.guest, player)
+
+  claim if view(id, a, battle, player, accounts) returns of_a {
+    if view(id, b, battle, player, accounts) returns of_b { of_a == of_b }
+  }
+
+  filter_same(
+    a.prizes,
+    prize => a.duel.lineup(prize.side).player == player,
+    prize => b.duel.lineup(prize.side).player == player,
+  )
+
+  log_view.names_only_what_fought(a.duel, b.duel, battle.log)
+}
+
+spec fn looks_alike(a: Lineup, b: Lineup, player: Str) -> Bool {
+  a.player == b.player and a.fielded == b.fielded and (a.player != player or a.benched == b.benched)
+}
+
 // With the log that was saved on the night.
 fn show(caller: SignedIn<Text>, request: Request, id: Str) -> DuelView {
   accounts = database.members()

@@ -75,3 +75,11 @@ fn describe(duel: Duel, line: Int, event: Event) -> Line {
 pub fn of(duel: Duel, log: [Event]) -> List<Line> {
   List.filled_by(log.size, line => describe(duel, line, log[line]))
 }
+
+pub proof fn names_only_what_fought(a: Duel, b: Duel, log: [Event]) {
+  require a.host.fielded == b.host.fielded and a.guest.fielded == b.guest.fielded
+
+  claim if of(a, log) returns of_a {
+    if of(b, log) returns of_b { of_a == of_b }
+  }
+}

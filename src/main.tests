@@ -746,6 +746,29 @@ test "a night doesn't tell even her opponent of the cards that Ann left out of h
   })
 }
 
+test "not even her opponent can tell that Ann's deck has a benched card" with scenarios {
+  two_worlds.run(with_server, worlds => {
+    (ann, bo, dee) = (sign_up("ann"), sign_up("bo"), log_in("dee"))
+    build_deck(bo, [wall()])
+    _ = worlds.secretly_either(
+      owner: ann,
+      outsiders: [bo, anonymous()],
+      () => {
+        build_deck(ann, [medic("Secret"), thorn()])
+        ann.get("/deck")
+      },
+      () => {
+        build_deck(ann, [thorn()])
+        ann.get("/deck")
+      },
+    )
+
+    expect dee.patch("/tables", `{"prices":{"heal":5}}`).status() == 200
+    run_night(dee)
+    expect duels_and_replays(bo).size == 4
+  })
+}
+
 test "a night tells onlookers which fragments were fielded, and not in what cards, or by whom"
     with scenarios {
   two_worlds.run(with_server, worlds => {
