@@ -7,8 +7,7 @@
 - **May a night's public totals give away part of a deck?** Rule 7 keeps cards secret, but prices
   have to move with use, and `GET /nights` shows the counts behind each move. With few decks, those
   tell anyone which fragments were fielded (README.md, What others can see). Here they're still shown.
-  An opponent also sees a deck's benched cards, which never fought. To hide a lone deck, its counts
-  would have to be left out.
+  To hide a lone deck, its counts would have to be left out.
 - **Should a deck duel for ever, for a player who never comes back?** Here it does, anyone may join,
   and duels are kept for good. With the first tables that's about 1.5 KB a night for each deck.
 - **When is night?** Here it's midnight UTC, for everyone.
@@ -22,7 +21,7 @@
 5. My deck gets its duels each night, and gets them once, even if the server stops halfway.
 6. A night raises only overused fragments, never to more than 2 above the designer's price, and moves
    no price by more than 1. One deck alone can't keep a rise from wearing off.
-7. Nobody else changes my cards or my deck, or sees them before they meet in a duel.
+7. Nobody else changes my cards or my deck, or is shown a card of mine that hasn't fought them.
 
 ## Other rules
 Nights

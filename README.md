@@ -46,7 +46,7 @@ designer's account, and are only needed once. In another shell:
 | `GET /nights`, `GET /nights/:number` | anyone | Each night's progress, and the prices that it moved |
 | `POST /nights` | designer | Begins an extra night now |
 | `GET /duels` | player | Your duels, with their outcomes and your prizes |
-| `GET /duels/:id` | its players | Both decks, that night's tables and the full log |
+| `GET /duels/:id` | its players | The cards that fought, your own benched ones, that night's tables and the full log |
 | `GET /duels/:id/replay` | its players | The same, fought again from the saved cards and tables |
 | `GET /healthz` | anyone | Whether the server is ready |
 
@@ -86,8 +86,9 @@ NOTES.md has the finer points.
 
 ## What others can see
 
-Your opponent in a duel sees your name and your whole deck for that night, with its benched cards.
-Nobody else is shown your collection, or the cards that you leave out of your deck.
+Your opponent in a duel sees your name and the cards that you fielded. For them, `benched` on your
+side is null, whether or not you had any. Nobody else is shown your collection, your benched cards or
+those that you leave out of your deck.
 
 Anyone, signed in or not, can read these totals for each night:
 - How many duels it had, which is how many decks had a card that fit.
@@ -122,8 +123,8 @@ as they were saved, and don't cover running out of memory or time.
 3. **A past duel replays as it was.**
    - Proved: a night keeps the tables that it began with, and its duels have those. No route or job
      changes or removes a saved duel. The release that fought a duel replays it with the same log
-     and winner. A duel's view has every card of both decks, fielded or benched, at the duel's own
-     prices.
+     and winner. A duel's view has every card that fought, and the reader's own benched cards, at
+     the duel's own prices.
    - Checked on every call: a replay is only shown if it matches the saved log.
    - Only tested: that a later release plays duels the same way, on 300 that the first release
      fought (src/recorded/duels.txt). So are reading a duel back from disk, and the rest of its
@@ -150,7 +151,7 @@ as they were saved, and don't cover running out of memory or time.
    - Proved: no route or job changes a player's cards or deck unless it acts for that player. A
      deck has only their own cards, each once. The views of a player's fragments, cards and deck
      don't depend on anyone else's workshop. A duel's view is given to its two players, and
-     refused to anyone else. A night's view has nothing of the decks but the totals that are listed
+     refused to anyone else. No part of it depends on the opponent's benched cards. A night's view has nothing of the decks but the totals that are listed
      above, and no route or job has it list a fragment whose price didn't move.
    - Only tested: that each route passes in the real caller and sends those views, that no other
      reply or refusal gives a card away, and that only the designer changes the tables. How long a

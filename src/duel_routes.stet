@@ -70,7 +70,9 @@ fn list(caller: SignedIn<Text>, request: Request, wanted: Wanted) -> DuelsView {
   })
 }
 
-data LineupView is Json { cards: List<CardView>, benched: List<CardView> }
+// `benched` is null unless the deck is the caller's, since those cards never fought.
+data LineupView { cards: List<CardView>, benched: List<CardView>? }
+LineupView is Json { writes_null = true }
 
 data DuelView is Json {
   summary: format.Flat<Summary>,
@@ -85,26 +87,33 @@ spec fn shows_all(views: [CardView], cards: Deck, tables: Tables) -> Bool {
   views.size == cards.size and every at, card in cards { card_view.shows(views[at], card, tables) }
 }
 
-spec fn LineupView.shows(self, lineup: Lineup, tables: Tables) -> Bool {
-  shows_all(@cards, lineup.fielded, tables) and shows_all(@benched, lineup.benched, tables)
+spec fn LineupView.shows(self, lineup: Lineup, tables: Tables, player: Str) -> Bool {
+  shows_all(@cards, lineup.fielded, tables) and match @benched {
+    some(benched) => lineup.player == player and shows_all(benched, lineup.benched, tables)
+    none => lineup.player != player
+  }
 }
 
-fn lineup_view(lineup: Lineup, tables: Tables) -> LineupView {
-  claim result.shows(lineup, tables)
+fn lineup_view(lineup: Lineup, tables: Tables, player: Str) -> LineupView {
+  claim result.shows(lineup, tables, player)
 
   LineupView {
     cards: lineup.fielded.map(card => card_view.of(card, tables)),
-    benched: lineup.benched.map(card => card_view.of(card, tables)),
+    benched: if lineup.player == player {
+      lineup.benched.map(card => card_view.of(card, tables))
+    } else {
+      none
+    },
   }
 }
 
 fn view(id: Str, past: PastDuel, battle: Battle, player: Str, accounts: Members) -> DuelView {
   claim succeeds == (player == past.duel.host.player or player == past.duel.guest.player)
 
-  // Every card of both decks is there, fielded or benched, at the duel's own prices.
+  // Every card that fought is there, with the player's own benched ones, at the duel's own prices.
   claim if succeeds {
-    result.host.shows(past.duel.host, past.duel.tables)
-      and result.guest.shows(past.duel.guest, past.duel.tables)
+    result.host.shows(past.duel.host, past.duel.tables, player)
+      and result.guest.shows(past.duel.guest, past.duel.tables, player)
       and result.first_to_move == battle.lead
       and result.log.size == battle.log.size
   }
@@ -112,8 +121,8 @@ fn view(id: Str, past: PastDuel, battle: Battle, player: Str, accounts: Members)
   DuelView {
     summary: format.Flat(summary(id, past, battle, player, accounts)),
     first_to_move: battle.lead,
-    host: lineup_view(past.duel.host, past.duel.tables),
-    guest: lineup_view(past.duel.guest, past.duel.tables),
+    host: lineup_view(past.duel.host, past.duel.tables, player),
+    guest: lineup_view(past.duel.guest, past.duel.tables, player),
     tables: table_routes.view(past.duel.tables),
     log: log_view.of(past.duel, battle.log),
   }

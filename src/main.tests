@@ -364,7 +364,7 @@ test "a duel replays as it was, after its cards, its prices and a player have go
   })
 }
 
-test "a duel shows both decks with their benched cards, and goes on showing them" with scenarios {
+test "a duel shows both decks and my benched cards, and goes on showing them" with scenarios {
   with_server(() => {
     (ann, bo, dee) = (sign_up("ann"), sign_up("bo"), log_in("dee"))
     build_deck(ann, [thorn(), medic("Ann's medic")])
@@ -377,14 +377,20 @@ test "a duel shows both decks with their benched cards, and goes on showing them
       summary = ann.get("/duels")
       (id, side) = (summary.text_at("duels.{at}.id"), summary.text_at("duels.{at}.side"))
       other = if side == "host" { "guest" } else { "host" }
-      for duel in [ann.get("/duels/{id}"), ann.get("/duels/{id}/replay"), bo.get("/duels/{id}")] {
-        expect duel.int_at("{side}.cards.size") == 1 and duel.int_at("{side}.benched.size") == 1
-        expect duel.text_at("{side}.cards.0.name") == "Ann's medic"
+      (anns, bos) = ([ann.get("/duels/{id}"), ann.get("/duels/{id}/replay")], bo.get("/duels/{id}"))
+      expect bos.json_at("{side}.benched") == "null" and bos.json_at("{other}.benched") == "[]"
+      for duel in anns {
+        expect duel.int_at("{side}.benched.size") == 1
         expect duel.text_at("{side}.benched.0.name") == "Thorn"
         expect duel.int_at("{side}.benched.0.cost") == 9
         expect duel.json_at("{side}.benched.0.fits") == "false"
+        expect duel.json_at("{other}.benched") == "null"
+      }
+
+      for duel in [anns[0], anns[1], bos] {
+        expect duel.int_at("{side}.cards.size") == 1
+        expect duel.text_at("{side}.cards.0.name") == "Ann's medic"
         expect duel.text_at("{other}.cards.0.name") == "Bo's medic"
-        expect duel.json_at("{other}.benched") == "[]"
         expect duel.text_at("first_to_move") == "host"
       }
     }
