@@ -603,6 +603,8 @@ test "a rise that benches all but one deck wears off, and the others duel again"
 
       lone = run_night(dee)
       expect lone.int_at("duels") == 1 and moves_in(lone) == "5, 2, 4 to 4, 1, 3"
+      expect changes_in(lone, "copies") == "null, null, null"
+      expect changes_in(lone, "decks") == "null, null, null"
     }
   })
 }
@@ -810,7 +812,7 @@ test "a night tells onlookers which fragments were fielded, and not in what card
   })
 }
 
-test "when one deck duels alone, every rise wears off, and its counts are shown" with scenarios {
+test "when one deck duels alone, every rise wears off, and no counts are shown" with scenarios {
   with_server(() => {
     (ann, bo, dee) = (sign_up("ann"), sign_up("bo"), log_in("dee"))
     for player in [ann, bo] { build_deck(player, [medic()]) }
@@ -829,8 +831,29 @@ test "when one deck duels alone, every rise wears off, and its counts are shown"
     night = anonymous().get("/nights/2")
     expect night.int_at("duels") == 1
     expect night.json_at("price_changes")
-      == `[{"fragment":"ally_falls","before":2,"after":1,"copies":0,"decks":0},`
-        + `{"fragment":"neighbor","before":2,"after":1,"copies":1,"decks":1},`
-        + `{"fragment":"heal","before":3,"after":2,"copies":1,"decks":1}]`
+      == `[{"fragment":"ally_falls","before":2,"after":1,"copies":null,"decks":null},`
+        + `{"fragment":"neighbor","before":2,"after":1,"copies":null,"decks":null},`
+        + `{"fragment":"heal","before":3,"after":2,"copies":null,"decks":null}]`
+  })
+}
+
+test "a lone deck's night reads the same whether or not it fields what had risen" with scenarios {
+  with_server(() => {
+    (ann, bob, dee) = (sign_up("ann"), sign_up("bob"), log_in("dee"))
+    first_tables = anonymous().get("/tables").body
+    for player in [ann, bob] { build_deck(player, [spite()]) }
+    run_night(dee)
+    build_deck(bob, [])
+    if each(false, true) { build_deck(ann, [wall()]) }
+
+    night = run_night(dee)
+    expect night.int_at("duels") == 1
+    expect night.json_at("price_changes")
+      == `[{"fragment":"hurt","before":4,"after":3,"copies":null,"decks":null},`
+        + `{"fragment":"culprit","before":2,"after":1,"copies":null,"decks":null},`
+        + `{"fragment":"strike","before":4,"after":3,"copies":null,"decks":null}]`
+
+    expect anonymous().get("/nights").json_at("nights.0") == night.body
+    expect anonymous().get("/tables").body == first_tables
   })
 }
