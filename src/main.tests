@@ -857,3 +857,26 @@ test "a lone deck's night reads the same whether or not it fields what had risen
     expect anonymous().get("/tables").body == first_tables
   })
 }
+
+test "when only one deck duels, nobody else can tell what was in it" with scenarios {
+  two_worlds.run(with_server, worlds => {
+    (ann, bo, dee) = (sign_up("ann"), sign_up("bo"), log_in("dee"))
+    for player in [ann, bo] { build_deck(player, [spite()]) }
+    run_night(dee)
+    build_deck(bo, [])
+
+    // In one world she fields the three fragments that rose, and in the other none of them.
+    _ = worlds.secretly_either(
+      owner: ann,
+      outsiders: [bo, anonymous()],
+      () => ann.get("/deck"),
+      () => {
+        build_deck(ann, [wall(), medic()])
+        ann.get("/deck")
+      },
+    )
+
+    night = run_night(dee)
+    expect night.int_at("duels") == 1 and night.int_at("price_changes.size") == 3
+  })
+}

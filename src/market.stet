@@ -114,6 +114,20 @@ pub fn next_tables(tables: Tables, usage: Usage) -> Tables {
   next
 }
 
+// Prices are public, so they mustn't tell what was in a deck that dueled alone.
+pub proof fn ignores_a_lone_deck(tables: Tables, a: Usage, b: Usage) {
+  require every fragment in all_fragments {
+    a.decks_with(fragment) < 2 and b.decks_with(fragment) < 2
+  }
+
+  claim every fragment in all_fragments {
+    next_tables(tables, a).surcharge(fragment) == next_tables(tables, b).surcharge(fragment)
+  }
+
+  claim price_changes(tables, next_tables(tables, a))
+    == price_changes(tables, next_tables(tables, b))
+}
+
 pub data PriceChange { fragment: Fragment, before: Int, after: Int }
 
 pub fn price_changes(before: Tables, after: Tables) -> List<PriceChange> {

@@ -48,13 +48,16 @@ fn view(number: Int, night: Night) -> NightView {
 }
 
 // All that a night's view gives away about the decks is how many have dueled, and the totals for
-// the fragments whose prices moved. README.md says what can be worked out from those.
+// fragments that two or more decks fielded and whose prices moved. README.md says what can be
+// worked out from those.
 pub proof fn shows_only_totals(number: Int, a: Night, b: Night) {
   require a.began_at == b.began_at and (a.phase is :over) == (b.phase is :over)
   require a.duels == b.duels and a.price_changes == b.price_changes
   require every change in a.price_changes {
-    a.usage.copies_of(change.fragment) == b.usage.copies_of(change.fragment)
-      and a.usage.decks_with(change.fragment) == b.usage.decks_with(change.fragment)
+    (decks_a, decks_b) = (a.usage.decks_with(change.fragment), b.usage.decks_with(change.fragment))
+    (decks_a < 2 and decks_b < 2)
+      or (decks_a == decks_b
+        and a.usage.copies_of(change.fragment) == b.usage.copies_of(change.fragment))
   }
 
   claim view(number, a) == view(number, b)

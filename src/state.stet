@@ -203,6 +203,20 @@ pub State is saved_state.Stored {
       tx.keeps_rule("it takes two decks to hold a rise, and none holds above 2", rises_wear_off)
     proved require kept_rises_wear_off
 
+    // Otherwise a lone deck could pass for two, and so hold a rise or have its totals shown.
+    counts_each_once = nights.all_changes(before.nights, (_, earlier, later) => {
+      night = later else return true
+      all_fragments.all(fragment => {
+        decks = night.usage.decks_with(fragment)
+        was = earlier else return decks <= night.duels
+        decks - was.usage.decks_with(fragment) <= night.duels - was.duels
+      })
+    })
+
+    kept_counts_each_once =
+      tx.keeps_rule("a night counts no more decks than duels", counts_each_once)
+    proved require kept_counts_each_once
+
     // A night's view shows totals for just the fragments in this list.
     lists_only_moves = nights.all_changes(before.nights, (_, earlier, later) => {
       night = later else return true

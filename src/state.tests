@@ -212,6 +212,16 @@ test "a night lists only the prices that it moved" {
   expect is_allowed(before, "", state => state = copy after) == is_true
 }
 
+test "a night counts no more decks than it has had duels" {
+  (number, duels): (Int, Size) = (each(2, 3), each(0..3))
+  var night = Night { ..new_night(Tables()), duels }
+  for _ in 0..2 {
+    night.usage.add([sample(:knight, :hurt, :culprit, [:strike])])
+  }
+
+  expect is_allowed(with_two_nights(), "", state => state.nights.put(number, night)) == (duels == 2)
+}
+
 test "a night that's over isn't opened again" {
   var before = with_two_nights()
   end_night(edit before)
