@@ -4,10 +4,11 @@
 - **What becomes of a card when a price rise takes it over its frame's allowance?** Here it stays
   in the deck, but sits out each night until it fits again, and the rest of the deck duels. If old
   cards kept their old prices, a rise would only hurt newcomers.
-- **May a night's public totals give away part of a deck?** Rule 7 keeps cards secret, but prices
-  have to move with use, and `GET /nights` shows the counts behind each move. With few decks, those
-  tell anyone which fragments were fielded (README.md, What others can see). Here they're still shown.
-  To hide a lone deck, its counts would have to be left out.
+- **May an earlier release's nights still hint at a lone deck?** Their counts are now hidden, but
+  their prices stay public, as the owner asked. Back then one deck could hold a rise, so a surcharge
+  that didn't fall on such a night shows that the deck had that fragment. Rule 7 holds in full for
+  nights that have ended since. To close this, old nights' prices and old duels' tables would have
+  to be hidden.
 - **Should a deck duel for ever, for a player who never comes back?** Here it does, anyone may join,
   and duels are kept for good. With the first tables that's about 1.5 KB a night for each deck.
 - **When is night?** Here it's midnight UTC, for everyone.
@@ -22,6 +23,9 @@
 6. A night raises only overused fragments, never to more than 2 above the designer's price, and moves
    no price by more than 1. One deck alone can't keep a rise from wearing off.
 7. Nobody else changes my cards or my deck, or is shown a card of mine that hasn't fought them.
+   Prices, each night's number of duels and its totals over two or more decks are public. A fragment's
+   totals are null where fewer than two decks fielded it, on past nights too. When only one deck duels
+   in a night, nothing that others can read depends on what was in it.
 
 ## Other rules
 Nights

@@ -90,18 +90,24 @@ Your opponent in a duel sees your name and the cards that you fielded. For them,
 side is null, whether or not you had any. Nobody else is shown your collection, your benched cards or
 those that you leave out of your deck.
 
-Anyone, signed in or not, can read these totals for each night:
+Anyone, signed in or not, can read the prices, and these totals for each night:
 - How many duels it had, which is how many decks had a card that fit.
-- For each fragment whose price rose or fell, how many copies were fielded, and by how many decks.
-  A rise takes two decks, but a fall can show the count of just one.
-- That a fragment with a surcharge was in two or more decks and used more than average, if its price
-  stayed put.
+- For each fragment whose price rose or fell, how many `copies` were fielded, and by how many `decks`.
+  Both are null if that's fewer than two decks, so none and one look alike.
 
-The totals have no players, names, frames or benched cards, and don't say which fragments shared a
-card. But nothing blurs them, so on a night with few decks they can tell what was in one: if two
-players each field the same single card, anyone can read off its trigger, target and effect. A
-player can also subtract their own deck and their opponents'. The designer can learn more, by
-changing the tables between extra nights and seeing what drops out of the totals.
+When only one deck duels, every surcharge falls and every count is null, whatever was in it. With
+more decks, nothing blurs the totals. They have no players, names, frames or benched cards, and don't
+say which fragments shared a card, but some things can be worked out:
+- If two players each field the same single card, anyone can read off its trigger, target and effect.
+- A surcharge that stayed put was on a fragment that two or more decks fielded, more than average.
+- Each rise, hold or fall of a shared fragment compares it with the rest of its kind. That limits how
+  many of those there were, including ones that only one deck had.
+- A player can subtract their own decks and their opponents'. So by fielding a fragment themselves,
+  they can learn how many copies one other deck had.
+- The designer can change the tables between extra nights, and see what drops out of the totals. That
+  works on a lone deck too, since a night has no duel once none of its cards fit.
+- Earlier releases let one deck hold a rise. Their nights' counts are hidden in the same way, but a
+  surcharge that stayed put then still shows that someone fielded that fragment, even a lone deck.
 
 ## What's proved, and what's tested
 
@@ -151,11 +157,14 @@ as they were saved, and don't cover running out of memory or time.
    - Proved: no route or job changes a player's cards or deck unless it acts for that player. A
      deck has only their own cards, each once. The views of a player's fragments, cards and deck
      don't depend on anyone else's workshop. A duel's view is given to its two players, and
-     refused to anyone else. No part of it depends on the opponent's benched cards. A night's view has nothing of the decks but the totals that are listed
-     above, and no route or job has it list a fragment whose price didn't move.
+     refused to anyone else. No part of it depends on the opponent's benched cards.
+   - Proved: a night's view has nothing of the decks but its prices, its number of duels and totals
+     over two or more decks. No route or job has it list a fragment whose price didn't move, or
+     count more decks for one than it had duels. The step that moves prices gives the same ones
+     whatever a lone deck fielded.
    - Only tested: that each route passes in the real caller and sends those views, that no other
-     reply or refusal gives a card away, and that only the designer changes the tables. How long a
-     reply takes isn't checked.
+     reply or refusal gives a card away, that the public totals are shown, and that only the designer
+     changes the tables. How long a reply or a night takes isn't checked.
 
 The proved rules about what routes and jobs may change are also checked on every write.
 

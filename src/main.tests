@@ -812,6 +812,21 @@ test "a night tells onlookers which fragments were fielded, and not in what card
   })
 }
 
+test "totals are shown for each fragment that two decks fielded, and for no other" with scenarios {
+  with_server(() => {
+    (ann, bo, dee) = (sign_up("ann"), sign_up("bo"), log_in("dee"))
+    for player in [ann, bo] { build_deck(player, [spite()]) }
+    run_night(dee)
+    build_deck(ann, [card_json("Twice", "wisp", "hurt", "itself", ["strike", "strike"])])
+    build_deck(bo, [card_json("Once", "wisp", "falls", "opposite", ["strike"])])
+
+    night = run_night(dee)
+    expect night.int_at("duels") == 2 and moves_in(night) == "4, 2, 4 to 3, 1, 5"
+    expect changes_in(night, "copies") == "null, null, 3"
+    expect changes_in(night, "decks") == "null, null, 2"
+  })
+}
+
 test "when one deck duels alone, every rise wears off, and no counts are shown" with scenarios {
   with_server(() => {
     (ann, bo, dee) = (sign_up("ann"), sign_up("bo"), log_in("dee"))

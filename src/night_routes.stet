@@ -4,6 +4,7 @@ import json { Json }
 import server/http { Anyone, Request, Response, Staff }
 import server/jobs
 import server/verbs { Verbs }
+import ./market { PriceChange, Usage }
 import ./nights
 import ./state { database, Night }
 
@@ -24,7 +25,10 @@ pub fn add_routes(edit router: http.Router<Text>) {
   })
 }
 
-data PriceChangeView is Json { fragment: Text, before: Int, after: Int, copies: Int, decks: Int }
+// `copies` and `decks` are null if fewer than two decks fielded it, so that none and one look
+// alike.
+data PriceChangeView { fragment: Text, before: Int, after: Int, copies: Int?, decks: Int? }
+PriceChangeView is Json { writes_null = true }
 
 data NightView is Json {
   number: Int,
@@ -34,15 +38,20 @@ data NightView is Json {
   price_changes: List<PriceChangeView>,
 }
 
-fn view(number: Int, night: Night) -> NightView {
-  price_changes = night.price_changes.map(change => PriceChangeView {
-    fragment: change.fragment.name(),
-    before: change.before,
-    after: change.after,
-    copies: night.usage.copies_of(change.fragment),
-    decks: night.usage.decks_with(change.fragment),
-  })
+fn change_view(change: PriceChange, usage: Usage) -> PriceChangeView {
+  PriceChange { fragment, before, after } = change
+  is_shared = usage.decks_with(fragment) >= 2
+  PriceChangeView {
+    fragment: fragment.name(),
+    before,
+    after,
+    copies: if is_shared { usage.copies_of(fragment) } else { none },
+    decks: if is_shared { usage.decks_with(fragment) } else { none },
+  }
+}
 
+fn view(number: Int, night: Night) -> NightView {
+  price_changes = night.price_changes.map(change => change_view(change, night.usage))
   is_over = night.phase is :over
   NightView { number, began_at: night.began_at, is_over, duels: night.duels, price_changes }
 }
