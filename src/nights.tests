@@ -70,6 +70,65 @@ test "a player with no deck, no card that fits or no account stays home" {
   expect game.duels().map(duel => (duel.host.player, duel.guest.player)) == [(ann, ann)]
 }
 
+type Player = ready | empty_deck | all_benched | has_left
+
+// Plays a night that comes to these players in this order, and checks that just the ready ones
+// duel, once as host and once as guest.
+fn check_night_of(players: [Player]) {
+  var game = Game(), ready = List<Text>()
+  ids = List.filled_by(players.size, i => game.join("player{i}", [medic])).sorted()
+  for at, player in players {
+    var workshop = game.state.workshop_of(ids[at])
+    match player {
+      :ready => ready.push(ids[at])
+      :empty_deck => workshop.set_deck([], Tables())
+      :all_benched => {
+        workshop.forge("dear", thorn, Tables())
+        workshop.set_deck(["dear"], Tables())
+      }
+      :has_left => {
+        // No account has this id, which sorts just after theirs.
+        game.state.workshops.remove(ids[at])
+        game.state.workshops.put("{ids[at]} gone", workshop)
+        continue
+      }
+    }
+
+    game.state.workshops.put(ids[at], workshop)
+  }
+
+  game.state.tables.set_base_price(:effect(:strike), 9)
+  game.run_night()
+  duels = game.duels()
+  expect game.state.nights.get(1)?.duels == ready.size
+  expect duels.map(duel => duel.host.player).sorted() == ready
+  expect duels.map(duel => duel.guest.player).sorted() == ready
+  expect duels.all(duel => (duel.host.player == duel.guest.player) == (ready.size == 1))
+}
+
+test "two decks duel each other after 200 players who have empty decks" {
+  check_night_of(List.filled(200, Player.empty_deck) + [:ready, :ready])
+}
+
+test "a deck duels after a whole step of players of any kind, wherever that comes" {
+  (first, second) = (each(Player.all), each(Player.all))
+  check_night_of(
+    List.filled(workshops_per_step, first) + List.filled(workshops_per_step, second) + [:ready]
+  )
+}
+
+// Runs of these lengths fill a step, or end near its edge.
+table RunLength | players: Size {
+  one           | 1
+  two           | 2
+  almost_a_step | workshops_per_step - 1
+  a_step        | workshops_per_step
+}
+
+test "a deck duels whoever comes before it" (runs: [(Player, RunLength); 4]) {
+  check_night_of(runs.flat_map(((player, length)) => List.filled(length.players, player)))
+}
+
 test "a full deck duels with all of its cards, in order, as host and as guest" {
   deck = [
     medic,
