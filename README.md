@@ -142,9 +142,12 @@ as they were saved, and don't cover running out of memory or time.
 5. **Each deck duels each night, once.**
    - Proved: a deck is only entered for a player who has an account. It's entered as they left it,
      and no route or job alters that copy. A night that's over is never changed.
-   - Only tested: that each deck is entered, that its duels use that copy, and that it gets its
-     duels and prizes once, through crashes, power cuts and a full disk. So is that nothing around
-     the duels stops a night, such as a clock that's set back.
+   - Proved: a night starts before the first player, and none of its steps passes over a deck,
+     whoever comes before it. If the player has an account and a card that fits when the night comes
+     to them, no step ends it until they've hosted a duel.
+   - Only tested: that each deck is also a guest, that its duels use the entered copy, and that it
+     gets its duels and prizes once, through crashes, power cuts and a full disk. So is that a night
+     gets to its end, and that nothing around the duels stops it, such as a clock that's set back.
 6. **A night raises only overused fragments, and not far.**
    - Proved: the step that moves prices follows the four rules under Prices exactly, and leaves the
      designer's numbers alone. No route or job moves a surcharge except as a night ends. Then no
