@@ -1,17 +1,11 @@
 # Notes
 
 ## Open questions about the spec
-- **What becomes of a card when a price rise takes it over its frame's allowance?** Here it stays
-  in the deck, but sits out each night until it fits again, and the rest of the deck duels. If old
-  cards kept their old prices, a rise would only hurt newcomers.
 - **May an earlier release's nights still hint at a lone deck?** Their counts are now hidden, but
   their prices stay public, as the owner asked. Back then one deck could hold a rise, so a surcharge
   that didn't fall on such a night shows that the deck had that fragment. Rule 7 holds in full for
   nights that have ended since. To close this, old nights' prices and old duels' tables would have
   to be hidden.
-- **Should a deck duel for ever, for a player who never comes back?** Here it does, anyone may join,
-  and duels are kept for good. With the first tables that's about 1.5 KB a night for each deck.
-- **When is night?** Here it's midnight UTC, for everyone.
 
 ## What must always hold
 1. No card is forged, or fights, if its parts cost more than its frame allows.
@@ -29,6 +23,11 @@
 
 ## Other rules
 Nights
+- Night is midnight UTC, for everyone.
+- A deck duels for as long as its account lasts, even if its player never comes back. Duels are kept
+  for good, and nothing caps the number of accounts.
+- A card that no longer fits stays in the deck, but sits out each night until it fits again, and the
+  rest of the deck duels. Old cards don't keep their old prices.
 - A deck that's alone duels a copy of itself, once, and its player gets both sides' prizes. Two
   decks duel each other twice, each hosting once.
 - A deck with no card that fits stays home, and finds nothing. Benched cards don't count as use.
