@@ -1,11 +1,7 @@
 # Notes
 
 ## Open questions about the spec
-- **May an earlier release's nights still hint at a lone deck?** Their counts are now hidden, but
-  their prices stay public, as the owner asked. Back then one deck could hold a rise, so a surcharge
-  that didn't fall on such a night shows that the deck had that fragment. Rule 7 holds in full for
-  nights that have ended since. To close this, old nights' prices and old duels' tables would have
-  to be hidden.
+None.
 
 ## What must always hold
 1. No card is forged, or fights, if its parts cost more than its frame allows.
@@ -19,7 +15,12 @@
 7. Nobody else changes my cards or my deck, or is shown a card of mine that hasn't fought them.
    Prices, each night's number of duels and its totals over two or more decks are public. A fragment's
    totals are null where fewer than two decks fielded it, on past nights too. When only one deck duels
-   in a night, nothing that others can read depends on what was in it.
+   in a night, nothing that others can read depends on what was in it. Earlier releases' nights stay
+   public as they are, though a surcharge that didn't fall then may hint at a lone deck.
+8. A spar changes nothing: no card, deck, fragment, duel, night or price, now or later.
+9. A spar goes exactly as a night's duel would with the same cards, sides and tables. No card over its
+   allowance fights, and every spar ends.
+10. A spar tells me nothing of another player's cards beyond those that have already fought me.
 
 ## Other rules
 Nights
@@ -57,6 +58,15 @@ Duels
 - Shields, stuns and changes to attack add up, and last until they're used or the duel ends. A
   stunned card still reacts.
 - A replay that wouldn't match the saved log gets 500. The saved log can still be read.
+
+Spars
+- During a night, a spar uses today's tables, even if the night began with others. A duel can be
+  rematched as soon as it's listed, and so can one that an earlier release fought.
+- A rematch leaves out the cards that my opponent had benched then, even if I dueled myself.
+- A null in a request is malformed, so `"deck": null` gets 400, and doesn't mean my current deck.
+- A report's `slot` is the card's place in the fight, after the cards have closed up over benched ones.
+- Twenty rematches of the longest duels answer within two seconds, and nonstop sparring doesn't stall
+  a night or others' requests.
 
 Accounts
 - Deleting an account removes its fragments, cards and deck. Its duels are kept, with the cards'
