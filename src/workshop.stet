@@ -37,6 +37,7 @@ pub type Refusal =
   | too_many_cards
   | no_such_card
   | repeated_card
+  | nothing_to_field
 
 pub fn Workshop.new() -> Workshop {
   Workshop { collected: Map.of(all_fragments, fragment => (fragment, fragment.in_kit())) }
@@ -71,7 +72,7 @@ pub fn Workshop.card(self, id: Str) -> Card? {
   @cards.first_where(forged => forged.id == id)?.card
 }
 
-fn check_allowance(card: Card, tables: Tables) {
+pub fn check_allowance(card: Card, tables: Tables) {
   if not card.fits(tables) {
     fail Refusal.over_allowance(card.cost(tables), tables.stats(card.frame).allowance)
   }

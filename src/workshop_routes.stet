@@ -35,6 +35,7 @@ fn as_error(refusal: Refusal) -> error.Error {
     :too_many_cards => error.conflict("you already have {max_cards} cards", code: "too_many_cards")
     :no_such_card => error.not_found("you have no such card")
     :repeated_card => error.new(422, "a card can be in the deck only once", code: "repeated_card")
+    :nothing_to_field => error.new(422, "a side has no card that fits", code: "nothing_to_field")
   }
 }
 
