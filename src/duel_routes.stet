@@ -22,7 +22,14 @@ pub fn add_routes(edit router: http.Router<Text>) {
   router.read("GET /duels/:id/replay", replay)
 }
 
-type Outcome = won | lost | drew
+pub type Outcome = won | lost | drew
+
+pub fn outcome_for(side: Side, battle: Battle) -> Outcome {
+  match battle.winner {
+    some(winner) => if winner == side { :won } else { :lost }
+    none => :drew
+  }
+}
 
 // `opponent` is null once they've deleted their account. `prizes` are the fragments that the caller
 // found.
@@ -43,11 +50,7 @@ fn summary(id: Str, past: PastDuel, battle: Battle, player: Str, accounts: Membe
 
   side = error.found(past.duel.side_of(player))
   opponent = if side is :host { past.duel.guest.player } else { past.duel.host.player }
-  outcome: Outcome = match battle.winner {
-    some(winner) => if winner == side { :won } else { :lost }
-    none => :drew
-  }
-
+  outcome = outcome_for(side, battle)
   prizes: List<Text> = past.prizes
     .filter(prize => past.duel.lineup(prize.side).player == player)
     .map(prize => prize.fragment.name())
@@ -71,8 +74,8 @@ fn list(caller: SignedIn<Text>, request: Request, wanted: Wanted) -> DuelsView {
 }
 
 // `benched` is null unless the deck is the caller's, since those cards never fought.
-data LineupView { cards: List<CardView>, benched: List<CardView>? }
-LineupView is Json { writes_null = true }
+pub data LineupView { cards: List<CardView>, benched: List<CardView>? }
+pub LineupView is Json { writes_null = true }
 
 data DuelView is Json {
   summary: format.Flat<Summary>,
@@ -94,7 +97,7 @@ spec fn LineupView.shows(self, lineup: Lineup, tables: Tables, player: Str) -> B
   }
 }
 
-fn lineup_view(lineup: Lineup, tables: Tables, player: Str) -> LineupView {
+pub fn lineup_view(lineup: Lineup, tables: Tables, player: Str) -> LineupView {
   claim result.shows(lineup, tables, player)
 
   LineupView {

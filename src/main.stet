@@ -13,6 +13,7 @@ import server/saved_state_disk
 import ./accounts
 import ./duel_routes
 import ./night_routes
+import ./spar_routes
 import ./state { database }
 import ./table_routes
 import ./workshop_routes
@@ -28,6 +29,7 @@ fn add_routes(edit router: http.Router<Text>) {
   workshop_routes.add_routes(edit router)
   night_routes.add_routes(edit router)
   duel_routes.add_routes(edit router)
+  spar_routes.add_routes(edit router)
   router.health("/healthz", () => true)
 }
 

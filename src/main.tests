@@ -708,6 +708,9 @@ fn set_up_customer(name: Str) -> Customer {
     card_json("{name} right", "scout", "attacks", "neighbor", ["shield"]),
   ])
 
+  cards = [own(owner.get("/deck").text_at("cards.0.id"))]
+  expect spar(owner, cards, against_cards(cards)).status() == 200
+
   Customer {
     people: [owner],
     leavers: [(spare, spare.new_request("POST", "/logout", ""))],
@@ -893,5 +896,108 @@ test "when only one deck duels, nobody else can tell what was in it" with scenar
 
     night = run_night(dee)
     expect night.int_at("duels") == 1 and night.int_at("price_changes.size") == 3
+  })
+}
+
+fn nurse() -> Text {
+  card_json("Nurse", "scout", "round_begins", "neighbor", ["heal"])
+}
+
+fn storm() -> Text {
+  card_json("Storm", "wisp", "round_begins", "all_enemies", ["strike"])
+}
+
+fn own(id: Str) -> Text { json.object().put("id", id).finish() }
+fn against_cards(cards: [Text]) -> Text { `{"cards":[` + cards.join(",") + "]}" }
+
+// With no cards in `deck`, that's left out of the request.
+fn spar(player: TestClient, deck: [Text], against: Str) -> Reply {
+  listed: Text = if deck.is_empty() { "" } else { `"deck":[` + deck.join(",") + "]," }
+  player.post("/spars", `{` + listed + `"against":` + against + `}`)
+}
+
+// How a spar went, as in "won in 25 lines", or why it was refused, as in "422 over_allowance".
+fn ending(reply: Reply) -> Text {
+  if reply.status() != 200 { return "{reply.status()} {reply.text_at("error")}" }
+  "{reply.text_at("outcome")} in {reply.int_at("log.size")} lines"
+}
+
+test "a new player spars with drafts, and is left as they were" with scenarios {
+  with_server(() => {
+    ann = sign_up("ann")
+    kit = ann.get("/fragments").body
+    thorns = spar(ann, [thorn()], against_cards([wall()]))
+    expect ending(thorns) == "won in 25 lines"
+    expect thorns.text_at("side") == "host" and thorns.text_at("first_to_move") == "guest"
+    expect thorns.text_at("host.cards.0.name") == "Thorn" and thorns.json_at("host.benched") == "[]"
+    expect thorns.text_at("guest.cards.0.name") == "Wall"
+    expect thorns.json_at("guest.benched") == "[]"
+    expect thorns.json_at("tables") == ann.get("/tables").body
+
+    fool = card_json("Fool", "knight", "round_begins", "itself", ["strike"])
+    fools = spar(ann, [fool], against_cards([wall()]))
+    expect fools.text_at("outcome") == "lost"
+
+    kind = card_json("Kind", "scout", "round_begins", "opposite", ["heal"])
+    kinds = spar(ann, [kind], against_cards([wall()]))
+    expect kinds.text_at("outcome") == "lost"
+
+    expect ann.get("/cards").json_at("cards") == "[]" and ann.get("/duels").json_at("duels") == "[]"
+    expect ann.get("/fragments").body == kit
+  })
+}
+
+test "a forged card spars beside drafts" with scenarios {
+  with_server(() => {
+    ann = sign_up("ann")
+    forged = own(ann.post("/cards", thorn()).text_at("id"))
+    mixed = spar(ann, [forged, thorn(), storm()], against_cards([wall(), nurse()]))
+    expect ending(mixed) == "won in 39 lines"
+  })
+}
+
+test "a malformed spar gets 400, even if it also names a card that isn't there" with scenarios {
+  with_server(() => {
+    (ann, unknown) = (sign_up("ann"), own("unknown"))
+    bad_lists: List<List<Text>> = [
+      List.filled(6, thorn()),
+      [unknown, `{}`],
+      [`{"id":"unknown","name":"Thorn"}`],
+      [`{"id":"unknown","effects":null}`],
+      [thorn().replace(`{`, `{"id":"unknown",`)],
+      [thorn().replace(`"frame":"knight",`, "")],
+      [thorn().replace(`"strike"`, "")],
+      [thorn().replace("Thorn", "")],
+    ]
+
+    for bad in bad_lists {
+      expect spar(ann, bad, against_cards([unknown])).status() == 400
+      expect spar(ann, [unknown], against_cards(bad)).status() == 400
+    }
+
+    for against in [`{}`, `null`, `{"cards":[]}`, `{"cards":null}`] {
+      expect spar(ann, [unknown], against).status() == 400
+    }
+
+    for deck in [`{"deck":[],"against":`, `{"deck":null,"against":`] {
+      expect ann.post("/spars", deck + against_cards([unknown]) + `}`).status() == 400
+    }
+
+    expect ann.post("/spars", `{}`).status() == 400
+  })
+}
+
+test "a spar is refused for an unknown card, then a repeated one, then one that's too dear"
+    with scenarios {
+  with_server(() => {
+    ann = sign_up("ann")
+    forged = own(ann.post("/cards", thorn()).text_at("id"))
+    dear = card_json("Thorn", "knight", "hurt", "culprit", ["strike", "strike"])
+    expect ending(spar(ann, [dear], against_cards([forged]))) == "422 over_allowance"
+    expect ending(spar(ann, [forged], against_cards([dear]))) == "422 over_allowance"
+    expect ending(spar(ann, [dear], against_cards([forged, forged]))) == "422 repeated_card"
+    expect spar(ann, [dear], against_cards([own("unknown")])).status() == 404
+    expect ending(spar(ann, [], against_cards([forged]))) == "422 nothing_to_field"
+    expect spar(ann, [forged], against_cards([forged])).status() == 200
   })
 }

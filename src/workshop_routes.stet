@@ -21,7 +21,7 @@ pub fn add_routes(edit router: http.Router<Text>) {
   router.write("PUT /deck", set_deck)
 }
 
-fn as_error(refusal: Refusal) -> error.Error {
+pub fn as_error(refusal: Refusal) -> error.Error {
   match refusal {
     :over_allowance(cost, allowance) => error.new(
       422,

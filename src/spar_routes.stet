@@ -1,0 +1,91 @@
+// Sparring: practice duels that are fought at once, with today's tables.
+import error
+import json { Json }
+import server/http { Request, SignedIn }
+import server/verbs { Verbs }
+import ./card { Card, CardName, Deck, Effects, max_deck_size }
+import ./duel_routes { lineup_view, LineupView, Outcome, outcome_for }
+import ./events { Side }
+import ./fragments { Target, Trigger }
+import ./log_view { Line }
+import ./picks { Decks, Pick, Picks }
+import ./spar
+import ./state { database }
+import ./table_routes { TablesView }
+import ./tables { Frame, Tables }
+import ./workshop { Refusal, Workshop }
+import ./workshop_routes { as_error }
+
+pub fn add_routes(edit router: http.Router<Text>) {
+  // It's added as a read, so the compiler checks that it saves nothing.
+  router.read("POST /spars", hold_spar)
+}
+
+// Either an `id` alone, or a draft with all of the other fields.
+data Item {
+  id: Text?,
+  name: CardName?,
+  frame: Frame?,
+  trigger: Trigger?,
+  target: Target?,
+  effects: Effects?,
+}
+
+Item is Json { null_is_none = false }
+
+type Items = List<Item> where 1 <= it.size <= max_deck_size, "must have 1 to 5 cards"
+
+data Against is Json { cards: Items }
+
+data NewSpar { deck: Items?, against: Against }
+NewSpar is Json { null_is_none = false }
+
+fn Item.pick(self) -> Pick? {
+  match (@id, @name, @frame, @trigger, @target, @effects) {
+    (some(id), none, none, none, none, none) => :own(id)
+    (none, some(name), some(frame), some(trigger), some(target), some(effects)) =>
+      :draft(Card { name, frame, trigger, target, effects })
+    else => none
+  }
+}
+
+fn picks_in(field: Str, items: Items) -> Picks {
+  items.map(item => {
+    error.check_field(field, item.pick(), "must have just an id, or a whole draft, for each card")
+  })
+}
+
+data SparView is Json {
+  side: Side,
+  outcome: Outcome,
+  first_to_move: Side,
+  host: LineupView,
+  guest: LineupView,
+  tables: TablesView,
+  log: List<Line>,
+}
+
+fn spar_view(tables: Tables, player: Str, side: Side, mine: Deck, theirs: Deck) -> SparView {
+  duel = spar.fight(tables, player, side, mine, theirs) else fail Refusal.nothing_to_field
+  SparView {
+    side,
+    outcome: outcome_for(side, duel.battle),
+    first_to_move: duel.battle.lead,
+    host: lineup_view(duel.host, tables, player),
+    guest: lineup_view(duel.guest, tables, player),
+    tables: table_routes.view(tables),
+    log: log_view.of(duel, duel.battle.log),
+  }
+}
+
+fn hold_spar(caller: SignedIn<Text>, request: Request, new: NewSpar) -> SparView {
+  listed: Picks? = if new.deck is some(items) { picks_in("deck", items) } else { none }
+  against = picks_in("against.cards", new.against.cards)
+  database.read(request, state => {
+    Decks { mine, theirs } =
+      picks.decks(state.workshop_of(caller.id), state.tables, listed, against)
+    spar_view(state.tables, caller.id, :host, mine, theirs)
+  }) catch Refusal(refusal) {
+    fail as_error(refusal)
+  }
+}
