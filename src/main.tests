@@ -922,6 +922,15 @@ fn ending(reply: Reply) -> Text {
   "{reply.text_at("outcome")} in {reply.int_at("log.size")} lines"
 }
 
+// Each row of a spar's report, as its reactions, damage, healing and falls.
+fn rows_in(reply: Reply) -> List<Text> {
+  List.filled_by(reply.int_at("report.size"), slot => {
+    ["reactions", "damage", "healing", "falls"]
+      .map(field => reply.json_at("report.{slot}.{field}"))
+      .join(", ")
+  })
+}
+
 test "a new player spars with drafts, and is left as they were" with scenarios {
   with_server(() => {
     ann = sign_up("ann")
@@ -933,26 +942,37 @@ test "a new player spars with drafts, and is left as they were" with scenarios {
     expect thorns.text_at("guest.cards.0.name") == "Wall"
     expect thorns.json_at("guest.benched") == "[]"
     expect thorns.json_at("tables") == ann.get("/tables").body
+    expect thorns.json_at("missing") == "[]"
+    expect thorns.json_at("report")
+      == `[{"slot":0,"name":"Thorn","reactions":3,"damage":12,"healing":0,"falls":0}]`
 
     fool = card_json("Fool", "knight", "round_begins", "itself", ["strike"])
     fools = spar(ann, [fool], against_cards([wall()]))
-    expect fools.text_at("outcome") == "lost"
+    expect fools.text_at("outcome") == "lost" and rows_in(fools) == ["3, 4, 0, 1"]
 
     kind = card_json("Kind", "scout", "round_begins", "opposite", ["heal"])
     kinds = spar(ann, [kind], against_cards([wall()]))
-    expect kinds.text_at("outcome") == "lost"
+    expect kinds.text_at("outcome") == "lost" and rows_in(kinds) == ["4, 4, 0, 1"]
 
     expect ann.get("/cards").json_at("cards") == "[]" and ann.get("/duels").json_at("duels") == "[]"
     expect ann.get("/fragments").body == kit
   })
 }
 
-test "a forged card spars beside drafts" with scenarios {
+test "a forged card spars beside drafts, and the report says which fragments are missing"
+    with scenarios {
   with_server(() => {
     ann = sign_up("ann")
     forged = own(ann.post("/cards", thorn()).text_at("id"))
     mixed = spar(ann, [forged, thorn(), storm()], against_cards([wall(), nurse()]))
     expect ending(mixed) == "won in 39 lines"
+    expect rows_in(mixed) == ["2, 10, 0, 0", "1, 7, 0, 0", "2, 7, 0, 0"]
+    expect mixed.int_at("report.2.slot") == 2 and mixed.text_at("report.2.name") == "Storm"
+    expect mixed.json_at("missing")
+      == `[{"name":"culprit","count":1},{"name":"all_enemies","count":1}]`
+
+    // Her only culprit is in the forged card.
+    expect spar(ann, [thorn()], against_cards([wall(), nurse()])).json_at("missing") == "[]"
   })
 }
 

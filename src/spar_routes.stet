@@ -1,5 +1,6 @@
 // Sparring: practice duels that are fought at once, with today's tables.
 import error
+import format
 import json { Json }
 import server/http { Request, SignedIn }
 import server/verbs { Verbs }
@@ -10,6 +11,7 @@ import ./fragments { Target, Trigger }
 import ./log_view { Line }
 import ./picks { Decks, Pick, Picks }
 import ./spar
+import ./spar_report { Report }
 import ./state { database }
 import ./table_routes { TablesView }
 import ./tables { Frame, Tables }
@@ -63,10 +65,20 @@ data SparView is Json {
   guest: LineupView,
   tables: TablesView,
   log: List<Line>,
+  report: format.Flat<Report>,
 }
 
-fn spar_view(tables: Tables, player: Str, side: Side, mine: Deck, theirs: Deck) -> SparView {
+fn spar_view(
+  workshop: Workshop,
+  tables: Tables,
+  player: Str,
+  side: Side,
+  mine: Deck,
+  theirs: Deck,
+) -> SparView {
   duel = spar.fight(tables, player, side, mine, theirs) else fail Refusal.nothing_to_field
+  var report = Report(mine, workshop, tables)
+  report.add(side, duel.battle.log)
   SparView {
     side,
     outcome: outcome_for(side, duel.battle),
@@ -75,6 +87,7 @@ fn spar_view(tables: Tables, player: Str, side: Side, mine: Deck, theirs: Deck) 
     guest: lineup_view(duel.guest, tables, player),
     tables: table_routes.view(tables),
     log: log_view.of(duel, duel.battle.log),
+    report: format.Flat(report),
   }
 }
 
@@ -82,9 +95,9 @@ fn hold_spar(caller: SignedIn<Text>, request: Request, new: NewSpar) -> SparView
   listed: Picks? = if new.deck is some(items) { picks_in("deck", items) } else { none }
   against = picks_in("against.cards", new.against.cards)
   database.read(request, state => {
-    Decks { mine, theirs } =
-      picks.decks(state.workshop_of(caller.id), state.tables, listed, against)
-    spar_view(state.tables, caller.id, :host, mine, theirs)
+    workshop = state.workshop_of(caller.id)
+    Decks { mine, theirs } = picks.decks(workshop, state.tables, listed, against)
+    spar_view(workshop, state.tables, caller.id, :host, mine, theirs)
   }) catch Refusal(refusal) {
     fail as_error(refusal)
   }
