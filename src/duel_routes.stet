@@ -33,7 +33,7 @@ pub fn outcome_for(side: Side, battle: Battle) -> Outcome {
 
 // `opponent` is null once they've deleted their account. `prizes` are the fragments that the caller
 // found.
-data Summary {
+pub data Summary {
   id: Text,
   night: Int,
   side: Side,
@@ -42,10 +42,10 @@ data Summary {
   prizes: List<Text>,
 }
 
-Summary is Json { writes_null = true }
+pub Summary is Json { writes_null = true }
 
 // Someone else's duel gets 404, as if it didn't exist.
-fn summary(id: Str, past: PastDuel, battle: Battle, player: Str, accounts: Members) -> Summary {
+pub fn summary(id: Str, past: PastDuel, battle: Battle, player: Str, accounts: Members) -> Summary {
   claim succeeds == (player == past.duel.host.player or player == past.duel.guest.player)
 
   side = error.found(past.duel.side_of(player))

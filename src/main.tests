@@ -708,8 +708,9 @@ fn set_up_customer(name: Str) -> Customer {
     card_json("{name} right", "scout", "attacks", "neighbor", ["shield"]),
   ])
 
-  cards = [own(owner.get("/deck").text_at("cards.0.id"))]
+  cards = [own(owner.get("/deck").text_at("cards.0.id")), medic()]
   expect spar(owner, cards, against_cards(cards)).status() == 200
+  expect spar(owner, [], against_duel(owner.get("/duels").text_at("duels.0.id"))).status() == 200
 
   Customer {
     people: [owner],
@@ -909,6 +910,7 @@ fn storm() -> Text {
 
 fn own(id: Str) -> Text { json.object().put("id", id).finish() }
 fn against_cards(cards: [Text]) -> Text { `{"cards":[` + cards.join(",") + "]}" }
+fn against_duel(id: Str) -> Text { json.object().put("duel", id).finish() }
 
 // With no cards in `deck`, that's left out of the request.
 fn spar(player: TestClient, deck: [Text], against: Str) -> Reply {
@@ -995,7 +997,13 @@ test "a malformed spar gets 400, even if it also names a card that isn't there" 
       expect spar(ann, [unknown], against_cards(bad)).status() == 400
     }
 
-    for against in [`{}`, `null`, `{"cards":[]}`, `{"cards":null}`] {
+    for against in [
+      `{}`,
+      `null`,
+      `{"cards":[]}`,
+      `{"cards":null}`,
+      `{"cards":[{"id":"unknown"}],"duel":"unknown"}`,
+    ] {
       expect spar(ann, [unknown], against).status() == 400
     }
 
@@ -1019,5 +1027,111 @@ test "a spar is refused for an unknown card, then a repeated one, then one that'
     expect spar(ann, [dear], against_cards([own("unknown")])).status() == 404
     expect ending(spar(ann, [], against_cards([forged]))) == "422 nothing_to_field"
     expect spar(ann, [forged], against_cards([forged])).status() == 200
+  })
+}
+
+// Ann's Thorn beats Bob's Wall twice, and the next night loses twice to his Wall and Nurse. Returns
+// Ann, Bob and the designer.
+fn after_two_nights() -> (TestClient, TestClient, TestClient) {
+  (ann, bob, dee) = (sign_up("ann"), sign_up("bob"), log_in("dee"))
+  build_deck(ann, [thorn()])
+  build_deck(bob, [wall()])
+  run_night(dee)
+  ids: List<Text> = [
+    bob.get("/deck").text_at("cards.0.id"),
+    bob.post("/cards", nurse()).text_at("id"),
+  ]
+  expect bob.put("/deck", json.object().put("cards", ids).finish()).status() == 200
+  run_night(dee)
+  (ann, bob, dee)
+}
+
+test "a rematch with the same cards and tables goes as the duel did" with scenarios {
+  with_server(() => {
+    (ann, bob, _) = after_two_nights()
+    expect bob.delete("/cards/{bob.get("/deck").text_at("cards.0.id")}").status() == 204
+
+    duels = duels_and_replays(ann)
+    expect duels.size == 8
+    for duel in duels {
+      rematch = spar(ann, [], against_duel(duel.text_at("id")))
+      (_, other) = sides_in(duel)
+      for field in ["side", "outcome", "first_to_move", "log", "tables"] {
+        expect rematch.json_at(field) == duel.json_at(field)
+      }
+
+      expect rematch.json_at("{other}.cards") == duel.json_at("{other}.cards")
+    }
+  })
+}
+
+test "cards that no longer fit sit out of a rematch, on either side" with scenarios {
+  with_server(() => {
+    (ann, bob, dee) = after_two_nights()
+    (duels, before) = (ann.get("/duels"), duels_and_replays(ann).map(duel => duel.body))
+    expect dee.patch("/tables", `{"prices":{"shield":8}}`).status() == 200
+
+    for at in 0..2 {
+      against = against_duel(duels.text_at("duels.{at}.id"))
+      (anns, bobs) = (spar(ann, [], against), spar(bob, [], against))
+      expect ending(anns) == "won in 16 lines" and ending(bobs) == "lost in 16 lines"
+      (her_side, his_side) = sides_in(anns)
+      for rematch in [anns, bobs] {
+        expect rematch.text_at("{his_side}.cards.0.name") == "Nurse"
+        expect rematch.text_at("{his_side}.benched.0.name") == "Wall"
+        expect rematch.int_at("{his_side}.benched.0.cost") == 9
+        expect rematch.json_at("{her_side}.benched") == "[]"
+      }
+
+      expect bobs.int_at("report.size") == 1 and bobs.text_at("report.0.name") == "Nurse"
+    }
+
+    for at in 2..4 {
+      against = against_duel(duels.text_at("duels.{at}.id"))
+      expect ending(spar(ann, [], against)) == "422 nothing_to_field"
+      expect ending(spar(ann, [wall()], against)) == "422 over_allowance"
+    }
+
+    expect duels_and_replays(ann).map(duel => duel.body) == before
+  })
+}
+
+test "a rematch leaves out what was benched then, and others' cards and duels aren't found"
+    with scenarios {
+  with_server(() => {
+    (ann, bob, dee) = (sign_up("ann"), sign_up("bob"), log_in("dee"))
+    build_deck(ann, [thorn()])
+    build_deck(bob, [wall(), medic("Secret")])
+    expect dee.patch("/tables", `{"prices":{"heal":5}}`).status() == 200
+    run_night(dee)
+    expect dee.patch("/tables", `{"prices":{"heal":2}}`).status() == 200
+
+    against = against_duel(ann.get("/duels").text_at("duels.{each(0, 1)}.id"))
+    rematch = spar(ann, [], against)
+    (_, other) = sides_in(rematch)
+    expect ending(rematch) == "won in 25 lines" and not rematch.contains("Secret")
+    expect rematch.int_at("{other}.cards.size") == 1 and rematch.json_at("{other}.benched") == "[]"
+    expect rematch.text_at("{other}.cards.0.name") == "Wall"
+
+    cat = sign_up("cat")
+    refused = spar(cat, [], against)
+    expect refused.status() == 404 and refused.body == spar(cat, [], against_duel("unknown")).body
+
+    no_such_card = spar(ann, [own("unknown")], against_cards([thorn()]))
+    his = [own(bob.get("/deck").text_at("cards.0.id"))]
+    for reply in [spar(ann, his, against_cards([thorn()])), spar(ann, [], against_cards(his))] {
+      expect reply.status() == 404 and reply.body == no_such_card.body
+    }
+  })
+}
+
+test "a player who dueled their own deck hosts the rematch" with scenarios {
+  with_server(() => {
+    ann = sign_up("ann")
+    build_deck(ann, [wall()])
+    run_night(log_in("dee"))
+    rematch = spar(ann, [thorn()], against_duel(ann.get("/duels").text_at("duels.0.id")))
+    expect rematch.text_at("side") == "host"
+    expect rematch.body == spar(ann, [thorn()], against_cards([wall()])).body
   })
 }

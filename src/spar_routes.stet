@@ -3,6 +3,7 @@ import error
 import format
 import json { Json }
 import server/http { Request, SignedIn }
+import server/members { Members }
 import server/verbs { Verbs }
 import ./card { Card, CardName, Deck, Effects, max_deck_size }
 import ./duel_routes { lineup_view, LineupView, Outcome, outcome_for }
@@ -12,7 +13,7 @@ import ./log_view { Line }
 import ./picks { Decks, Pick, Picks }
 import ./spar
 import ./spar_report { Report }
-import ./state { database }
+import ./state { database, PastDuel, State }
 import ./table_routes { TablesView }
 import ./tables { Frame, Tables }
 import ./workshop { Refusal, Workshop }
@@ -37,7 +38,9 @@ Item is Json { null_is_none = false }
 
 type Items = List<Item> where 1 <= it.size <= max_deck_size, "must have 1 to 5 cards"
 
-data Against is Json { cards: Items }
+// Exactly one of these has to be sent.
+data Against { cards: Items?, duel: Text? }
+Against is Json { null_is_none = false }
 
 data NewSpar { deck: Items?, against: Against }
 NewSpar is Json { null_is_none = false }
@@ -55,6 +58,26 @@ fn picks_in(field: Str, items: Items) -> Picks {
   items.map(item => {
     error.check_field(field, item.pick(), "must have just an id, or a whole draft, for each card")
   })
+}
+
+type Opposition = cards(Picks) | duel(Text)
+
+fn Against.opposition(self) -> Opposition {
+  match (@cards, @duel) {
+    (some(items), none) => :cards(picks_in("against.cards", items))
+    (none, some(id)) => :duel(id)
+    else => fail error.bad_request("against must have exactly one of cards and duel")
+  }
+}
+
+// All that a spar takes from a past duel. `cards` are those that fought the player there.
+data Rematch { side: Side, cards: Deck }
+
+// Someone else's duel gets 404, as if it didn't exist.
+fn rematch_of(id: Str, past: PastDuel, player: Str, accounts: Members) -> Rematch {
+  then = duel_routes.summary(id, past, past.duel.battle, player, accounts)
+  cards = if then.side is :host { past.duel.guest.fielded } else { past.duel.host.fielded }
+  Rematch { side: then.side, cards }
 }
 
 data SparView is Json {
@@ -91,14 +114,33 @@ fn spar_view(
   }
 }
 
+fn reply(
+  state: State,
+  player: Str,
+  listed: Picks?,
+  against: Opposition,
+  accounts: Members,
+) -> SparView {
+  (workshop, tables) = (state.workshop_of(player), state.tables)
+  match against {
+    :cards(others) => {
+      Decks { mine, theirs } = picks.decks(workshop, tables, listed, others)
+      spar_view(workshop, tables, player, :host, mine, theirs)
+    }
+    :duel(id) => {
+      rematch = rematch_of(id, error.found(state.duels.get(id)), player, accounts)
+      mine = picks.decks(workshop, tables, listed, []).mine
+      spar_view(workshop, tables, player, rematch.side, mine, rematch.cards)
+    }
+  }
+}
+
 fn hold_spar(caller: SignedIn<Text>, request: Request, new: NewSpar) -> SparView {
   listed: Picks? = if new.deck is some(items) { picks_in("deck", items) } else { none }
-  against = picks_in("against.cards", new.against.cards)
+  (against, accounts) = (new.against.opposition(), database.members())
   database.read(request, state => {
-    workshop = state.workshop_of(caller.id)
-    Decks { mine, theirs } = picks.decks(workshop, state.tables, listed, against)
-    spar_view(workshop, state.tables, caller.id, :host, mine, theirs)
-  }) catch Refusal(refusal) {
-    fail as_error(refusal)
-  }
+    reply(state, caller.id, listed, against, accounts) catch Refusal(refusal) {
+      fail as_error(refusal)
+    }
+  })
 }
