@@ -711,6 +711,7 @@ fn set_up_customer(name: Str) -> Customer {
   cards = [own(owner.get("/deck").text_at("cards.0.id")), medic()]
   expect spar(owner, cards, against_cards(cards)).status() == 200
   expect spar(owner, [], against_duel(owner.get("/duels").text_at("duels.0.id"))).status() == 200
+  expect spar(owner, [], against_recent(2)).status() == 200
 
   Customer {
     people: [owner],
@@ -911,6 +912,7 @@ fn storm() -> Text {
 fn own(id: Str) -> Text { json.object().put("id", id).finish() }
 fn against_cards(cards: [Text]) -> Text { `{"cards":[` + cards.join(",") + "]}" }
 fn against_duel(id: Str) -> Text { json.object().put("duel", id).finish() }
+fn against_recent(count: Int) -> Text { json.object().put("recent", count).finish() }
 
 // With no cards in `deck`, that's left out of the request.
 fn spar(player: TestClient, deck: [Text], against: Str) -> Reply {
@@ -1003,6 +1005,8 @@ test "a malformed spar gets 400, even if it also names a card that isn't there" 
       `{"cards":[]}`,
       `{"cards":null}`,
       `{"cards":[{"id":"unknown"}],"duel":"unknown"}`,
+      `{"cards":[{"id":"unknown"}],"recent":1}`,
+      `{"duel":"unknown","recent":1}`,
     ] {
       expect spar(ann, [unknown], against).status() == 400
     }
@@ -1092,6 +1096,10 @@ test "cards that no longer fit sit out of a rematch, on either side" with scenar
       expect ending(spar(ann, [wall()], against)) == "422 over_allowance"
     }
 
+    series = spar(ann, [], against_recent(20))
+    expect results_in(series, "outcome") == "won, won, null, null"
+    expect counts_in(series) == [2, 0, 0, 2] and rows_in(series) == ["4, 20, 0, 0"]
+
     expect duels_and_replays(ann).map(duel => duel.body) == before
   })
 }
@@ -1133,5 +1141,77 @@ test "a player who dueled their own deck hosts the rematch" with scenarios {
     rematch = spar(ann, [thorn()], against_duel(ann.get("/duels").text_at("duels.0.id")))
     expect rematch.text_at("side") == "host"
     expect rematch.body == spar(ann, [thorn()], against_cards([wall()])).body
+    expect results_in(spar(ann, [], against_recent(20)), "opponent") == "ann"
+  })
+}
+
+// One field of each result, as in "won, lost, null".
+fn results_in(series: Reply, field: Str) -> Text {
+  List
+    .filled_by(series.int_at("results.size"), i => series.json_at("results.{i}.{field}"))
+    .join(", ")
+    .replace(`"`, "")
+}
+
+fn counts_in(series: Reply) -> List<Int> {
+  ["won", "lost", "drew", "skipped"].map(field => series.int_at(field))
+}
+
+test "recent duels are fought again newest first, and the report sums them" with scenarios {
+  with_server(() => {
+    (ann, _, _) = after_two_nights()
+    (series, duels) = (spar(ann, [], against_recent(20)), ann.get("/duels"))
+    expect results_in(series, "duel")
+      == List.filled_by(4, i => duels.text_at("duels.{i}.id")).join(", ")
+    expect results_in(series, "opponent") == "bob, bob, bob, bob"
+    for field in ["was", "outcome"] { expect results_in(series, field) == "lost, lost, won, won" }
+    expect counts_in(series) == [2, 2, 0, 0] and rows_in(series) == ["14, 54, 0, 2"]
+
+    latest = spar(ann, [], against_recent(1))
+    expect latest.json_at("results") == "[{series.json_at("results.0")}]"
+    expect counts_in(latest) == [0, 1, 0, 0] and rows_in(latest) == ["4, 15, 0, 1"]
+  })
+}
+
+test "a player who has left can still be sparred against" with scenarios {
+  with_server(() => {
+    (ann, bob, _) = after_two_nights()
+    expect bob.delete("/me").status() == 204
+    wait(each(0s, 1m))
+
+    series = spar(ann, [own(ann.get("/deck").text_at("cards.0.id")), nurse()], against_recent(4))
+    expect counts_in(series) == [4, 0, 0, 0]
+    expect results_in(series, "opponent") == "null, null, null, null"
+    expect results_in(series, "was") == "lost, lost, won, won"
+    expect rows_in(series) == ["12, 56, 0, 0", "14, 24, 20, 0"]
+  })
+}
+
+test "rematches have today's frames, and their draws are counted" with scenarios {
+  with_server(() => {
+    (ann, _, dee) = after_two_nights()
+    peaceful = `{"frames":{"knight":{"allowance":8,"attack":0,"health":12,"charges":2}}}`
+    expect dee.patch("/tables", peaceful).status() == 200
+
+    series = spar(ann, [], against_recent(3))
+    expect results_in(series, "outcome") == "lost, lost, drew"
+    expect results_in(series, "was") == "lost, lost, won" and counts_in(series) == [0, 2, 1, 0]
+  })
+}
+
+test "a player with no duels gets no results, and a report of zeros" with scenarios {
+  with_server(() => {
+    ann = sign_up("ann")
+    series = spar(ann, [thorn()], against_recent(5))
+    expect series.status() == 200 and series.json_at("results") == "[]"
+    expect counts_in(series) == [0, 0, 0, 0] and rows_in(series) == ["0, 0, 0, 0"]
+    expect spar(ann, [storm()], against_recent(5)).text_at("missing.0.name") == "all_enemies"
+
+    expect ending(spar(ann, [], against_recent(5))) == "422 nothing_to_field"
+    for count in [0, 21] {
+      expect spar(ann, [thorn()], against_recent(count)).status() == 400
+    }
+
+    expect spar(anonymous(), [thorn()], against_recent(5)).status() == 401
   })
 }

@@ -2,7 +2,7 @@
 import error
 import format
 import json { Json }
-import server/http { Request, SignedIn }
+import server/http { Request, Response, SignedIn }
 import server/members { Members }
 import server/verbs { Verbs }
 import ./card { Card, CardName, Deck, Effects, max_deck_size }
@@ -38,8 +38,10 @@ Item is Json { null_is_none = false }
 
 type Items = List<Item> where 1 <= it.size <= max_deck_size, "must have 1 to 5 cards"
 
+type RecentCount = Int where 1 <= it <= 20
+
 // Exactly one of these has to be sent.
-data Against { cards: Items?, duel: Text? }
+data Against { cards: Items?, duel: Text?, recent: RecentCount? }
 Against is Json { null_is_none = false }
 
 data NewSpar { deck: Items?, against: Against }
@@ -60,24 +62,25 @@ fn picks_in(field: Str, items: Items) -> Picks {
   })
 }
 
-type Opposition = cards(Picks) | duel(Text)
+type Opposition = cards(Picks) | duel(Text) | recent(RecentCount)
 
 fn Against.opposition(self) -> Opposition {
-  match (@cards, @duel) {
-    (some(items), none) => :cards(picks_in("against.cards", items))
-    (none, some(id)) => :duel(id)
-    else => fail error.bad_request("against must have exactly one of cards and duel")
+  match (@cards, @duel, @recent) {
+    (some(items), none, none) => :cards(picks_in("against.cards", items))
+    (none, some(id), none) => :duel(id)
+    (none, none, some(count)) => :recent(count)
+    else => fail error.bad_request("against must have exactly one of cards, duel and recent")
   }
 }
 
 // All that a spar takes from a past duel. `cards` are those that fought the player there.
-data Rematch { side: Side, cards: Deck }
+data Rematch { duel: Text, opponent: Text?, was: Outcome, side: Side, cards: Deck }
 
 // Someone else's duel gets 404, as if it didn't exist.
 fn rematch_of(id: Str, past: PastDuel, player: Str, accounts: Members) -> Rematch {
   then = duel_routes.summary(id, past, past.duel.battle, player, accounts)
   cards = if then.side is :host { past.duel.guest.fielded } else { past.duel.host.fielded }
-  Rematch { side: then.side, cards }
+  Rematch { duel: id, opponent: then.opponent, was: then.outcome, side: then.side, cards }
 }
 
 data SparView is Json {
@@ -114,28 +117,76 @@ fn spar_view(
   }
 }
 
+// `outcome` is null if the rematch was skipped, because none of the opponent's cards fit today.
+data ResultView { duel: Text, opponent: Text?, was: Outcome, outcome: Outcome? }
+ResultView is Json { writes_null = true }
+
+data SeriesView is Json {
+  results: List<ResultView>,
+  won: Int,
+  lost: Int,
+  drew: Int,
+  skipped: Int,
+  report: format.Flat<Report>,
+}
+
+fn series_view(
+  workshop: Workshop,
+  tables: Tables,
+  player: Str,
+  mine: Deck,
+  rematches: [Rematch],
+) -> SeriesView {
+  var report = Report(mine, workshop, tables), results = List<ResultView>()
+  for rematch in rematches {
+    Rematch { duel, opponent, was, side, cards } = rematch
+    var outcome: Outcome? = none
+    if spar.fight(tables, player, side, mine, cards) is some(fought) {
+      outcome = outcome_for(side, fought.battle)
+      report.add(side, fought.battle.log)
+    }
+
+    results.push(ResultView { duel, opponent, was, outcome })
+  }
+
+  SeriesView {
+    won: results.count(it => it.outcome == :won),
+    lost: results.count(it => it.outcome == :lost),
+    drew: results.count(it => it.outcome == :drew),
+    skipped: results.count(it => it.outcome is none),
+    results,
+    report: format.Flat(report),
+  }
+}
+
 fn reply(
   state: State,
   player: Str,
   listed: Picks?,
   against: Opposition,
   accounts: Members,
-) -> SparView {
+) -> Response {
   (workshop, tables) = (state.workshop_of(player), state.tables)
   match against {
     :cards(others) => {
       Decks { mine, theirs } = picks.decks(workshop, tables, listed, others)
-      spar_view(workshop, tables, player, :host, mine, theirs)
+      http.json_of(200, spar_view(workshop, tables, player, :host, mine, theirs))
     }
     :duel(id) => {
       rematch = rematch_of(id, error.found(state.duels.get(id)), player, accounts)
       mine = picks.decks(workshop, tables, listed, []).mine
-      spar_view(workshop, tables, player, rematch.side, mine, rematch.cards)
+      http.json_of(200, spar_view(workshop, tables, player, rematch.side, mine, rematch.cards))
+    }
+    :recent(count) => {
+      mine = picks.decks(workshop, tables, listed, []).mine
+      latest = state.duels.all_with_key(it => it.player, player).reversed().limit(count)
+      rematches = latest.to_list().map(((id, past)) => rematch_of(id, past, player, accounts))
+      http.json_of(200, series_view(workshop, tables, player, mine, rematches))
     }
   }
 }
 
-fn hold_spar(caller: SignedIn<Text>, request: Request, new: NewSpar) -> SparView {
+fn hold_spar(caller: SignedIn<Text>, request: Request, new: NewSpar) -> Response {
   listed: Picks? = if new.deck is some(items) { picks_in("deck", items) } else { none }
   (against, accounts) = (new.against.opposition(), database.members())
   database.read(request, state => {
