@@ -736,13 +736,27 @@ test "no sequence of requests breaks a rule" (seed: request_search.Seed) with sc
   request_search.run(with_server, seed, set_up_customer)
 }
 
+// two_worlds can't make up a spar, so an outsider tries each kind, with the id of a secret card.
+fn pry_by_sparring(outsider: TestClient, card: Str) {
+  duels = outsider.get("/duels")
+  rematches =
+    List.filled_by(duels.int_at("duels.size"), i => against_duel(duels.text_at("duels.{i}.id")))
+
+  for against in rematches + [against_recent(20), against_cards([own(card)])] {
+    for deck in [spite(), own(card)] { _ = spar(outsider, [deck], against) }
+    _ = spar(anonymous(), [spite()], against)
+  }
+}
+
 test "nobody else can tell what Ann has forged, or what's in her deck" with scenarios {
   two_worlds.run(with_server, worlds => {
     (ann, bo) = (sign_up("ann"), sign_up("bo"))
-    _ = worlds.secretly(owner: ann, outsiders: [bo, anonymous()], () => {
+    deck = worlds.secretly(owner: ann, outsiders: [bo, anonymous()], () => {
       build_deck(ann, [medic()])
       ann.get("/deck")
     })
+
+    pry_by_sparring(bo, deck.text_at("cards.0.id"))
   })
 }
 
@@ -751,11 +765,12 @@ test "a night doesn't tell even her opponent of the cards that Ann left out of h
   two_worlds.run(with_server, worlds => {
     (ann, bo, cy, dee) = (sign_up("ann"), sign_up("bo"), sign_up("cy"), log_in("dee"))
     for player in [ann, bo] { build_deck(player, [thorn()]) }
-    _ = worlds.secretly(owner: ann, outsiders: [bo, cy, anonymous()], () => {
+    card = worlds.secretly(owner: ann, outsiders: [bo, cy, anonymous()], () => {
       ann.post("/cards", medic())
     })
 
     run_night(dee)
+    for outsider in [bo, cy] { pry_by_sparring(outsider, card.text_at("id")) }
   })
 }
 
@@ -763,7 +778,7 @@ test "not even her opponent can tell that Ann's deck has a benched card" with sc
   two_worlds.run(with_server, worlds => {
     (ann, bo, dee) = (sign_up("ann"), sign_up("bo"), log_in("dee"))
     build_deck(bo, [wall()])
-    _ = worlds.secretly_either(
+    deck = worlds.secretly_either(
       owner: ann,
       outsiders: [bo, anonymous()],
       () => {
@@ -779,6 +794,11 @@ test "not even her opponent can tell that Ann's deck has a benched card" with sc
     expect dee.patch("/tables", `{"prices":{"heal":5}}`).status() == 200
     run_night(dee)
     expect duels_and_replays(bo).size == 4
+
+    // Nor can he by a rematch, whether or not the card fits again.
+    pry_by_sparring(bo, deck.text_at("cards.0.id"))
+    expect dee.patch("/tables", `{"prices":{"heal":2}}`).status() == 200
+    pry_by_sparring(bo, deck.text_at("cards.0.id"))
   })
 }
 
@@ -789,7 +809,7 @@ test "a night tells onlookers which fragments were fielded, and not in what card
 
     // Both worlds field the same fragments. The decks change hands, and the larger one has other
     // names, frames and pairings. In one world it also has a card that a rise has benched.
-    _ = worlds.secretly_either(
+    deck = worlds.secretly_either(
       owner: ann,
       outsiders: [cy, anonymous()],
       () => {
@@ -814,6 +834,7 @@ test "a night tells onlookers which fragments were fielded, and not in what card
     expect dee.patch("/tables", `{"prices":{"weaken":50}}`).status() == 200
     run_night(dee)
     expect anonymous().get("/nights/1").int_at("price_changes.size") == 3
+    pry_by_sparring(cy, deck.text_at("cards.0.id"))
   })
 }
 
@@ -886,7 +907,7 @@ test "when only one deck duels, nobody else can tell what was in it" with scenar
     build_deck(bo, [])
 
     // In one world she fields the three fragments that rose, and in the other none of them.
-    _ = worlds.secretly_either(
+    deck = worlds.secretly_either(
       owner: ann,
       outsiders: [bo, anonymous()],
       () => ann.get("/deck"),
@@ -898,6 +919,7 @@ test "when only one deck duels, nobody else can tell what was in it" with scenar
 
     night = run_night(dee)
     expect night.int_at("duels") == 1 and night.int_at("price_changes.size") == 3
+    pry_by_sparring(bo, deck.text_at("cards.0.id"))
   })
 }
 
@@ -1213,5 +1235,55 @@ test "a player with no duels gets no results, and a report of zeros" with scenar
     }
 
     expect spar(anonymous(), [thorn()], against_recent(5)).status() == 401
+  })
+}
+
+test "spars change nothing that anyone can read, and need no room on the disk" with scenarios {
+  with_server(() => {
+    (ann, bob, _) = after_two_nights()
+    before = [ann, bob].map(all_read_by)
+    set_disk_fault(each(:ok, :full), optional: true)  // No spar should run into it.
+    latest = against_duel(ann.get("/duels").text_at("duels.0.id"))
+    for against in [against_cards([wall()]), latest, against_recent(20)] {
+      expect spar(ann, [], against).status() == 200
+      expect spar(with_key(ann, 0), [storm()], against).status() == 200
+    }
+
+    set_disk_fault(:ok)
+    expect [ann, bob].map(all_read_by) == before
+    kill()
+    start([])
+    expect [ann, bob].map(all_read_by) == before
+  })
+}
+
+fn all_read_by(player: TestClient) -> List<Text> {
+  pages = ["/cards", "/deck", "/fragments", "/duels", "/nights", "/tables"]
+  (pages.map(path => player.get(path)) + duels_and_replays(player)).map(reply => reply.body)
+}
+
+test "players spar at once while a night runs, and it takes no notice" with scenarios {
+  with_server(() => {
+    (ann, bob, dee) = after_two_nights()
+    (players, draft) = ([ann, bob], [storm()])
+    expected = spar(ann, draft, against_cards(draft)).body
+    set_disk_fault(:slow(1s))
+    expect dee.post("/nights", "").status() == 202
+
+    var rounds = 0
+    while anonymous().get("/nights/3").json_at("is_over") == "false" {
+      tasks.each_index(4, i => {
+        expect spar(players[i % 2], draft, against_cards(draft)).body == expected
+        expect spar(players[i % 2], draft, against_recent(4)).int_at("results.size") == 4
+      })
+
+      wait(500ms)
+      rounds += 1
+      expect rounds < 60
+    }
+
+    // Had their drafts counted as two decks, prices would have risen.
+    night = anonymous().get("/nights/3")
+    expect rounds > 0 and night.int_at("duels") == 2 and night.json_at("price_changes") == "[]"
   })
 }
