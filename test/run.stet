@@ -1,5 +1,6 @@
 // Tries the built server at its largest: a full workshop, the longest kind of duel, a full page of
-// those, a night of nothing else, and a night for a crowd that's cut short by a kill.
+// those, a night of nothing else, nonstop rematches of them, and a night for a crowd that's cut
+// short by a kill.
 import exec
 import json { Json }
 import settings
@@ -12,6 +13,7 @@ data Card is Json { name: Text, frame: Text, trigger: Text, target: Text, effect
 data Deck is Json { cards: List<Text> }
 
 const password = "a long password"
+const spars_at_once = 16
 const crowd = 60
 const rivals = 10  // As many duels as a night holds in one step.
 
@@ -124,6 +126,40 @@ fn enter_storms(player: web.Client) {
   set_deck(player, List.filled_by(5, _ => forge(player, storm)))
 }
 
+fn rematch_twenty(player: web.Client) {
+  series = send(player, "POST", "/spars", `{"against":{"recent":20}}`)
+  if series.at("results").items().count() != 20 or series.at("skipped").int() != 0 {
+    panic("a rematch wasn't fought")
+  }
+}
+
+fn within_two_seconds<E>(what: Literal, work: fn() fails E) {
+  began = Clock.monotonic()
+  work()
+  if Clock.monotonic() - began > 2s { panic("{what} took over two seconds") }
+}
+
+// The player's deck and their latest duels are of the longest kind.
+fn try_sparring(designer: web.Client, player: web.Client, duel: Str) {
+  rematch = send(player, "POST", "/spars", `{"against":{"duel":"` + duel + `"}}`)
+  if rematch.at("log").json() != player.get("/duels/{duel}").json().at("log").json() {
+    panic("the rematch differs")
+  }
+
+  within_two_seconds("twenty rematches", () => rematch_twenty(player))
+
+  until = Clock.monotonic() + 3s
+  tasks.each_index(spars_at_once + 1, task => {
+    while Clock.monotonic() < until {
+      if task < spars_at_once {
+        rematch_twenty(player)
+      } else {
+        within_two_seconds("a night among spars", () => run_night(designer))
+      }
+    }
+  })
+}
+
 // A player who is alone duels their own deck, so prices stay put while they collect fragments.
 fn try_largest_player(designer: web.Client) {
   ann = enter("/join", "ann")
@@ -150,6 +186,7 @@ fn try_largest_player(designer: web.Client) {
   (saved, replayed) = (ann.get("/duels/{id}"), ann.get("/duels/{id}/replay"))
   if saved.json().at("log").items().count() < 12_000 { panic("the duel wasn't a long one") }
   if saved.body != replayed.body { panic("the replay differs") }
+  try_sparring(designer, ann, id)
 }
 
 // A step that passed the store's limits on time or size would fail for good, and so would the
