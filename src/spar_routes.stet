@@ -78,9 +78,36 @@ data Rematch { duel: Text, opponent: Text?, was: Outcome, side: Side, cards: Dec
 
 // Someone else's duel gets 404, as if it didn't exist.
 fn rematch_of(id: Str, past: PastDuel, player: Str, accounts: Members) -> Rematch {
+  claim succeeds == (player == past.duel.host.player or player == past.duel.guest.player)
+  claim if succeeds {
+    if player == past.duel.host.player {
+      result.side is :host and result.cards == past.duel.guest.fielded
+    } else {
+      result.side is :guest and result.cards == past.duel.host.fielded
+    }
+  }
+
   then = duel_routes.summary(id, past, past.duel.battle, player, accounts)
   cards = if then.side is :host { past.duel.guest.fielded } else { past.duel.host.fielded }
   Rematch { duel: id, opponent: then.opponent, was: then.outcome, side: then.side, cards }
+}
+
+// No part of a rematch depends on the cards that were benched in the duel.
+pub proof fn takes_only_what_fought(
+  id: Str,
+  a: PastDuel,
+  b: PastDuel,
+  player: Str,
+  accounts: Members,
+) {
+  require a.duel.host.player == b.duel.host.player and a.duel.guest.player == b.duel.guest.player
+  require a.duel.host.fielded == b.duel.host.fielded
+  require a.duel.guest.fielded == b.duel.guest.fielded
+  require a.duel.battle.winner == b.duel.battle.winner
+
+  claim if rematch_of(id, a, player, accounts) returns of_a {
+    if rematch_of(id, b, player, accounts) returns of_b { of_a == of_b }
+  }
 }
 
 data SparView is Json {
