@@ -1287,3 +1287,14 @@ test "players spar at once while a night runs, and it takes no notice" with scen
     expect rounds > 0 and night.int_at("duels") == 2 and night.json_at("price_changes") == "[]"
   })
 }
+
+test "during a night, a spar has today's tables and not the night's" with scenarios {
+  with_server(() => {
+    (ann, _, dee) = after_two_nights()
+    set_disk_fault(:slow(1s))
+    expect dee.post("/nights", "").status() == 202
+    today = dee.patch("/tables", `{"strengths":{"strike":9}}`).body
+    expect spar(ann, [], against_cards([wall()])).json_at("tables") == today
+    expect anonymous().get("/nights/3").json_at("is_over") == "false"
+  })
+}
