@@ -2,7 +2,7 @@
 
 An HTTP service for a card game. Players forge cards from the fragments that they collect, and line
 up a deck. Each night the decks duel by themselves, and players come back to full logs, new
-fragments and higher prices on what everyone was using.
+fragments and higher prices on what everyone was using. To try a design before then, they can spar.
 
 ## Running it
 
@@ -21,6 +21,9 @@ designer's account, and are only needed once. In another shell:
     card=$(curl -s $api/cards -H "$ann" --json '{"name":"Thorn","frame":"knight","trigger":"hurt","target":"culprit","effects":["strike"]}' | field '["id"]')
     curl -s -X PUT $api/deck -H "$ann" --json '{"cards":["'$card'"]}'
 
+    # Spar with it against a draft.
+    curl -s $api/spars -H "$ann" --json '{"deck":[{"id":"'$card'"}],"against":{"cards":[{"name":"Wall","frame":"knight","trigger":"duel_begins","target":"itself","effects":["shield"]}]}}'
+
     # The designer needn't wait for midnight.
     dee="Authorization: Bearer $(curl -s $api/login --json '{"name":"dee","password":"a designer password"}' | field '["token"]')"
     curl -s -X POST $api/nights -H "$dee"; sleep 1
@@ -29,6 +32,9 @@ designer's account, and are only needed once. In another shell:
     duel=$(curl -s $api/duels -H "$ann" | field '["duels"][0]["id"]')
     curl -s $api/duels/$duel/replay -H "$ann"
     curl -s -X PATCH $api/tables -H "$dee" --json '{"prices":{"strike":2}}'
+
+    # See how a draft would do in your latest duels.
+    curl -s $api/spars -H "$ann" --json '{"deck":[{"name":"Storm","frame":"wisp","trigger":"round_begins","target":"all_enemies","effects":["strike"]}],"against":{"recent":5}}'
 
 ## Routes
 
@@ -48,6 +54,7 @@ designer's account, and are only needed once. In another shell:
 | `GET /duels` | player | Your duels, with their outcomes and your prizes |
 | `GET /duels/:id` | its players | The cards that fought, your own benched ones, that night's tables and the full log |
 | `GET /duels/:id/replay` | its players | The same, fought again from the saved cards and tables |
+| `POST /spars` | player | Fights practice duels at once, and saves nothing. See Sparring |
 | `GET /healthz` | anyone | Whether the server is ready |
 
 Nights and duels are listed newest first. Pass a page's `next` as `?from=`, and `?limit=` up to 50.
@@ -84,11 +91,41 @@ can, so a player with a second account can keep others' cards on the bench. That
 
 NOTES.md has the finer points.
 
+## Sparring
+
+`POST /spars` fights under the usual rules and today's tables, even during a night.
+
+`deck` lists one to five cards from left to right. Each is `{"id": …}` for one of your own, or a draft
+with the five fields of `POST /cards`, whose fragments you needn't own. Without `deck`, your current
+deck spars, and its cards that don't fit sit out. `against` has exactly one of these:
+
+| Field | Whom you face | The reply |
+|-|-|-|
+| `cards` | A list like `deck`. You're the host | `side`, `outcome`, `first_to_move`, `host`, `guest`, `tables` and `log`, as in a duel. On both sides, `benched` is the cards that sat out of this spar |
+| `duel` | The cards that your opponent fielded in that duel of yours, less those that don't fit today. You take the side that you had | The same |
+| `recent` | That rematch, for up to that many of your latest duels, from 1 to 20 | `results`, newest first, each with `duel`, `opponent`, `was` and `outcome`, which is null if none of the opponent's cards fit. `won`, `lost`, `drew` and `skipped` count them |
+
+Every reply also has:
+- `report`: a row for each of your cards that fits, summed over the fights, with `slot`, `name`,
+  `reactions`, `damage` to enemies, `healing` to your side and `falls`. Blocked damage and overkill
+  don't count.
+- `missing`: the `name` of each fragment that your side uses more of than you own, and the `count`
+  that you're short. Those in your other cards count as owned.
+
+The first refusal that applies is given:
+1. 400 for a malformed request.
+2. 404 for a card or a duel that isn't yours.
+3. 422 `repeated_card` for an id that comes twice in one list.
+4. 422 `over_allowance` for a listed card or draft that doesn't fit today.
+5. 422 `nothing_to_field` if your current deck is to spar and has no card that fits, or a `duel`'s
+   opponent has none.
+
 ## What others can see
 
 Your opponent in a duel sees your name and the cards that you fielded. For them, `benched` on your
 side is null, whether or not you had any. Nobody else is shown your collection, your benched cards or
-those that you leave out of your deck.
+those that you leave out of your deck. An opponent can go on sparring against the cards that fought
+them, even after you dismantle those or leave.
 
 Anyone, signed in or not, can read the prices, and these totals for each night:
 - How many duels it had, which is how many decks had a card that fit.
@@ -108,6 +145,7 @@ say which fragments shared a card, but some things can be worked out:
   works on a lone deck too, since a night has no duel once none of its cards fit.
 - Earlier releases let one deck hold a rise. Their nights' counts are hidden in the same way, but a
   surcharge that stayed put then still shows that someone fielded that fragment, even a lone deck.
+  That's accepted.
 
 ## What's proved, and what's tested
 
@@ -168,8 +206,28 @@ as they were saved, and don't cover running out of memory or time.
    - Only tested: that each route passes in the real caller and sends those views, that no other
      reply or refusal gives a card away, that the public totals are shown, and that only the designer
      changes the tables. How long a reply or a night takes isn't checked.
+8. **A spar changes nothing.**
+   - Checked by the compiler: the route saves nothing.
+   - Tested: everything reads the same after spars, and after a restart, and a night that runs
+     meanwhile doesn't count them.
+9. **A spar goes as a night's duel would.**
+   - Proved: from either side, a spar's fight has the same fielded and benched cards, first mover, log
+     and winner as a duel of the same decks and tables. No card over its allowance fights, and each
+     fight ends without a panic. It's skipped exactly when none of the other side's cards fit.
+   - Proved: lists of cards are accepted exactly when each id is in the player's workshop and comes
+     once in its list, and every card fits. They then give just those cards, in order. The current
+     deck is accepted exactly when one of its cards fits.
+   - Only tested: reading the request, which refusal comes first, finding the latest duels, that the
+     route passes in those cards and today's tables, and the reply, with its report and `missing`.
+10. **A spar tells only of cards that have fought me.**
+    - Proved: a rematch is given to a duel's two players, and refused to anyone else. It takes the
+      player's side and exactly the cards that their opponent fielded, and nothing that it takes from
+      the duel depends on the benched ones.
+    - Only tested: that the route passes in the real caller, that the reply draws on nothing else of
+      another player's, and that their cards and duels get the same 404 as ones that don't exist.
 
 The proved rules about what routes and jobs may change are also checked on every write.
 
 test/run.stet tries the built server at its largest: a full workshop, duels of 12,000 lines, a night
-of ten of those, and a night for 61 decks that's cut short by a kill.
+of ten of those, and a night for 61 decks that's cut short by a kill. It allows two seconds for twenty
+rematches of those duels, and for each night while 16 such spars are kept going.
