@@ -18,6 +18,25 @@ pub data Card { name: CardName, frame: Frame, trigger: Trigger, target: Target, 
 pub const max_deck_size = 5
 pub type Deck = List<Card> where it.size <= max_deck_size
 
+// What a player wants changed in a card. A field that's none stays as it is.
+pub data Changes {
+  name: CardName? = none,
+  frame: Frame? = none,
+  trigger: Trigger? = none,
+  target: Target? = none,
+  effects: Effects? = none,
+}
+
+pub fn Card.with_changes(self, changes: Changes) -> Card {
+  Card {
+    name: changes.name else @name,
+    frame: changes.frame else @frame,
+    trigger: changes.trigger else @trigger,
+    target: changes.target else @target,
+    effects: changes.effects else @effects,
+  }
+}
+
 // The fragments that it's made of, each as often as it's used.
 pub fn Card.parts(self) -> List<Fragment> {
   claim result == [:trigger(@trigger), :target(@target)] + @effects.map(it => Fragment.effect(it))

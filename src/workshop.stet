@@ -1,7 +1,7 @@
 // All that one player has: the fragments that they've collected, the cards made from them, and
 // their deck.
 import server/store
-import ./card { Card, Deck, is_within_allowance, max_deck_size }
+import ./card { Card, Changes, Deck, is_within_allowance, max_deck_size }
 import ./fragments { all_fragments, Fragment }
 import ./tables { Tables }
 
@@ -93,6 +93,21 @@ pub fn Workshop.forge(edit self, id: Str, card: Card, tables: Tables) {
   }
 
   @cards.push(Forged { id, card })
+}
+
+// Changes a card where it is. The fragments that are already in it are free for it to use.
+pub fn Workshop.change(edit self, id: Str, changes: Changes, tables: Tables) {
+  at = @cards.find_where(forged => forged.id == id) else fail Refusal.no_such_card
+  was = @cards[at].card
+  card = was.with_changes(changes)
+  for fragment in all_fragments {
+    if card.uses(fragment) > @spare(fragment) + was.uses(fragment) {
+      fail Refusal.not_enough(fragment)
+    }
+  }
+
+  check_allowance(card, tables)
+  @cards[at].card = card
 }
 
 // Takes a card apart, so that its fragments are spare again. If it's in the deck, the others close
