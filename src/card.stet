@@ -1,4 +1,5 @@
 // A card, and what it costs.
+import json { Json }
 import ./fragments { Effect, Fragment, Target, Trigger }
 import ./tables { Frame, Tables }
 
@@ -26,6 +27,8 @@ pub data Changes {
   target: Target? = none,
   effects: Effects? = none,
 }
+
+pub Changes is Json { null_is_none = false }
 
 pub fn Card.with_changes(self, changes: Changes) -> Card {
   Card {

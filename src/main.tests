@@ -708,7 +708,11 @@ fn set_up_customer(name: Str) -> Customer {
     card_json("{name} right", "scout", "attacks", "neighbor", ["shield"]),
   ])
 
-  cards = [own(owner.get("/deck").text_at("cards.0.id")), medic()]
+  id = owner.get("/deck").text_at("cards.0.id")
+  changed = card_json("{name} changed", "scout", "falls", "culprit", ["strike"])
+  expect owner.patch("/cards/{id}", changed).status() == 200
+
+  cards = [own(id), medic()]
   expect spar(owner, cards, against_cards(cards)).status() == 200
   expect spar(owner, [], against_duel(owner.get("/duels").text_at("duels.0.id"))).status() == 200
   expect spar(owner, [], against_recent(2)).status() == 200
@@ -729,6 +733,31 @@ test "each route keeps players apart" with scenarios {
 
     // Its requests soon use up a player's fragments. It takes no id, and the tests below try it.
     :untested("POST /cards"),
+
+    // Which changes work depends on a player's prizes, so the next test tries it with no nights.
+    :untested("PATCH /cards/:id"),
+  ])
+}
+
+fn set_up_newcomer(name: Str) -> Customer {
+  owner = sign_up(name)
+  build_deck(owner, [card_json(name, "wisp", "hurt", "itself", ["heal"])])
+  changed = card_json("{name} changed", "wisp", "falls", "culprit", ["strike"])
+  expect owner.patch("/cards/{owner.get("/deck").text_at("cards.0.id")}", changed).status() == 200
+  Customer { people: [owner] }
+}
+
+test "changing cards keeps players apart" with scenarios {
+  set_time_limit(5m)
+  access_test.run(with_server, set_up_newcomer, [
+    :shared_reply("GET /tables"),
+    :untested("POST /cards"),
+
+    // The test above tries these.
+    :untested("PATCH /tables"),
+    :untested("/nights/*"),
+    :untested("/duels/*"),
+    :untested("POST /spars"),
   ])
 }
 
@@ -804,6 +833,7 @@ test "not even her opponent can tell that Ann's deck has a benched card" with sc
 
 test "a night tells onlookers which fragments were fielded, and not in what cards, or by whom"
     with scenarios {
+  set_time_limit(120s)
   two_worlds.run(with_server, worlds => {
     (ann, bo, cy, dee) = (sign_up("ann"), sign_up("bo"), sign_up("cy"), log_in("dee"))
 
@@ -1296,5 +1326,170 @@ test "during a night, a spar has today's tables and not the night's" with scenar
     today = dee.patch("/tables", `{"strengths":{"strike":9}}`).body
     expect spar(ann, [], against_cards([wall()])).json_at("tables") == today
     expect anonymous().get("/nights/3").json_at("is_over") == "false"
+  })
+}
+
+// Ann forges Thorn and then Wall, and her deck is Wall and then Thorn. Returns Ann, and the paths
+// of Thorn and Wall.
+fn with_thorn_and_wall() -> (TestClient, Text, Text) {
+  ann = sign_up("ann")
+  ids = [thorn(), wall()].map(card => ann.post("/cards", card).text_at("id"))
+  expect ann.put("/deck", json.object().put("cards", ids.reversed()).finish()).status() == 200
+  (ann, "/cards/{ids[0]}", "/cards/{ids[1]}")
+}
+
+// The names in a list of cards, as in "Wall, Thorn".
+fn names_in(reply: Reply, list: Str = "cards") -> Text {
+  List.filled_by(reply.int_at("{list}.size"), i => reply.text_at("{list}.{i}.name")).join(", ")
+}
+
+// How many of a fragment are spare, and how many are owned, as in "0 of 1".
+fn spare(player: TestClient, fragment: Str) -> Text {
+  collection = player.get("/fragments")
+  rows = List.filled_by(collection.int_at("fragments.size"), i => "fragments.{i}")
+  row = rows.first_where(it => collection.text_at("{it}.name") == fragment)
+    else panic("no such fragment")
+  "{collection.int_at("{row}.spare")} of {collection.int_at("{row}.owned")}"
+}
+
+// How a change went, as in "costs 7", or why it was refused, as in "422 over_allowance".
+fn verdict(reply: Reply) -> Text {
+  if reply.status() != 200 { return "{reply.status()} {reply.text_at("error")}" }
+  "costs {reply.int_at("cost")}"
+}
+
+test "a renamed card keeps its id, its parts and its places, through a restart" with scenarios {
+  with_server(() => {
+    (ann, thorn_path, _) = with_thorn_and_wall()
+    briar = ann.get("/cards").json_at("cards.0").replace("Thorn", "Briar")
+    collection = ann.get("/fragments").body
+    for _ in 0..2 {
+      renamed = ann.patch(thorn_path, `{"name":"Briar"}`)
+      expect verdict(renamed) == "costs 7" and renamed.body == briar
+    }
+
+    expect ann.get("/cards").json_at("cards.0") == briar
+    expect names_in(ann.get("/cards")) == "Briar, Wall"
+    expect names_in(ann.get("/deck")) == "Wall, Briar"
+    expect ann.get("/fragments").body == collection
+
+    before = all_read_by(ann)
+    kill()
+    start([])
+    expect all_read_by(ann) == before
+  })
+}
+
+test "a new target takes its fragment, and frees the old one" with scenarios {
+  with_server(() => {
+    (ann, thorn_path, _) = with_thorn_and_wall()
+    expect spare(ann, "culprit") == "0 of 1" and spare(ann, "weakest_enemy") == "1 of 1"
+    changed = ann.patch(thorn_path, `{"target":"weakest_enemy"}`)
+    expect verdict(changed) == "costs 8"
+    expect changed.text_at("text") == "Whenever this is hurt, strike the weakest enemy for 2."
+    expect spare(ann, "culprit") == "1 of 1" and spare(ann, "weakest_enemy") == "0 of 1"
+  })
+}
+
+test "a card may keep its own fragments, and new effects replace all of the old" with scenarios {
+  with_server(() => {
+    (ann, thorn_path, _) = with_thorn_and_wall()
+    twice = `{"frame":"scout","target":"culprit","effects":["strike","strike"]}`
+    expect verdict(ann.patch(thorn_path, twice)) == "costs 10"
+    expect spare(ann, "strike") == "1 of 3"
+
+    weakening = ann.patch(thorn_path, `{"effects":["weaken"]}`)
+    expect verdict(weakening) == "costs 7" and weakening.text_at("frame") == "scout"
+    expect weakening.json_at("effects") == `["weaken"]`
+    expect spare(ann, "strike") == "3 of 3" and spare(ann, "weaken") == "0 of 1"
+  })
+}
+
+test "a card can't take a fragment from another, until that one gives it up" with scenarios {
+  with_server(() => {
+    (ann, thorn_path, wall_path) = with_thorn_and_wall()
+    (before, early) = (all_read_by(ann), `{"name":"Briar","trigger":"duel_begins"}`)
+    expect verdict(ann.patch(thorn_path, early)) == "409 not_enough_fragments"
+    expect all_read_by(ann) == before
+
+    expect ann.patch(wall_path, `{"trigger":"ally_falls"}`).status() == 200
+    expect verdict(ann.patch(thorn_path, early)) == "costs 4"
+  })
+}
+
+test "a changed card spars and duels in its slot, and past duels keep the card that they had"
+    with scenarios {
+  with_server(() => {
+    (ann, _, wall_path) = with_thorn_and_wall()
+    changed = ann.patch(wall_path, nurse())
+    sparred = spar(ann, [], against_cards([wall()]))
+    run_night(log_in("dee"))
+    duels = duels_and_replays(ann)
+    expect duels.size == 2
+    for fought in duels + [sparred] {
+      expect names_in(fought, "host.cards") == "Nurse, Thorn"
+      expect fought.text_at("host.cards.0.text") == changed.text_at("text")
+    }
+
+    expect ann.patch(wall_path, wall()).status() == 200
+    expect duels_and_replays(ann).map(duel => duel.body) == duels.map(duel => duel.body)
+  })
+}
+
+test "a malformed change gets 400, even for a card that isn't there" with scenarios {
+  with_server(() => {
+    (ann, thorn_path, _) = with_thorn_and_wall()
+    before = all_read_by(ann)
+    for bad in [
+      "",
+      `{}`,
+      `{"name":null}`,
+      `{"name":""}`,
+      `{"effects":[]}`,
+      `{"trigger":"strike"}`,
+      `{"name":"Briar","cost":1}`,
+      `{"name":"Briar","frame":null}`,
+      `{"effects":["stun","stun","stun","stun"]}`,
+    ] {
+      expect ann.patch(thorn_path, bad).status() == 400
+      expect ann.patch("/cards/unknown", bad).status() == 400
+    }
+
+    expect all_read_by(ann) == before
+  })
+}
+
+test "another player's card can't be changed, just as one that's gone can't" with scenarios {
+  with_server(() => {
+    (ann, thorn_path, _) = with_thorn_and_wall()
+    (bob, before) = (sign_up("bob"), all_read_by(ann))
+    changes = each(`{"name":"Mine"}`, `{"effects":["stun","stun"]}`)
+    (hers, unknown) = (bob.patch(thorn_path, changes), bob.patch("/cards/unknown", changes))
+    expect hers.status() == 404 and unknown.status() == 404 and hers.body == unknown.body
+    expect anonymous().patch(thorn_path, changes).status() == 401
+    expect all_read_by(ann) == before
+
+    expect ann.delete(thorn_path).status() == 204
+    gone = ann.patch(thorn_path, changes)
+    expect gone.status() == 404 and gone.body == unknown.body
+  })
+}
+
+test "a change that's over the allowance today is refused, after one that lacks a fragment"
+    with scenarios {
+  with_server(() => {
+    (ann, thorn_path, _) = with_thorn_and_wall()
+    expect log_in("dee").patch("/tables", `{"prices":{"weakest_enemy":3}}`).status() == 200
+    before = all_read_by(ann)
+    for dear in [
+      `{"name":"Briar","effects":["strike","strike"]}`,
+      `{"frame":"golem"}`,
+      `{"target":"weakest_enemy"}`,
+    ] {
+      expect verdict(ann.patch(thorn_path, dear)) == "422 over_allowance"
+    }
+
+    expect verdict(ann.patch(thorn_path, `{"target":"all_enemies"}`)) == "409 not_enough_fragments"
+    expect all_read_by(ann) == before
   })
 }

@@ -5,7 +5,7 @@ import json { Json }
 import server/http { Request, Response, SignedIn }
 import server/saved_state { Tx }
 import server/verbs { Verbs }
-import ./card { Card, CardName, Effects }
+import ./card { Card, CardName, Changes, Effects }
 import ./card_view { CardView }
 import ./fragments { all_fragments, Target, Trigger }
 import ./state { database, State }
@@ -16,6 +16,7 @@ pub fn add_routes(edit router: http.Router<Text>) {
   router.read("GET /fragments", list_fragments)
   router.read("GET /cards", list_cards)
   router.write("POST /cards", forge)
+  router.write("PATCH /cards/:id", change_card)
   router.write("DELETE /cards/:id", dismantle)
   router.read("GET /deck", show_deck)
   router.write("PUT /deck", set_deck)
@@ -96,6 +97,18 @@ fn forge(caller: SignedIn<Text>, request: Request, new: NewCard) -> Response {
     id = tx.new_id()
     edit_own(edit state, tx, (workshop, tables) => workshop.forge(id, card, tables))
     http.json_of(201, forged_view(id, card, state.tables))
+  })
+}
+
+fn change_card(caller: SignedIn<Text>, request: Request, id: Str, changes: Changes) -> Response {
+  if changes == (Changes {}) {
+    fail error.bad_request("send at least one of name, frame, trigger, target and effects")
+  }
+
+  database.write(request, caller, (state, tx) => {
+    edit_own(edit state, tx, (workshop, tables) => workshop.change(id, changes, tables))
+    card = state.workshop_of(tx.user_id).card(id) else panic("a changed card keeps its id")
+    http.json_of(200, forged_view(id, card, state.tables))
   })
 }
 
