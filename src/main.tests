@@ -1493,3 +1493,22 @@ test "a change that's over the allowance today is refused, after one that lacks 
     expect all_read_by(ann) == before
   })
 }
+
+test "a card that no longer fits can be renamed, and sits out until a change makes it fit"
+    with scenarios {
+  with_server(() => {
+    (ann, thorn_path, _) = with_thorn_and_wall()
+    expect log_in("dee").patch("/tables", `{"prices":{"strike":7}}`).status() == 200
+    for same_design in [thorn(), `{"name":"Briar"}`] {
+      renamed = ann.patch(thorn_path, same_design)
+      expect verdict(renamed) == "costs 11" and renamed.json_at("fits") == "false"
+    }
+
+    // This is cheaper, but not by enough.
+    expect verdict(ann.patch(thorn_path, `{"trigger":"ally_falls"}`)) == "422 over_allowance"
+    expect names_in(spar(ann, [], against_cards([wall()])), "host.benched") == "Briar"
+
+    expect verdict(ann.patch(thorn_path, `{"trigger":"falls"}`)) == "costs 8"
+    expect names_in(spar(ann, [], against_cards([wall()])), "host.cards") == "Wall, Briar"
+  })
+}

@@ -2,7 +2,7 @@
 // would notice if a rule were weakened or removed.
 
 import server/members
-import ./card { Deck }
+import ./card { Card, Deck }
 import ./sample_cards { sample }
 import ./workshop { Refusal }
 
@@ -78,6 +78,24 @@ test "a new card has to fit today, and an old one needn't" {
   expect is_allowed(before, "ann", state => {
     edit_ann(edit state, it => it.forge("b", thorn, dear_tables()))
   })
+}
+
+test "a card that doesn't fit may get a new name, and nothing else" {
+  medic = sample(:golem, :ally_falls, :neighbor, [:heal])
+  var before = State { tables: dear_tables() }, was = Workshop(), now = Workshop()
+  was.forge("a", medic, Tables())
+  before.workshops.put("ann", was)
+  (id, card, is_old): (Text, Card, Bool) = each(
+    ("a", Card { ..medic, name: "Renamed" }, true),
+    ("b", medic, false),
+    ("a", Card { ..medic, frame: :knight }, false),
+    ("a", Card { ..medic, trigger: :falls }, false),
+    ("a", Card { ..medic, target: :itself }, false),
+    ("a", Card { ..medic, effects: [:heal, :heal] }, false),
+  )
+
+  now.forge(id, card, Tables())
+  expect is_allowed(before, "ann", state => state.workshops.put("ann", now)) == is_old
 }
 
 test "a deck is only entered for a player with an account" {

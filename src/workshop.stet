@@ -106,7 +106,8 @@ pub fn Workshop.change(edit self, id: Str, changes: Changes, tables: Tables) {
     }
   }
 
-  check_allowance(card, tables)
+  // A card that no longer fits can still be renamed.
+  if not card.has_design_of(was) { check_allowance(card, tables) }
   @cards[at].card = card
 }
 
