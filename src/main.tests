@@ -1512,3 +1512,63 @@ test "a card that no longer fits can be renamed, and sits out until a change mak
     expect names_in(spar(ann, [], against_cards([wall()])), "host.cards") == "Wall, Briar"
   })
 }
+
+test "when changes race, each is whole, and only one gets the last of a fragment" with scenarios {
+  with_server(() => {
+    (ann, thorn_path, wall_path) = with_thorn_and_wall()
+    grab = `{"name":"Winner","trigger":"ally_falls"}`
+    statuses = simulate(only: [], () => tasks.map_index(3, i => match i {
+      0 => ann.patch(thorn_path, grab).status()
+      1 => ann.patch(wall_path, grab).status()
+      else => ann.patch(thorn_path, `{"frame":"scout"}`).status()
+    }))
+
+    cards = ann.get("/cards")
+    expect statuses == [200, 409, 200] or statuses == [409, 200, 200]
+    expect names_in(cards) == if statuses[0] == 200 { "Winner, Wall" } else { "Thorn, Winner" }
+    expect cards.text_at("cards.0.frame") == "scout" and spare(ann, "ally_falls") == "0 of 1"
+  })
+}
+
+test "whatever fails, a change is saved whole or not at all" with scenarios {
+  with_server(() => {
+    (ann, _, wall_path) = with_thorn_and_wall()
+    before = all_read_by(ann)
+    reply = simulate(() => ann.patch(wall_path, nurse()))
+    survived = all_read_by(ann)
+
+    expect ann.patch(wall_path, nurse()).status() == 200
+    expect survived == all_read_by(ann) or (survived == before and reply.end is not :status(200))
+  })
+}
+
+test "a card that's changed once its deck has been entered duels as it was" with scenarios {
+  with_server(() => {
+    (ann, _, wall_path) = with_thorn_and_wall()
+    dee = log_in("dee")
+    set_disk_fault(:slow(1s))
+    expect dee.post("/nights", "").status() == 202
+    wait(500ms)
+    expect ann.patch(wall_path, nurse()).status() == 200
+    expect anonymous().get("/nights/1").int_at("duels") == 0
+
+    wait_for_night(1)
+    expect names_in(duels_and_replays(ann)[0], "host.cards") == "Wall, Thorn"
+    expect names_in(ann.get("/deck")) == "Nurse, Thorn"
+  })
+}
+
+test "not even her past opponent can tell that Ann has changed a card" with scenarios {
+  set_time_limit(120s)
+  two_worlds.run(with_server, worlds => {
+    (ann, _, wall_path) = with_thorn_and_wall()
+    bo = sign_up("bo")
+    build_deck(bo, [spite()])
+    run_night(log_in("dee"))
+    card = worlds.secretly(owner: ann, outsiders: [bo, anonymous()], () => {
+      ann.patch(wall_path, nurse())
+    })
+
+    pry_by_sparring(bo, card.text_at("id"))
+  })
+}
