@@ -31,6 +31,12 @@ pub data Changes {
 pub Changes is Json { null_is_none = false }
 
 pub fn Card.with_changes(self, changes: Changes) -> Card {
+  claim result.name == if changes.name is some(name) { name } else { @name }
+  claim result.frame == if changes.frame is some(frame) { frame } else { @frame }
+  claim result.trigger == if changes.trigger is some(trigger) { trigger } else { @trigger }
+  claim result.target == if changes.target is some(target) { target } else { @target }
+  claim result.effects == if changes.effects is some(effects) { effects } else { @effects }
+
   Card {
     name: changes.name else @name,
     frame: changes.frame else @frame,
@@ -41,7 +47,15 @@ pub fn Card.with_changes(self, changes: Changes) -> Card {
 }
 
 // Whether they differ in nothing but their names.
-pub fn Card.has_design_of(self, other: Card) -> Bool { self == Card { ..other, name: @name } }
+pub fn Card.has_design_of(self, other: Card) -> Bool {
+  claim result
+    == (@frame == other.frame
+      and @trigger == other.trigger
+      and @target == other.target
+      and @effects == other.effects)
+
+  self == Card { ..other, name: @name }
+}
 
 // The fragments that it's made of, each as often as it's used.
 pub fn Card.parts(self) -> List<Fragment> {

@@ -95,8 +95,38 @@ pub fn Workshop.forge(edit self, id: Str, card: Card, tables: Tables) {
   @cards.push(Forged { id, card })
 }
 
+// Whether the player owns enough for all of their cards, with `card` in place of `was`.
+spec fn has_parts_for(workshop: Workshop, card: Card, was: Card) -> Bool {
+  every fragment in all_fragments {
+    in_others = workshop.cards.sum(forged => forged.card.uses(fragment)) - was.uses(fragment)
+    in_others + card.uses(fragment) <= workshop.owned(fragment)
+  }
+}
+
 // Changes a card where it is. The fragments that are already in it are free for it to use.
 pub fn Workshop.change(edit self, id: Str, changes: Changes, tables: Tables) {
+  claim if (old self).card(id) is some(before) {
+    wanted = before.with_changes(changes)
+    if not has_parts_for(old self, wanted, before) {
+      fails :not_enough(_)
+    } else if is_within_allowance(wanted, tables) or wanted.has_design_of(before) {
+      succeeds and @card(id) == wanted
+    } else {
+      fails :over_allowance(_, _)
+    }
+  } else {
+    fails :no_such_card
+  }
+
+  claim if fails { identical(self, old self) }
+
+  // No other card is touched, and none is moved, added or dropped.
+  claim @cards.size == (old @cards).size and every place, forged in old @cards {
+    @cards[place].id == forged.id and (forged.id == id or @cards[place] == forged)
+  }
+
+  claim identical(@collected, old @collected) and @deck_ids == old @deck_ids
+
   at = @cards.find_where(forged => forged.id == id) else fail Refusal.no_such_card
   was = @cards[at].card
   card = was.with_changes(changes)
