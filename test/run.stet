@@ -160,6 +160,18 @@ fn try_sparring(designer: web.Client, player: web.Client, duel: Str) {
   })
 }
 
+// The workshop is full, and each of its cards is sent all five fields, with a new name.
+fn try_changing(player: web.Client) {
+  (before, name) = (player.get("/cards").json(), "🌪".repeat(40))
+  for shown in before.at("cards").items() {
+    card = Card { ..json.decode<Card>(shown.json()), name }
+    _ = send(player, "PATCH", "/cards/{shown.at("id").text()}", json.encode(card))
+  }
+
+  expected = before.at("cards").json().replace(storm.name, name).replace("Medic", name)
+  if player.get("/cards").json().at("cards").json() != expected { panic("a change went wrong") }
+}
+
 // A player who is alone duels their own deck, so prices stay put while they collect fragments.
 fn try_largest_player(designer: web.Client) {
   ann = enter("/join", "ann")
@@ -179,6 +191,7 @@ fn try_largest_player(designer: web.Client) {
   }
 
   if ann.get("/cards").json().at("cards").items().count() != 60 { panic("a card is missing") }
+  try_changing(ann)
 
   for _ in 0..50 { run_night(designer) }
   page = ann.get("/duels?limit=50").json()
