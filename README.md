@@ -24,6 +24,9 @@ designer's account, and are only needed once. In another shell:
     # Spar with it against a draft.
     curl -s $api/spars -H "$ann" --json '{"deck":[{"id":"'$card'"}],"against":{"cards":[{"name":"Wall","frame":"knight","trigger":"duel_begins","target":"itself","effects":["shield"]}]}}'
 
+    # Change it where it is, in your deck.
+    curl -s -X PATCH $api/cards/$card -H "$ann" --json '{"name":"Briar","target":"weakest_enemy"}'
+
     # The designer needn't wait for midnight.
     dee="Authorization: Bearer $(curl -s $api/login --json '{"name":"dee","password":"a designer password"}' | field '["token"]')"
     curl -s -X POST $api/nights -H "$dee"; sleep 1
@@ -47,6 +50,7 @@ designer's account, and are only needed once. In another shell:
 | `GET /fragments` | player | How many of each you own, and how many are spare |
 | `GET /cards`, `GET /deck` | player | Your cards at today's prices, and whether each still `fits` |
 | `POST /cards` | player | Forges a card. It gets 422 `over_allowance` if it costs too much, and 409 if you lack a fragment or have 60 cards |
+| `PATCH /cards/:id` | player | Changes a card in place. See Changing a card |
 | `DELETE /cards/:id` | player | Dismantles a card, and frees all of its fragments |
 | `PUT /deck` | player | Sets up to five `cards`, by id from left to right. An empty deck stays home |
 | `GET /nights`, `GET /nights/:number` | anyone | Each night's progress, and the prices that it moved |
@@ -90,6 +94,20 @@ A card that no longer fits its frame sits out until it does. One deck can't hold
 can, so a player with a second account can keep others' cards on the bench. That's accepted.
 
 NOTES.md has the finer points.
+
+## Changing a card
+
+`PATCH /cards/:id` takes one or more of `name`, `frame`, `trigger`, `target` and `effects`, as
+`POST /cards` does. The rest stay as they are, and `effects` replaces the whole list. The reply is the
+card as `GET /cards` now shows it. It keeps its id, its place among your cards and its slot in the
+deck, and the fragments that it no longer uses are spare again. You can do this with 60 cards too.
+
+A refused change does nothing. The first refusal that applies is given:
+1. 400 for a malformed request, such as one with no field, an unknown field or a null.
+2. 404 for a card that isn't yours.
+3. 409 `not_enough_fragments` if you're short of one. It may use those that are already in it.
+4. 422 `over_allowance` if its frame or parts would change, and it wouldn't then fit today. So a card
+   that no longer fits can be renamed, and still sits out.
 
 ## Sparring
 
@@ -155,8 +173,8 @@ as they were saved, and don't cover running out of memory or time.
 1. **A card has to fit its frame.**
    - Proved: a workshop forges a card exactly when it fits, the fragments are spare and there's
      room. It sets a deck exactly when each card is the player's own, comes once and fits. No route
-     or job saves a new card that doesn't fit that day's tables. A duel fields exactly those cards
-     of a deck that fit, in order, and benches the rest.
+     or job saves a new card, or changes a card's frame or parts, unless it then fits that day's
+     tables. A duel fields exactly those cards of a deck that fit, in order, and benches the rest.
    - Only tested: looking up a price, and that `PUT /deck` passes in today's tables.
 2. **Chains and duels end.**
    - Proved: every chain of reactions ends, and every duel ends with a result and never with a
@@ -225,9 +243,19 @@ as they were saved, and don't cover running out of memory or time.
       the duel depends on the benched ones.
     - Only tested: that the route passes in the real caller, that the reply draws on nothing else of
       another player's, and that their cards and duels get the same 404 as ones that don't exist.
+11. **A change is whole, or doesn't happen.**
+    - Proved: a workshop gives refusals 2 to 4 under Changing a card exactly when they apply, in that
+      order, and is then as it was. Otherwise the card has each field that was given, and keeps the rest.
+    - Only tested: reading the request, that the route passes it on and saves the result, the reply,
+      and that a change stays whole through races, crashes and a bad disk.
+12. **A change touches no other card.**
+    - Proved: after a change, a workshop has the same ids in the same order, among its cards and in its
+      deck, and owns the same fragments. Every card with another id is as it was.
+    - Only tested: that the route does nothing else to the player's workshop.
 
 The proved rules about what routes and jobs may change are also checked on every write.
 
-test/run.stet tries the built server at its largest: a full workshop, duels of 12,000 lines, a night
-of ten of those, and a night for 61 decks that's cut short by a kill. It allows two seconds for twenty
-rematches of those duels, and for each night while 16 such spars are kept going.
+test/run.stet tries the built server at its largest: a full workshop and a change to each of its
+cards, duels of 12,000 lines, a night of ten of those, and a night for 61 decks that's cut short by a
+kill. It allows two seconds for twenty rematches of those duels, and for each night while 16 such
+spars are kept going.
