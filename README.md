@@ -168,14 +168,22 @@ say which fragments shared a card, but some things can be worked out:
 ## What's proved, and what's tested
 
 The numbers are those of the rules in NOTES.md. The proofs take the store's word that it keeps rows
-as they were saved, and don't cover running out of memory or time.
+as they were saved, and don't cover running out of memory or time. A *workshop* is one player's
+fragments, cards and deck. A *view* is what a reply shows, and a *job* is work that the server does by
+itself, such as a night.
+
+Several rules rest on these, which are only tested:
+- Each route reads its request correctly, gives the proved code the real caller and the right cards
+  and tables, and sends back its answer with the right status.
+- Prices and allowances are looked up correctly in the tables.
+- A night counts each deck once, and leaves out its benched cards. Both its prices and the privacy of
+  its totals depend on that.
 
 1. **A card has to fit its frame.**
    - Proved: a workshop forges a card exactly when it fits, the fragments are spare and there's
      room. It sets a deck exactly when each card is the player's own, comes once and fits. No route
      or job saves a new card, or changes a card's frame or parts, unless it then fits that day's
      tables. A duel fields exactly those cards of a deck that fit, in order, and benches the rest.
-   - Only tested: looking up a price, and that `PUT /deck` passes in today's tables.
 2. **Chains and duels end.**
    - Proved: every chain of reactions ends, and every duel ends with a result and never with a
      panic, whatever the cards and tables.
@@ -195,35 +203,34 @@ as they were saved, and don't cover running out of memory or time.
    - Proved: a player's cards never use more of a fragment than they own, and no route or job
      lowers a count in their workshop.
    - Checked on every write: a workshop isn't removed while its player has an account.
-5. **Each deck duels each night, once.**
-   - Proved: a deck is only entered for a player who has an account. It's entered as they left it,
-     and no route or job alters that copy. A night that's over is never changed.
-   - Proved: a night starts before the first player, and none of its steps passes over a deck,
-     whoever comes before it. If the player has an account and a card that fits when the night comes
-     to them, no step ends it until they've hosted a duel.
-   - Only tested: that each deck is also a guest, that its duels use the entered copy, and that it
-     gets its duels and prizes once, through crashes, power cuts and a full disk. So is that a night
-     gets to its end, and that nothing around the duels stops it, such as a clock that's set back.
+5. **Each deck gets its duels each night, and gets them once.**
+   - Proved: a night only enters the deck of a player who has an account. It takes a copy of the deck
+     as they left it, and no route or job alters that copy. A night that's over is never changed.
+   - Proved: a night skips nobody. If a player has an account, and their deck has a card that fits
+     when the night comes to them, the night doesn't end until they've hosted a duel.
+   - Only tested: that each deck is also a guest, that its duels use that copy, and that it gets its
+     duels and prizes once, through crashes, power cuts and a full disk. So is that a night begins at
+     each midnight, and gets to its end even if the clock is set back.
 6. **A night raises only overused fragments, and not far.**
    - Proved: the step that moves prices follows the four rules under Prices exactly, and leaves the
      designer's numbers alone. No route or job moves a surcharge except as a night ends. Then no
      price moves by more than 1, and only what that night overused gets dearer, never to more than 2
-     above the designer's price. Every surcharge falls that's above 2, or that the night counted
-     fewer than two decks for. A deck's fragments are counted exactly.
-   - Only tested: that a night counts each deck once, without its benched cards, and then takes
-     that step.
+     above the designer's price. A surcharge always falls if it's above 2, or if the night counted
+     fewer than two decks with that fragment. A deck's fragments are counted exactly.
+   - Only tested: that a night ends by taking that step, and so that an overused fragment does rise.
 7. **Cards and decks are their player's.**
    - Proved: no route or job changes a player's cards or deck unless it acts for that player. A
      deck has only their own cards, each once. The views of a player's fragments, cards and deck
      don't depend on anyone else's workshop. A duel's view is given to its two players, and
      refused to anyone else. No part of it depends on the opponent's benched cards.
    - Proved: a night's view has nothing of the decks but its prices, its number of duels and totals
-     over two or more decks. No route or job has it list a fragment whose price didn't move, or
-     count more decks for one than it had duels. The step that moves prices gives the same ones
-     whatever a lone deck fielded.
-   - Only tested: that each route passes in the real caller and sends those views, that no other
-     reply or refusal gives a card away, that the public totals are shown, and that only the designer
-     changes the tables. How long a reply or a night takes isn't checked.
+     for fragments that it counted in two or more decks. It lists only fragments whose prices moved,
+     and never counts more decks for one than it had duels. When one deck duels alone, the step that
+     moves prices gives the same ones whatever was in it. Some things can still be worked out from
+     all this: see What others can see.
+   - Only tested: that no other reply or refusal gives a card away, that the public totals are shown,
+     and that only the designer changes the tables. Nothing checks whether the time that a reply or a
+     night takes gives a card away.
 8. **A spar changes nothing.**
    - Checked by the compiler: the route saves nothing.
    - Tested: everything reads the same after spars, and after a restart, and a night that runs
@@ -235,19 +242,20 @@ as they were saved, and don't cover running out of memory or time.
    - Proved: lists of cards are accepted exactly when each id is in the player's workshop and comes
      once in its list, and every card fits. They then give just those cards, in order. The current
      deck is accepted exactly when one of its cards fits.
-   - Only tested: reading the request, which refusal comes first, finding the latest duels, that the
-     route passes in those cards and today's tables, and the reply, with its report and `missing`.
+   - Only tested: which refusal comes first, finding the latest duels, and the reply, with its report
+     and `missing`.
 10. **A spar tells only of cards that have fought me.**
     - Proved: a rematch is given to a duel's two players, and refused to anyone else. It takes the
       player's side and exactly the cards that their opponent fielded, and nothing that it takes from
       the duel depends on the benched ones.
-    - Only tested: that the route passes in the real caller, that the reply draws on nothing else of
-      another player's, and that their cards and duels get the same 404 as ones that don't exist.
+    - Only tested: that the reply draws on nothing else of another player's, and that their cards and
+      duels get the same 404 as ones that don't exist.
 11. **A change is whole, or doesn't happen.**
-    - Proved: a workshop gives refusals 2 to 4 under Changing a card exactly when they apply, in that
-      order, and is then as it was. Otherwise the card has each field that was given, and keeps the rest.
-    - Only tested: reading the request, that the route passes it on and saves the result, the reply,
-      and that a change stays whole through races, crashes and a bad disk.
+    - Proved: a workshop refuses a change exactly when the card isn't in it, it's short of a fragment,
+      or the card's new frame or parts wouldn't fit. It gives the first of those reasons, and stays as
+      it was. Otherwise the card has each field that was given, and keeps the rest.
+    - Only tested: that the route saves the result, and that a change stays whole through races,
+      crashes and a bad disk.
 12. **A change touches no other card.**
     - Proved: after a change, a workshop has the same ids in the same order, among its cards and in its
       deck, and owns the same fragments. Every card with another id is as it was.
