@@ -1494,22 +1494,48 @@ test "a change that's over the allowance today is refused, after one that lacks 
   })
 }
 
-test "a card that no longer fits can be renamed, and sits out until a change makes it fit"
+test "a card that no longer fits can't be altered, and sits out until a change makes it fit"
     with scenarios {
   with_server(() => {
     (ann, thorn_path, _) = with_thorn_and_wall()
     expect log_in("dee").patch("/tables", `{"prices":{"strike":7}}`).status() == 200
-    for same_design in [thorn(), `{"name":"Briar"}`] {
-      renamed = ann.patch(thorn_path, same_design)
-      expect verdict(renamed) == "costs 11" and renamed.json_at("fits") == "false"
-    }
+    unaltered = ann.patch(thorn_path, thorn())
+    expect verdict(unaltered) == "costs 11" and unaltered.json_at("fits") == "false"
 
     // This is cheaper, but not by enough.
     expect verdict(ann.patch(thorn_path, `{"trigger":"ally_falls"}`)) == "422 over_allowance"
-    expect names_in(spar(ann, [], against_cards([wall()])), "host.benched") == "Briar"
+    expect names_in(spar(ann, [], against_cards([wall()])), "host.benched") == "Thorn"
 
     expect verdict(ann.patch(thorn_path, `{"trigger":"falls"}`)) == "costs 8"
-    expect names_in(spar(ann, [], against_cards([wall()])), "host.cards") == "Wall, Briar"
+    expect names_in(spar(ann, [], against_cards([wall()])), "host.cards") == "Wall, Thorn"
+  })
+}
+
+// Ann's deck is Thorn and Medic, and Bob's is a Thorn of his own. After a night, Thorn costs 10 and
+// doesn't fit. Returns Ann, the designer, and the ids of her Thorn and Medic.
+fn with_thorn_benched() -> (TestClient, TestClient, Text, Text) {
+  (ann, bob, dee) = (sign_up("ann"), sign_up("bob"), log_in("dee"))
+  build_deck(ann, [thorn(), medic()])
+  build_deck(bob, [thorn()])
+  run_night(dee)
+  deck = ann.get("/deck")
+  expect deck.int_at("cards.0.cost") == 10 and deck.json_at("cards.0.fits") == "false"
+  (ann, dee, deck.text_at("cards.0.id"), deck.text_at("cards.1.id"))
+}
+
+test "a benched card is only renamed by a change that makes it fit" with scenarios {
+  with_server(() => {
+    (ann, _, thorn_id, _) = with_thorn_benched()
+    path = "/cards/{thorn_id}"
+    expect verdict(ann.patch(path, `{"name":"Briar"}`)) == "422 over_allowance"
+    expect names_in(ann.get("/cards")) == "Thorn, Medic"
+
+    unaltered = ann.patch(path, `{"name":"Thorn"}`)
+    expect verdict(unaltered) == "costs 10" and unaltered.json_at("fits") == "false"
+
+    roomier = ann.patch(path, `{"name":"Briar","frame":"scout"}`)
+    expect verdict(roomier) == "costs 10" and roomier.json_at("fits") == "true"
+    expect names_in(ann.get("/cards")) == "Briar, Medic"
   })
 }
 
