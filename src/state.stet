@@ -112,14 +112,12 @@ pub State is saved_state.Stored {
 
     tx.guard_rule("a workshop lasts as long as its player's account", none_reset)
 
-    // A card is new if its id, its frame or any of its parts is. A new name doesn't make it so.
+    // A card is new if anything about it is, even its name.
     new_cards_fit = workshops.all_changes(before.workshops, (_, earlier, later) => {
       now = later else return true
       was = earlier else return now.cards.all(forged => forged.card.fits(before.tables))
-      now.cards == was.cards or now.cards.all(forged => {
-        was.cards.any(had => had.id == forged.id and forged.card.has_design_of(had.card))
-          or forged.card.fits(before.tables)
-      })
+      now.cards == was.cards
+        or now.cards.all(forged => was.cards.has(forged) or forged.card.fits(before.tables))
     })
 
     kept_new_cards_fit = tx.keeps_rule("a new card fits its frame today", new_cards_fit)

@@ -80,13 +80,14 @@ test "a new card has to fit today, and an old one needn't" {
   })
 }
 
-test "a card that doesn't fit may get a new name, and nothing else" {
+test "a card that doesn't fit may stay as it is, and can't be altered in any way" {
   medic = sample(:golem, :ally_falls, :neighbor, [:heal])
   var before = State { tables: dear_tables() }, was = Workshop(), now = Workshop()
   was.forge("a", medic, Tables())
   before.workshops.put("ann", was)
   (id, card, is_old): (Text, Card, Bool) = each(
-    ("a", Card { ..medic, name: "Renamed" }, true),
+    ("a", medic, true),
+    ("a", Card { ..medic, name: "Renamed" }, false),
     ("b", medic, false),
     ("a", Card { ..medic, frame: :knight }, false),
     ("a", Card { ..medic, trigger: :falls }, false),

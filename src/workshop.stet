@@ -109,7 +109,7 @@ pub fn Workshop.change(edit self, id: Str, changes: Changes, tables: Tables) {
     wanted = before.with_changes(changes)
     if not has_parts_for(old self, wanted, before) {
       fails :not_enough(_)
-    } else if is_within_allowance(wanted, tables) or wanted.has_design_of(before) {
+    } else if is_within_allowance(wanted, tables) or wanted == before {
       succeeds and @card(id) == wanted
     } else {
       fails :over_allowance(_, _)
