@@ -1,15 +1,11 @@
 # Notes
 
 ## Open questions about the spec
-- Should a change be able to put a card over its allowance? The ticket for `PATCH /cards/:id` lists no
-  refusal for that, but SPEC.md and rule 1 refuse such a card. So it gets 422 `over_allowance`. That
-  comes after the ticket's own refusals, though `POST /cards` gives it before its 409.
-- May a card that no longer fits be renamed? It may for now, since the ticket allows it and no new
-  design comes of it. It still sits out.
+None.
 
 ## What must always hold
-1. No card is forged, or fights, if its parts cost more than its frame allows. Nor is a card's frame or
-   any of its parts changed, unless it then fits.
+1. No card is forged, or fights, if its parts cost more than its frame allows. Nor is a card altered,
+   even in its name, unless it then fits.
 2. Every chain of reactions ends, even when two cards keep triggering each other, and so does every
    duel.
 3. A past duel always replays with the cards and prices that it had.
@@ -50,8 +46,7 @@ Nights
 Cards
 - A name is 1 to 40 printable characters. An effect may come twice, and then takes two fragments.
 - A deck can't be set with a card that doesn't fit today. A dismantled card leaves the deck.
-- A card that doesn't fit today can be sent the frame and parts that it already has. Making it cheaper
-  but still too dear is refused, and so is putting its effects in another order.
+- Making a card cheaper but still too dear is refused. Putting its effects in another order alters it.
 
 Duels
 - If the decks cost the same, the host goes first. Equal health at the end is a draw, even at 0.

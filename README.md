@@ -106,8 +106,8 @@ A refused change does nothing. The first refusal that applies is given:
 1. 400 for a malformed request, such as one with no field, an unknown field or a null.
 2. 404 for a card that isn't yours.
 3. 409 `not_enough_fragments` if you're short of one. It may use those that are already in it.
-4. 422 `over_allowance` if its frame or parts would change, and it wouldn't then fit today. So a card
-   that no longer fits can be renamed, and still sits out.
+4. 422 `over_allowance` if anything about it would change, even its name, and it wouldn't then fit
+   today. A request that alters nothing gets 200, whether or not the card fits.
 
 ## Sparring
 
@@ -182,7 +182,7 @@ Several rules rest on these, which are only tested:
 1. **A card has to fit its frame.**
    - Proved: a workshop forges a card exactly when it fits, the fragments are spare and there's
      room. It sets a deck exactly when each card is the player's own, comes once and fits. No route
-     or job saves a new card, or changes a card's frame or parts, unless it then fits that day's
+     or job saves a new card, or alters a card in any way, unless it then fits that day's
      tables. A duel fields exactly those cards of a deck that fit, in order, and benches the rest.
 2. **Chains and duels end.**
    - Proved: every chain of reactions ends, and every duel ends with a result and never with a
@@ -252,7 +252,7 @@ Several rules rest on these, which are only tested:
       duels get the same 404 as ones that don't exist.
 11. **A change is whole, or doesn't happen.**
     - Proved: a workshop refuses a change exactly when the card isn't in it, it's short of a fragment,
-      or the card's new frame or parts wouldn't fit. It gives the first of those reasons, and stays as
+      or the card would be altered and wouldn't fit. It gives the first of those reasons, and stays as
       it was. Otherwise the card has each field that was given, and keeps the rest.
     - Only tested: that the route saves the result, and that a change stays whole through races,
       crashes and a bad disk.

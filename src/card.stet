@@ -46,17 +46,6 @@ pub fn Card.with_changes(self, changes: Changes) -> Card {
   }
 }
 
-// Whether they differ in nothing but their names.
-pub fn Card.has_design_of(self, other: Card) -> Bool {
-  claim result
-    == (@frame == other.frame
-      and @trigger == other.trigger
-      and @target == other.target
-      and @effects == other.effects)
-
-  self == Card { ..other, name: @name }
-}
-
 // The fragments that it's made of, each as often as it's used.
 pub fn Card.parts(self) -> List<Fragment> {
   claim result == [:trigger(@trigger), :target(@target)] + @effects.map(it => Fragment.effect(it))

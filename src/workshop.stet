@@ -136,8 +136,7 @@ pub fn Workshop.change(edit self, id: Str, changes: Changes, tables: Tables) {
     }
   }
 
-  // A card that no longer fits can still be renamed.
-  if not card.has_design_of(was) { check_allowance(card, tables) }
+  if card != was { check_allowance(card, tables) }
   @cards[at].card = card
 }
 
