@@ -1598,3 +1598,42 @@ test "not even her past opponent can tell that Ann has changed a card" with scen
     pry_by_sparring(bo, card.text_at("id"))
   })
 }
+
+fn set_deck(player: TestClient, ids: List<Text>) -> Reply {
+  player.put("/deck", json.object().put("cards", ids).finish())
+}
+
+test "a benched card may stay in its deck, in any slot, and duels again once it fits"
+    with scenarios {
+  with_server(() => {
+    (ann, dee, thorn_id, medic_id) = with_thorn_benched()
+    wall_id = ann.post("/cards", wall()).text_at("id")
+    same = set_deck(ann, [thorn_id, medic_id])
+    expect same.status() == 200 and same.json_at("cards.0.fits") == "false"
+    longer = set_deck(ann, [wall_id, thorn_id, medic_id])
+    expect names_in(longer) == "Wall, Thorn, Medic" and longer.json_at("cards.1.fits") == "false"
+
+    expect run_night(dee).int_at("duels") == 1
+    alone = duels_and_replays(ann)[0]
+    expect alone.int_at("night") == 2 and alone.text_at("opponent") == "ann"
+    expect names_in(alone, "host.cards") == "Wall, Medic"
+    expect names_in(alone, "host.benched") == "Thorn"
+
+    run_night(dee)
+    duel = duels_and_replays(ann)[0]
+    cards = "{duel.text_at("side")}.cards"
+    expect duel.int_at("night") == 3 and names_in(duel, cards) == "Wall, Thorn, Medic"
+    expect duel.int_at("{cards}.1.cost") == 7
+  })
+}
+
+test "a benched card can't be in its deck twice, or come back once it has left" with scenarios {
+  with_server(() => {
+    (ann, _, thorn_id, medic_id) = with_thorn_benched()
+    expect verdict(set_deck(ann, [thorn_id, thorn_id])) == "422 repeated_card"
+    expect names_in(set_deck(ann, [thorn_id])) == "Thorn"
+    expect names_in(set_deck(ann, [medic_id])) == "Medic"
+    expect verdict(set_deck(ann, [thorn_id, medic_id])) == "422 over_allowance"
+    expect names_in(ann.get("/deck")) == "Medic"
+  })
+}
