@@ -6,7 +6,7 @@ import ./events { Side }
 import ./fragments { all_fragments, Fragment }
 import ./market { PriceChange, Usage }
 import ./tables { Tables }
-import ./workshop { Workshop }
+import ./workshop { CardIds, Workshop }
 
 // How far a night has got. nights.stet takes it through these.
 pub type Phase = gathering(last_player: Text) | dueling(first: Entry) | over
@@ -122,6 +122,18 @@ pub State is saved_state.Stored {
 
     kept_new_cards_fit = tx.keeps_rule("a new card fits its frame today", new_cards_fit)
     proved require kept_new_cards_fit
+
+    added_cards_fit = workshops.all_changes(before.workshops, (_, earlier, later) => {
+      now = later else return true
+      had: CardIds = earlier?.deck_ids else []
+      now.deck_ids == had or now.deck_ids.all(id => {
+        had.has(id) or (now.card(id) is some(card) and card.fits(before.tables))
+      })
+    })
+
+    kept_added_cards_fit =
+      tx.keeps_rule("a card only joins a deck if it fits today", added_cards_fit)
+    proved require kept_added_cards_fit
 
     only_members_enter = entries.all_changes(before.entries, (_, _, later) => {
       entry = later else return true

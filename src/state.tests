@@ -99,6 +99,24 @@ test "a card that doesn't fit may stay as it is, and can't be altered in any way
   expect is_allowed(before, "ann", state => state.workshops.put("ann", now)) == is_old
 }
 
+test "a card that doesn't fit may stay in its deck, but not join it" {
+  var before = State { tables: dear_tables() }, workshop = Workshop()
+  workshop.forge("a", sample(:golem, :ally_falls, :neighbor, [:heal]), Tables())
+  workshop.forge("b", sample(:knight, :hurt, :culprit, [:strike]), Tables())
+  was_in_deck = each(false, true)
+  if was_in_deck { workshop.set_deck(["a"], Tables()) }
+  before.workshops.put("ann", workshop)
+
+  expect is_allowed(
+    before,
+    "ann",
+    state => edit_ann(edit state, it => it.set_deck(["b"], Tables())),
+  )
+  expect is_allowed(before, "ann", state => {
+    edit_ann(edit state, it => it.set_deck(["b", "a"], Tables()))
+  }) == was_in_deck
+}
+
 test "a deck is only entered for a player with an account" {
   var tx = saved_state.fake_tx("", Moment.epoch())
   ann = members.add_account(edit tx, "ann", members.no_password(), database).id

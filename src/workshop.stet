@@ -157,7 +157,12 @@ pub fn Workshop.set_deck(edit self, ids: CardIds, tables: Tables) {
   claim succeeds == every id in ids {
     ids.count(each => each == id) == 1
       and (old self).card(id) is some(card)
-      and is_within_allowance(card, tables)
+      and ((old @deck_ids).has(id) or is_within_allowance(card, tables))
+  }
+
+  // Whatever the prices, a player can keep their deck, put it in another order or take cards out.
+  claim if ids.all(id => (old @deck_ids).has(id) and ids.count(each => each == id) == 1) {
+    succeeds
   }
 
   claim @deck_ids == if succeeds { ids } else { old @deck_ids }
