@@ -4,8 +4,8 @@
 None.
 
 ## What must always hold
-1. No card is forged, or fights, if its parts cost more than its frame allows. Nor is a card altered,
-   even in its name, unless it then fits.
+1. No card is forged, added to my deck or sent to fight if its parts cost more than its frame allows.
+   Nor is a card altered, even in its name, unless it then fits.
 2. Every chain of reactions ends, even when two cards keep triggering each other, and so does every
    duel.
 3. A past duel always replays with the cards and prices that it had.
@@ -45,7 +45,8 @@ Nights
 
 Cards
 - A name is 1 to 40 printable characters. An effect may come twice, and then takes two fragments.
-- A deck can't be set with a card that doesn't fit today. A dismantled card leaves the deck.
+- A benched card that I take out of my deck can't go back until it fits. A dismantled card leaves
+  the deck.
 - Making a card cheaper but still too dear is refused. Putting its effects in another order alters it.
 
 Duels

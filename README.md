@@ -52,7 +52,7 @@ designer's account, and are only needed once. In another shell:
 | `POST /cards` | player | Forges a card. It gets 422 `over_allowance` if it costs too much, and 409 if you lack a fragment or have 60 cards |
 | `PATCH /cards/:id` | player | Changes a card in place. See Changing a card |
 | `DELETE /cards/:id` | player | Dismantles a card, and frees all of its fragments |
-| `PUT /deck` | player | Sets up to five `cards`, by id from left to right. An empty deck stays home |
+| `PUT /deck` | player | Sets up to five `cards`, by id from left to right. An empty deck stays home. A card that doesn't fit gets 422 `over_allowance`, unless it's already in your deck, where it may stay in any slot |
 | `GET /nights`, `GET /nights/:number` | anyone | Each night's progress, and the prices that it moved |
 | `POST /nights` | designer | Begins an extra night now |
 | `GET /duels` | player | Your duels, with their outcomes and your prizes |
@@ -181,9 +181,11 @@ Several rules rest on these, which are only tested:
 
 1. **A card has to fit its frame.**
    - Proved: a workshop forges a card exactly when it fits, the fragments are spare and there's
-     room. It sets a deck exactly when each card is the player's own, comes once and fits. No route
-     or job saves a new card, or alters a card in any way, unless it then fits that day's
-     tables. A duel fields exactly those cards of a deck that fit, in order, and benches the rest.
+     room. It sets a deck exactly when each card is the player's own, comes once, and either fits or
+     is in the deck already. So no price stops a player keeping, reordering or shortening their deck.
+   - Proved: no route or job saves a new card, alters a card in any way or adds one to a deck, unless
+     it then fits that day's tables. A duel fields exactly those cards of a deck that fit, in order,
+     and benches the rest.
 2. **Chains and duels end.**
    - Proved: every chain of reactions ends, and every duel ends with a result and never with a
      panic, whatever the cards and tables.

@@ -169,7 +169,8 @@ pub fn Workshop.set_deck(edit self, ids: CardIds, tables: Tables) {
   claim identical(@collected, old @collected) and @cards == old @cards
 
   for id in ids {
-    check_allowance(@card(id) else fail Refusal.no_such_card, tables)
+    card = @card(id) else fail Refusal.no_such_card
+    if not @deck_ids.has(id) { check_allowance(card, tables) }
     if ids.count(each => each == id) > 1 { fail Refusal.repeated_card }
   }
 
