@@ -683,6 +683,28 @@ test "an old session needs the password to delete the account" with scenarios {
   })
 }
 
+fn leave_with(player: TestClient, password: Str) -> Int {
+  player.call("DELETE", "/me", json.object().put("password", password).finish()).status()
+}
+
+test "a wrong password deletes no account, even just after logging in" with scenarios {
+  with_server(() => {
+    (ann, bob) = (sign_up("ann"), sign_up("bob"))
+    expect leave_with(ann, "a wrong password") == 403 and ann.get("/cards").status() == 200
+    expect leave_with(ann, "ann password") == 204
+    expect bob.delete("/me").status() == 204
+  })
+}
+
+test "the designer always needs their password to leave" with scenarios {
+  with_server(() => {
+    dee = log_in("dee")
+    expect dee.delete("/me").status() == 403
+    expect leave_with(dee, "a wrong password") == 403
+    expect leave_with(dee, "dee password") == 204
+  })
+}
+
 fn set_scout_allowance(designer: TestClient, allowance: Int) {
   scout = json.encode(Stats { allowance, attack: 2, health: 10, charges: 2 })
   changes = `{"prices":{"heal":2,"stun":4},"strengths":{"heal":2,"stun":1},`
