@@ -705,6 +705,46 @@ test "the designer always needs their password to leave" with scenarios {
   })
 }
 
+type Sent = no_password | right | wrong
+
+// Each is what the body says of the password, the body, and whether it's a form.
+fn ways_to_leave(name: Str) -> List<(Sent, Text, Bool)> {
+  var ways: List<(Sent, Text, Bool)> = [
+    (:no_password, "", false),
+    (:no_password, `{}`, false),
+    (:no_password, `{"password":null}`, false),
+    (:right, `{"password":"` + name + ` password"}`, false),
+    (:right, "password={name}+password", true),
+  ]
+
+  for wrong in ["", "bob password", "{name} Password", "{name} password "] {
+    ways.push((:wrong, json.object().put("password", wrong).finish(), false))
+    ways.push((:wrong, "password={wrong.replace(" ", "+")}", true))
+  }
+
+  for not_text in ["12345678", "false", "[]", `{}`, `["` + name + ` password"]`] {
+    ways.push((:wrong, `{"password":` + not_text + `}`, false))
+  }
+
+  ways
+}
+
+test "an account goes just for its own password, or for none from a player who has just logged in"
+    with scenarios {
+  with_server(() => {
+    for name in ["ann", "bob"] { _ = sign_up(name) }
+    (name, age) = (each("ann", "dee"), each(0s, 599s, 601s))
+    (sent, body, is_form) = each(ways_to_leave(name))
+    caller = log_in(name)
+    wait(age)
+
+    is_removed = sent is :right or (sent is :no_password and name == "ann" and age < 10m)
+    reply = caller.call("DELETE", "/me", body, if is_form { :form } else { :json })
+    expect reply.status() == if is_removed { 204 } else { 403 }
+    expect caller.get("/cards").status() == if is_removed { 401 } else { 200 }
+  })
+}
+
 fn set_scout_allowance(designer: TestClient, allowance: Int) {
   scout = json.encode(Stats { allowance, attack: 2, health: 10, charges: 2 })
   changes = `{"prices":{"heal":2,"stun":4},"strengths":{"heal":2,"stun":1},`
