@@ -78,6 +78,8 @@ Spars
 Accounts
 - Deleting an account removes its fragments, cards and deck. Its duels are kept, with the cards'
   names, and opponents see null for the player's name. A deck that's already entered still duels.
+- `DELETE /me` reads `password` from its body. A null counts as leaving it out, and one that's empty
+  or isn't text is wrong. After five wrong ones, it's only tried once every 30 seconds.
 - The designer can delete their own account too. The `DESIGNER_` settings then need a new name to
   add another, and anyone may join under the old one.
 - An account may use 1,000 `idempotency-key`s in a day, which is enough to rebuild a full workshop

@@ -44,7 +44,7 @@ designer's account, and are only needed once. In another shell:
 | Route | Who | What it does |
 |-|-|-|
 | `POST /join`, `POST /login` | anyone | Take `name` and `password`, and return a bearer `token` |
-| `POST /logout`, `DELETE /me` | player | End the session, or the account. An older session has to send `password` |
+| `POST /logout`, `DELETE /me` | player | End the session, or the account. Leaving takes `password`, and gets 403 if that's wrong. For ten minutes after logging in, anyone but the designer may leave it out |
 | `GET /tables` | anyone | Today's frames, triggers, targets and effects, with their prices |
 | `PATCH /tables` | designer | Sets any of `prices`, `strengths` and `frames`, each an object by name. A frame has `allowance`, `attack`, `health` and `charges` |
 | `GET /fragments` | player | How many of each you own, and how many are spare |

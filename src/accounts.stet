@@ -1,9 +1,12 @@
 // Signing up, logging in and leaving.
+import json
 import server/account
 import server/http { Anyone, NoLimit, Request, Response, SignedIn }
 import server/members
 import server/verbs { Verbs }
 import ./state { database, State }
+
+pub const designer_role = 1
 
 pub fn add_routes(edit router: http.Router<Text>) {
   router.write("POST /logout", log_out)
@@ -31,8 +34,16 @@ fn log_out(caller: SignedIn<Text>, request: Request) -> Response {
   members.log_out(request, caller, database)
 }
 
-// Ten minutes after logging in, a member has to send their password to do this.
-fn leave(caller: SignedIn<Text>, request: Request) -> Response {
+// `account.password_if_sent` takes one that isn't text, such as a number, for none at all.
+fn has_json_password(body: http.Body) -> Bool {
+  fields = json.parse(body.bytes) catch _ { return false }  // It's a form, or it's empty.
+  fields.at("password").has_value()
+}
+
+// The library doesn't look at the password during the grace period, so there's none if one is sent.
+fn leave(caller: SignedIn<Text>, request: Request, body: http.Body) -> Response {
   password = account.password_if_sent(request)
-  members.delete_account(request, caller, password, database, password_grace: 600s)
+  is_sent = password is not none or has_json_password(body)
+  password_grace = if is_sent or caller.role >= designer_role { 0s } else { 10m }
+  members.delete_account(request, caller, password, database, password_grace)
 }

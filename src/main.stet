@@ -10,15 +10,13 @@ import server/http
 import server/members
 import server/saved_state
 import server/saved_state_disk
-import ./accounts
+import ./accounts { designer_role }
 import ./duel_routes
 import ./night_routes
 import ./spar_routes
 import ./state { database }
 import ./table_routes
 import ./workshop_routes
-
-const designer_role = 1
 
 // Each key keeps a reply of up to 3 KB on the disk for a day.
 const store_options = saved_state.Options { max_idempotency_keys_per_caller: 1_000 }
