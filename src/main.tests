@@ -279,6 +279,34 @@ test "nights are listed newest first, a page at a time" with scenarios {
   })
 }
 
+// The night of each row on a page of nights or of duels, as in "5, 4".
+fn nights_in(page: Reply, list: Str) -> Text {
+  field = if list == "nights" { "number" } else { "night" }
+  List.filled_by(page.int_at("{list}.size"), i => page.json_at("{list}.{i}.{field}")).join(", ")
+}
+
+test "only a missing or empty `from` gives the newest page" with scenarios {
+  with_server(() => {
+    (ann, dee) = (sign_up("ann"), log_in("dee"))
+    (list, other) = each(("nights", "duels"), ("duels", "nights"))
+    build_deck(ann, [wall()])
+    for _ in 0..5 { run_night(dee) }
+    first = ann.get("/{list}?limit=2")
+    expect nights_in(first, list) == "5, 4" and ann.get("/{list}?limit=2&from=").body == first.body
+
+    run_night(dee)
+    second = ann.get("/{list}?limit=2&from={first.text_at("next")}")
+    last = ann.get("/{list}?limit=2&from={second.text_at("next")}")
+    expect nights_in(second, list) == "3, 2" and nights_in(last, list) == "1"
+
+    for from in ["zz", "1", "null", ann.get("/{other}?limit=2").text_at("next")] {
+      expect ann.get("/{list}?from={from}").status() == 400
+    }
+
+    expect sign_up("bob").get("/duels?from=zz").status() == 400
+  })
+}
+
 test "both players see a duel, newest first, and nobody else does" with scenarios {
   with_server(() => {
     (ann, bo, cy, dee) = (sign_up("ann"), sign_up("bo"), sign_up("cy"), log_in("dee"))
