@@ -307,6 +307,63 @@ test "only a missing or empty `from` gives the newest page" with scenarios {
   })
 }
 
+type Garbling = replaced(Text) | cut(u8) | extended(Text) | mistyped(at: u8, char: Char)
+
+fn garbled(next: Str, garbling: Garbling) -> Text {
+  match garbling {
+    :replaced(text) => text
+    :cut(size) => next[..size % next.size]
+    :extended(text) => next + text
+    :mistyped(at, char) => "{next[..at % next.size]}{char}{next[at % next.size + 1..]}"
+  }
+}
+
+// Follows `next` to the end of a list, and returns each row's JSON. On the way it sends each `next`
+// in each garbled form, which has to be refused. `between_pages` may change the list.
+fn read_all(
+  reader: TestClient,
+  list: Str,
+  limit: Int,
+  garblings: [Garbling],
+  between_pages: fn(Reply),
+) -> List<Text> {
+  var rows = List<Text>(), from = ""
+  loop {
+    page = reader.get("/{list}?limit={limit}&from={from}")
+    rows.append(List.filled_by(page.int_at("{list}.size"), i => page.json_at("{list}.{i}")))
+    if page.json_at("next") == "null" { return rows }
+    from = page.text_at("next")
+    between_pages(page)
+    for bad in garblings.map(it => garbled(from, it)).filter(it => it != from and it != "") {
+      expect reader.get("/{list}?from={bad.percent_encode()}").status() == 400
+    }
+  }
+}
+
+type SmallCount = Int where 1 <= it <= 4
+
+test "following `next` gives each night and each duel once, and no other `from` gives any" (
+  nights: SmallCount,
+  limit: SmallCount,
+  garbling: Garbling,
+) with scenarios {
+  with_server(() => {
+    (ann, bob, dee) = (sign_up("ann"), sign_up("bob"), log_in("dee"))
+    build_deck(ann, [wall()])
+    build_deck(bob, [spite()])
+    for _ in 0..=nights { run_night(dee) }
+
+    for list in ["duels", "nights"] {
+      on_one_page = read_all(ann, list, 50, [], _ => panic("they fit on one page"))
+      expect on_one_page.size > nights
+      expect read_all(ann, list, limit, [garbling], _ => { run_night(dee) }) == on_one_page
+    }
+
+    // They fought the same duels, but his list isn't hers.
+    expect ann.get("/duels?from={bob.get("/duels?limit=1").text_at("next")}").status() == 400
+  })
+}
+
 test "both players see a duel, newest first, and nobody else does" with scenarios {
   with_server(() => {
     (ann, bo, cy, dee) = (sign_up("ann"), sign_up("bo"), sign_up("cy"), log_in("dee"))
