@@ -26,6 +26,7 @@ None.
     as they were.
 12. A change to a card touches no other card, and never moves, adds or drops a card in my collection
     or my deck.
+13. Following `next` gives each of my duels, and each night, exactly once.
 
 ## Other rules
 Nights

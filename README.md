@@ -62,6 +62,7 @@ designer's account, and are only needed once. In another shell:
 | `GET /healthz` | anyone | Whether the server is ready |
 
 Nights and duels are listed newest first. Pass a page's `next` as `?from=`, and `?limit=` up to 50.
+A missing or empty `from` gives the first page, and one that isn't a `next` of that list gets 400.
 
 ## The game
 
@@ -262,6 +263,9 @@ Several rules rest on these, which are only tested:
     - Proved: after a change, a workshop has the same ids in the same order, among its cards and in its
       deck, and owns the same fragments. Every card with another id is as it was.
     - Only tested: that the route does nothing else to the player's workshop.
+13. **Following `next` gives each row once.**
+    - Only tested: on lists and pages of drawn sizes, with nights added on the way and each `next`
+      also sent garbled.
 
 The proved rules about what routes and jobs may change are also checked on every write.
 

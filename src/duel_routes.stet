@@ -11,7 +11,7 @@ import ./card_view { CardView }
 import ./duel { Lineup }
 import ./events { Battle, Side }
 import ./log_view { Line }
-import ./night_routes { Wanted }
+import ./paging { Wanted }
 import ./state { database, PastDuel }
 import ./table_routes { TablesView }
 import ./tables { Tables }
@@ -64,8 +64,8 @@ DuelsView is Json { writes_null = true }
 fn list(caller: SignedIn<Text>, request: Request, wanted: Wanted) -> DuelsView {
   accounts = database.members()
   database.read(request, state => {
-    newest_first = state.duels.all_with_key(it => it.player, caller.id).reversed()
-    page = newest_first.page(wanted.from, wanted.limit, (id, past) => {
+    own = state.duels.all_with_key(it => it.player, caller.id)
+    page = paging.newest_first(own, wanted, (id, past) => {
       summary(id, past, past.duel.battle, caller.id, accounts)
     })
 

@@ -6,6 +6,7 @@ import server/jobs
 import server/verbs { Verbs }
 import ./market { PriceChange, Usage }
 import ./nights
+import ./paging { Wanted }
 import ./state { database, Night }
 
 pub fn add_routes(edit router: http.Router<Text>) {
@@ -72,15 +73,12 @@ pub proof fn shows_only_totals(number: Int, a: Night, b: Night) {
   claim view(number, a) == view(number, b)
 }
 
-type PageSize = Int where 1 <= it <= 50
-pub data Wanted is http.Query { from: Text = "", limit: PageSize = 20 }
-
 data NightsView { nights: List<NightView>, next: Text? }
 NightsView is Json { writes_null = true }
 
 fn list(_: Anyone, request: Request, wanted: Wanted) -> NightsView {
   database.read(request, state => {
-    page = state.nights.all().reversed().page(wanted.from, wanted.limit, view)
+    page = paging.newest_first(state.nights.all(), wanted, view)
     NightsView { nights: page.items, next: page.next }
   })
 }
