@@ -45,6 +45,7 @@ designer's account, and are only needed once. In another shell:
 |-|-|-|
 | `POST /join`, `POST /login` | anyone | Take `name` and `password`, and return a bearer `token` |
 | `POST /logout`, `DELETE /me` | player | End the session, or the account. Leaving takes `password`, and gets 403 if that's wrong. For ten minutes after logging in, anyone but the designer may leave it out |
+| `GET /players` | designer | Each player's `id` and `name`, in the order that they joined |
 | `GET /tables` | anyone | Today's frames, triggers, targets and effects, with their prices |
 | `PATCH /tables` | designer | Sets any of `prices`, `strengths` and `frames`, each an object by name. A frame has `allowance`, `attack`, `health` and `charges` |
 | `GET /fragments` | player | How many of each you own, and how many are spare |
@@ -61,8 +62,9 @@ designer's account, and are only needed once. In another shell:
 | `POST /spars` | player | Fights practice duels at once, and saves nothing. See Sparring |
 | `GET /healthz` | anyone | Whether the server is ready |
 
-Nights and duels are listed newest first. Pass a page's `next` as `?from=`, and `?limit=` up to 50.
-A missing or empty `from` gives the first page, and one that isn't a `next` of that list gets 400.
+Nights and duels are listed newest first. For those and for players, pass a page's `next` as `?from=`,
+and `?limit=` up to 50. A missing or empty `from` gives the first page, and one that isn't a `next` of
+that list gets 400.
 
 ## The game
 

@@ -6,4 +6,4 @@ limits src/main.stet
   may read $BACKUP_SENT
   // `including` lets an operator link a subfolder to another disk, which they name in MORE_DATA.
   may edit ($DATA or data) including $MORE_DATA
-  only src/paging may use store.Iter.page
+  only src/paging may use store.Iter.page, members.Members.list

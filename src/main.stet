@@ -13,6 +13,7 @@ import server/saved_state_disk
 import ./accounts { designer_role }
 import ./duel_routes
 import ./night_routes
+import ./player_routes
 import ./spar_routes
 import ./state { database }
 import ./table_routes
@@ -23,6 +24,7 @@ const store_options = saved_state.Options { max_idempotency_keys_per_caller: 1_0
 
 fn add_routes(edit router: http.Router<Text>) {
   accounts.add_routes(edit router)
+  player_routes.add_routes(edit router)
   table_routes.add_routes(edit router)
   workshop_routes.add_routes(edit router)
   night_routes.add_routes(edit router)

@@ -848,7 +848,7 @@ fn set_up_customer(name: Str) -> Customer {
   // keep is of scouts, which sit out the next player's night.
   build_deck(owner, [card_json(name, "wisp", "hurt", "itself", ["heal"])])
   set_scout_allowance(designer, 0)
-  run_night(designer)
+  for _ in 0..2 { run_night(designer) }
   set_scout_allowance(designer, 11)
   build_deck(owner, [
     card_json("{name} left", "scout", "falls", "opposite", ["strike"]),
@@ -864,11 +864,18 @@ fn set_up_customer(name: Str) -> Customer {
   expect spar(owner, [], against_duel(owner.get("/duels").text_at("duels.0.id"))).status() == 200
   expect spar(owner, [], against_recent(2)).status() == 200
 
+  for (reader, list) in [(owner, "duels"), (owner, "nights"), (designer, "players")] {
+    next = reader.get("/{list}?limit=1").text_at("next")
+    expect reader.get("/{list}?from={next}").status() == 200
+  }
+
+  expect sign_up("{name}-leaver").delete("/me").status() == 204
+
   Customer {
     people: [owner],
     leavers: [(spare, spare.new_request("POST", "/logout", ""))],
     staff: [designer],
-    staff_only: ["PATCH /tables", "POST /nights"],
+    staff_only: ["PATCH /tables", "POST /nights", "GET /players"],
   }
 }
 
@@ -902,6 +909,7 @@ test "changing cards keeps players apart" with scenarios {
 
     // The test above tries these.
     :untested("PATCH /tables"),
+    :untested("/players/*"),
     :untested("/nights/*"),
     :untested("/duels/*"),
     :untested("POST /spars"),
@@ -1782,5 +1790,29 @@ test "a benched card can't be in its deck twice, or come back once it has left" 
     expect names_in(set_deck(ann, [medic_id])) == "Medic"
     expect verdict(set_deck(ann, [thorn_id, medic_id])) == "422 over_allowance"
     expect names_in(ann.get("/deck")) == "Medic"
+  })
+}
+
+test "the designer lists the players in the order that they joined, and nobody else can"
+    with scenarios {
+  with_server(() => {
+    joined = anonymous().post("/join", "name=zed&password=zed+password", :form)
+    (ann, _, dee) = (sign_up("ann"), sign_up("cat"), log_in("dee"))
+    all = dee.get("/players")
+    expect names_in(all, "players") == "dee, zed, ann, cat" and all.json_at("next") == "null"
+    expect all.json_at("players.1") == `{"id":"` + joined.text_at("id") + `","name":"zed"}`
+    expect ann.get("/players").status() == 403 and anonymous().get("/players").status() == 401
+
+    first = dee.get("/players?limit=2")
+    rest = dee.get("/players?limit=2&from={first.text_at("next")}")
+    expect names_in(first, "players") == "dee, zed" and names_in(rest, "players") == "ann, cat"
+    expect rest.json_at("next") == "null" and dee.get("/players?from=").body == all.body
+
+    for _ in 0..2 { run_night(dee) }
+    for from in ["zz", "1", "null", dee.get("/nights?limit=1").text_at("next")] {
+      expect dee.get("/players?from={from}").status() == 400
+    }
+
+    for limit in [0, 51] { expect dee.get("/players?limit={limit}").status() == 400 }
   })
 }

@@ -1,7 +1,9 @@
 // Lists are sent a page at a time. The library starts a list again for a cursor that it doesn't
 // know, so pages are only made here, where such a `from` gets 400.
+import crc
 import error
 import server/http
+import server/members { Member, Members }
 import server/store { Iter, Order, Page, Place, SavedKey }
 
 type PageSize = Int where 1 <= it <= 50
@@ -27,4 +29,15 @@ pub fn newest_first<K: SavedKey + Equal, V: Copy + Owned, In: Place<V>, Item: Ow
     if is_later_page and newest.has(key) { fail bad_from() }
     to_item(key, row)
   })
+}
+
+fn with_checksum(cursor: Str) -> Text { "{cursor}.{crc.crc32(0, cursor)}" }
+
+// Once the players before it have been removed, a real `next` does lead to the first page. So a
+// checksum tells it from a garbled one.
+pub fn in_order_of_joining(accounts: Members, wanted: Wanted) -> Page<Member> {
+  (cursor, _) = wanted.from.cut_last('.')
+  if not wanted.from.is_empty() and wanted.from != with_checksum(cursor) { fail bad_from() }
+  page = accounts.list(cursor, wanted.limit)
+  Page { items: page.items, next: page.next.map(with_checksum) }
 }
