@@ -10,7 +10,7 @@ type PageSize = Int where 1 <= it <= 50
 pub data Wanted is http.Query { from: Text = "", limit: PageSize = 20 }
 
 fn bad_from() -> error.Error {
-  error.with_field(error.bad_request("from: it isn't a `next` of this list"), "from")
+  error.with_field(error.bad_request("it isn't a `next` of this list"), "from")
 }
 
 // A page of rows whose keys are in the order that they were added, and which are never removed.
