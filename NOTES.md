@@ -13,11 +13,12 @@ None.
 5. My deck gets its duels each night, and gets them once, even if the server stops halfway.
 6. A night raises only overused fragments, never to more than 2 above the designer's price, and moves
    no price by more than 1. One deck alone can't keep a rise from wearing off.
-7. Nobody else changes my cards or my deck, or is shown a card of mine that hasn't fought them.
-   Prices, each night's number of duels and its totals over two or more decks are public. A fragment's
-   totals are null where fewer than two decks fielded it, on past nights too. When only one deck duels
-   in a night, nothing that others can read depends on what was in it. Earlier releases' nights stay
-   public as they are, though a surcharge that didn't fall then may hint at a lone deck.
+7. Nobody else changes my cards or my deck, except that the designer may remove my whole account.
+   Nobody else is shown a card of mine that hasn't fought them. Prices, each night's number of duels
+   and its totals over two or more decks are public. A fragment's totals are null where fewer than two
+   decks fielded it, on past nights too. When only one deck duels in a night, nothing that others can
+   read depends on what was in it. Earlier releases' nights stay public as they are, though a
+   surcharge that didn't fall then may hint at a lone deck.
 8. A spar changes nothing: no card, deck, fragment, duel, night or price, now or later.
 9. A spar goes exactly as a night's duel would with the same cards, sides and tables. No card over its
    allowance fights, and every spar ends.
@@ -27,6 +28,9 @@ None.
 12. A change to a card touches no other card, and never moves, adds or drops a card in my collection
     or my deck.
 13. Following `next` gives each of my duels, and each night, exactly once.
+14. My account is only removed by me or by the designer, and never by a request with a wrong password.
+    Removing it changes nobody else's cards, deck or fragments, and every past duel still replays as
+    it was.
 
 ## Other rules
 Nights
@@ -81,6 +85,8 @@ Accounts
   names, and opponents see null for the player's name. A deck that's already entered still duels.
 - `DELETE /me` reads `password` from its body. A null counts as leaving it out, and one that's empty
   or isn't text is wrong. After five wrong ones, it's only tried once every 30 seconds.
+- `DELETE /players/:id` takes no password, and ignores any body. It bans nobody: anyone may then join
+  under that name.
 - The designer can delete their own account too. The `DESIGNER_` settings then need a new name to
   add another, and anyone may join under the old one.
 - An account may use 1,000 `idempotency-key`s in a day, which is enough to rebuild a full workshop

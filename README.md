@@ -46,6 +46,7 @@ designer's account, and are only needed once. In another shell:
 | `POST /join`, `POST /login` | anyone | Take `name` and `password`, and return a bearer `token` |
 | `POST /logout`, `DELETE /me` | player | End the session, or the account. Leaving takes `password`, and gets 403 if that's wrong. For ten minutes after logging in, anyone but the designer may leave it out |
 | `GET /players` | designer | Each player's `id` and `name`, in the order that they joined |
+| `DELETE /players/:id` | designer | Does what that player's own `DELETE /me` would. It gets 404 for an unknown or removed id, and 403 for a designer's |
 | `GET /tables` | anyone | Today's frames, triggers, targets and effects, with their prices |
 | `PATCH /tables` | designer | Sets any of `prices`, `strengths` and `frames`, each an object by name. A frame has `allowance`, `attack`, `health` and `charges` |
 | `GET /fragments` | player | How many of each you own, and how many are spare |
@@ -224,9 +225,10 @@ Several rules rest on these, which are only tested:
      fewer than two decks with that fragment. A deck's fragments are counted exactly.
    - Only tested: that a night ends by taking that step, and so that an overused fragment does rise.
 7. **Cards and decks are their player's.**
-   - Proved: no route or job changes a player's cards or deck unless it acts for that player. A
-     deck has only their own cards, each once. The views of a player's fragments, cards and deck
-     don't depend on anyone else's workshop. A duel's view is given to its two players, and
+   - Proved: no route or job changes a player's cards or deck unless it acts for that player, as
+     does the job that clears away a removed account's workshop.
+   - Proved: a deck has only its player's cards, each once. The views of a player's fragments, cards
+     and deck don't depend on anyone else's workshop. A duel's view is given to its two players, and
      refused to anyone else. No part of it depends on the opponent's benched cards.
    - Proved: a night's view has nothing of the decks but its prices, its number of duels and totals
      for fragments that it counted in two or more decks. It lists only fragments whose prices moved,
@@ -266,8 +268,15 @@ Several rules rest on these, which are only tested:
       deck, and owns the same fragments. Every card with another id is as it was.
     - Only tested: that the route does nothing else to the player's workshop.
 13. **Following `next` gives each row once.**
-    - Only tested: on lists and pages of drawn sizes, with nights added on the way and each `next`
-      also sent garbled.
+    - Only tested: on lists and pages of drawn sizes, with nights added or players removed on the way,
+      and each `next` also sent garbled.
+14. **Only I or the designer remove my account.**
+    - Checked by the compiler: only the modules of `DELETE /me` and `DELETE /players/:id` remove
+      accounts.
+    - Proved, under rules 3, 4 and 7: clearing away a player's workshop changes no duel, and nobody
+      else's cards or deck, and takes none of their fragments.
+    - Only tested: who may call those routes, the password, and that removal is just like leaving,
+      during a night and through crashes.
 
 The proved rules about what routes and jobs may change are also checked on every write.
 

@@ -871,6 +871,10 @@ fn set_up_customer(name: Str) -> Customer {
 
   expect sign_up("{name}-leaver").delete("/me").status() == 204
 
+  // Without this, request_search takes minutes to find a removal that works.
+  _ = sign_up("{name}-junk")
+  expect designer.delete(path_of(designer, "{name}-junk")).status() == 204
+
   Customer {
     people: [owner],
     leavers: [(spare, spare.new_request("POST", "/logout", ""))],
@@ -890,6 +894,9 @@ test "each route keeps players apart" with scenarios {
 
     // Which changes work depends on a player's prizes, so the next test tries it with no nights.
     :untested("PATCH /cards/:id"),
+
+    // The designer would remove the leaver before they're tried. The next test has no leavers.
+    :untested("DELETE /players/:id"),
   ])
 }
 
@@ -898,10 +905,11 @@ fn set_up_newcomer(name: Str) -> Customer {
   build_deck(owner, [card_json(name, "wisp", "hurt", "itself", ["heal"])])
   changed = card_json("{name} changed", "wisp", "falls", "culprit", ["strike"])
   expect owner.patch("/cards/{owner.get("/deck").text_at("cards.0.id")}", changed).status() == 200
-  Customer { people: [owner] }
+  expect sign_up("{name}-leaver").delete("/me").status() == 204
+  Customer { people: [owner], staff: [log_in("dee")], staff_only: ["/players/*"] }
 }
 
-test "changing cards keeps players apart" with scenarios {
+test "changing cards and removing accounts keep players apart" with scenarios {
   set_time_limit(5m)
   access_test.run(with_server, set_up_newcomer, [
     :shared_reply("GET /tables"),
@@ -909,7 +917,6 @@ test "changing cards keeps players apart" with scenarios {
 
     // The test above tries these.
     :untested("PATCH /tables"),
-    :untested("/players/*"),
     :untested("/nights/*"),
     :untested("/duels/*"),
     :untested("POST /spars"),
@@ -959,6 +966,7 @@ test "a night doesn't tell even her opponent of the cards that Ann left out of h
 }
 
 test "not even her opponent can tell that Ann's deck has a benched card" with scenarios {
+  set_time_limit(120s)
   two_worlds.run(with_server, worlds => {
     (ann, bo, dee) = (sign_up("ann"), sign_up("bo"), log_in("dee"))
     build_deck(bo, [wall()])
@@ -1814,5 +1822,157 @@ test "the designer lists the players in the order that they joined, and nobody e
     }
 
     for limit in [0, 51] { expect dee.get("/players?limit={limit}").status() == 400 }
+  })
+}
+
+// The path by which the designer removes this player.
+fn path_of(designer: TestClient, name: Str) -> Text {
+  players = read_all(designer, "players", 50, [], _ => {}).map(row => json.parse(row))
+  player = players.first_where(it => it.at("name").as_text() == name) else panic("no such player")
+  "/players/{player.at("id").text()}"
+}
+
+// Ann, Bob and Cat join in that order, and each fields a Wall. Returns them, and the designer.
+fn with_three_walls() -> (TestClient, TestClient, TestClient, TestClient) {
+  (ann, bob, cat) = (sign_up("ann"), sign_up("bob"), sign_up("cat"))
+  for player in [ann, bob, cat] { build_deck(player, [wall()]) }
+  (ann, bob, cat, log_in("dee"))
+}
+
+test "a player whom the designer removes duels no more, and others keep all that they had"
+    with scenarios {
+  with_server(() => {
+    (ann, bob, cat, dee) = with_three_walls()
+    expect run_night(dee).int_at("duels") == 3
+    (path, before) = (path_of(dee, "cat"), [ann, bob].flat_map(all_read_by))
+    expect before.any(body => body.contains(`"opponent":"cat"`))
+    expect dee.delete(path).status() == 204
+    expect dee.delete(path).status() == 404 and dee.delete("/players/unknown").status() == 404
+    expect cat.get("/cards").status() == 401
+    expect names_in(dee.get("/players"), "players") == "dee, ann, bob"
+
+    expected = before.map(body => body.replace(`"opponent":"cat"`, `"opponent":null`))
+    expect [ann, bob].flat_map(all_read_by) == expected
+    kill()
+    start([])
+    wait(1m)
+    expect [ann, bob].flat_map(all_read_by) == expected
+
+    expect run_night(dee).int_at("duels") == 2
+    duels = ann.get("/duels?limit=2")
+    expect nights_in(duels, "duels") == "2, 2"
+    for at in 0..2 { expect duels.text_at("duels.{at}.opponent") == "bob" }
+
+    // The name is free again, and nothing comes with it.
+    expect sign_up("cat").get("/duels").json_at("duels") == "[]"
+  })
+}
+
+test "only the designer removes a player, and nobody removes a designer" with scenarios {
+  with_server(() => {
+    (ann, _, _, dee) = with_three_walls()
+    kill()
+    start(["DESIGNER_NAME=eve", "DESIGNER_PASSWORD=eve password"])
+    for path in ["ann", "bob", "dee"].map(name => path_of(dee, name)) + ["/players/unknown"] {
+      expect ann.delete(path).status() == 403 and anonymous().delete(path).status() == 401
+    }
+
+    for name in ["dee", "eve"] { expect dee.delete(path_of(dee, name)).status() == 403 }
+    first = dee.get("/players?limit=2")
+    expect names_in(dee.get("/players"), "players") == "dee, ann, bob, cat, eve"
+
+    expect dee.delete(path_of(dee, "ann")).status() == 204
+    expect names_in(dee.get("/players?limit=2&from={first.text_at("next")}"), "players")
+      == "bob, cat"
+  })
+}
+
+// The designer joins last here, so a `next` may lead to what has become the first page.
+test "removing players between pages skips nobody else" (
+  limit: SmallCount,
+  is_junk: [Bool; 5],
+  garbling: Garbling,
+) with scenarios {
+  with_server(() => {
+    for i in 0..5 {
+      _ = sign_up(if is_junk[i] { "junk{i}" } else { "player{i}" })
+    }
+
+    expect leave_with(log_in("dee"), "dee password") == 204
+    kill()
+    start(["DESIGNER_NAME=eve", "DESIGNER_PASSWORD=eve password"])
+    eve = log_in("eve")
+
+    on_one_page = read_all(eve, "players", 50, [], _ => panic("they fit on one page"))
+    expect on_one_page.size == 6
+    expect on_one_page == read_all(eve, "players", limit, [garbling], page => {
+      for at in 0..limit {
+        if page.text_at("players.{at}.name").starts_with("junk") {
+          expect eve.delete("/players/{page.text_at("players.{at}.id")}").status() == 204
+        }
+      }
+    })
+  })
+}
+
+test "during a night, being removed is just like leaving" with scenarios {
+  with_server(() => {
+    (ann, bob, cat, dee) = with_three_walls()
+    (remover, path) = each((cat, "/me"), (dee, path_of(dee, "cat")))
+    is_entered = each(false, true)
+    set_disk_fault(:slow(1s))
+    statuses = tasks.map_index(2, i => {
+      if i == 0 {
+        wait(100ms)
+        dee.post("/nights", "").status()
+      } else {
+        if is_entered { wait(1600ms) }
+        remover.delete(path).status()
+      }
+    })
+
+    expect statuses == [202, 204] and anonymous().get("/nights/1").int_at("duels") == 0
+    wait_for_night(1)
+
+    // A deck that's already entered still duels.
+    expect anonymous().get("/nights/1").int_at("duels") == if is_entered { 3 } else { 2 }
+    for player in [ann, bob] {
+      duels = player.get("/duels")
+      expect duels.int_at("duels.size") == 2 and duels.contains(`"opponent":null`) == is_entered
+      prizes = duels.int_at("duels.0.prizes.size") + duels.int_at("duels.1.prizes.size")
+      expect fragments_owned(player) == kit_size + prizes
+    }
+
+    expect run_night(dee).int_at("duels") == 2
+  })
+}
+
+test "a player who is removed twice at once, while they forge, goes once and leaves no card behind"
+    with scenarios {
+  with_server(() => {
+    (ann, dee) = (sign_up("ann"), log_in("dee"))
+    build_deck(ann, [medic("Quixotic")])
+    path = path_of(dee, "ann")
+    statuses = simulate(only: [], () => tasks.map_index(3, i => {
+      if i < 2 { return dee.delete(path).status() }
+      ann.post("/cards", wall().replace("Wall", "Quixotic")).status()
+    }))
+
+    expect statuses[..2].sorted() == [204, 404]
+    wait(day + 1h)
+    expect count_files_containing("Quixotic") == 0
+  })
+}
+
+test "whatever fails, a removed player stays removed, and nobody else loses anything"
+    with scenarios {
+  with_server(() => {
+    (ann, _, cat, dee) = with_three_walls()
+    (path, before) = (path_of(dee, "cat"), all_read_by(ann))
+    reply = simulate(() => dee.delete(path))
+    is_gone = cat.get("/cards").status() == 401
+    expect is_gone or (reply.end is not :status(204) and names_in(cat.get("/deck")) == "Wall")
+    expect all_read_by(ann) == before
+    expect run_night(dee).int_at("duels") == if is_gone { 2 } else { 3 }
   })
 }
