@@ -77,8 +77,9 @@ Spars
 - A rematch leaves out the cards that my opponent had benched then, even if I dueled myself.
 - A null in a request is malformed, so `"deck": null` gets 400, and doesn't mean my current deck.
 - A report's `slot` is the card's place in the fight, after the cards have closed up over benched ones.
-- Twenty rematches of the longest duels answer within two seconds, and nonstop sparring doesn't stall
-  a night or others' requests.
+- Twenty rematches of the longest duels answer within two seconds on a server where nobody else is
+  sparring. Spars are unlimited, so a flood of them may slow others' spars. It mustn't stall a night
+  or any other request.
 
 Accounts
 - Deleting an account removes its fragments, cards and deck. Its duels are kept, with the cards'

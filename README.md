@@ -115,7 +115,9 @@ A refused change does nothing. The first refusal that applies is given:
 
 ## Sparring
 
-`POST /spars` fights under the usual rules and today's tables, even during a night.
+`POST /spars` fights under the usual rules and today's tables, even during a night. Twenty rematches of
+the longest duels take under two seconds on a server where nobody else is sparring. Spars are
+unlimited, so a flood of them may slow others' spars, but it doesn't stall a night or other requests.
 
 `deck` lists one to five cards from left to right. Each is `{"id": …}` for one of your own, or a draft
 with the five fields of `POST /cards`, whose fragments you needn't own. Without `deck`, your current
@@ -282,5 +284,6 @@ The proved rules about what routes and jobs may change are also checked on every
 
 test/run.stet tries the built server at its largest: a full workshop and a change to each of its
 cards, duels of 12,000 lines, a night of ten of those, and a night for 61 decks that's cut short by a
-kill. It allows two seconds for twenty rematches of those duels, and for each night while 16 such
-spars are kept going.
+kill. It allows two seconds for twenty rematches of those duels, while nobody else is sparring. With 16
+such spars kept going, it allows the same for each night and for each of several other requests, but
+doesn't time the spars.

@@ -139,6 +139,16 @@ fn within_two_seconds<E>(what: Literal, work: fn() fails E) {
   if Clock.monotonic() - began > 2s { panic("{what} took over two seconds") }
 }
 
+fn try_other_requests(designer: web.Client, player: web.Client, duel: Str) {
+  reads: List<Url> = ["/cards", "/nights", "/duels", "/duels/{duel}/replay"]
+  for path in reads {
+    within_two_seconds("a read among spars", () => { _ = player.get(path) })
+  }
+
+  within_two_seconds("a write among spars", () => { _ = send(designer, "PATCH", "/tables", `{}`) })
+  within_two_seconds("a login among spars", () => { _ = enter("/login", "rival0") })
+}
+
 // The player's deck and their latest duels are of the longest kind.
 fn try_sparring(designer: web.Client, player: web.Client, duel: Str) {
   rematch = send(player, "POST", "/spars", `{"against":{"duel":"` + duel + `"}}`)
@@ -155,6 +165,7 @@ fn try_sparring(designer: web.Client, player: web.Client, duel: Str) {
         rematch_twenty(player)
       } else {
         within_two_seconds("a night among spars", () => run_night(designer))
+        try_other_requests(designer, player, duel)
       }
     }
   })
