@@ -283,7 +283,7 @@ Several rules rest on these, which are only tested:
 The proved rules about what routes and jobs may change are also checked on every write.
 
 test/run.stet tries the built server at its largest: a full workshop and a change to each of its
-cards, duels of 12,000 lines, a night of ten of those, and a night for 61 decks that's cut short by a
-kill. It allows two seconds for twenty rematches of those duels, while nobody else is sparring. With 16
-such spars kept going, it allows the same for each night and for each of several other requests, but
-doesn't time the spars.
+cards, duels of 12,000 lines, a night of ten of those, a night for 61 decks that's cut short by a
+kill, and the removal of all those players. It allows two seconds for twenty rematches of the longest
+duels, while nobody else is sparring. With 16 such spars kept going, it allows the same for each night
+and for each of several other requests, but doesn't time the spars.

@@ -1,6 +1,6 @@
 // Tries the built server at its largest: a full workshop, the longest kind of duel, a full page of
-// those, a night of nothing else, nonstop rematches of them, and a night for a crowd that's cut
-// short by a kill.
+// those, a night of nothing else, nonstop rematches of them, a night for a crowd that's cut short
+// by a kill, and the removal of that crowd.
 import exec
 import json { Json }
 import settings
@@ -234,6 +234,24 @@ fn try_longest_step(designer: web.Client) {
   for _ in 0..2 { run_night(designer) }  // The last rises wear off.
 }
 
+// The designer goes through the list in full pages, and removes each player on the way.
+fn try_removing_everyone(designer: web.Client) {
+  var from = "", removed = 0
+  loop {
+    page = designer.get("/players?limit=50&from={from}").json()
+    for player in page.at("players").items() {
+      if player.at("name").text() == "dee" { continue }
+      _ = designer.request("/players/{player.at("id").text()}", web.Request { method: "DELETE" })
+      removed += 1
+    }
+
+    from = page.at("next").opt_text() else break
+  }
+
+  if removed != rivals + 1 + crowd { panic("a player was skipped") }
+  if wait_for_night(designer, begin_night(designer)) != 0 { panic("a removed player dueled") }
+}
+
 fn main() {
   var server = start()
   designer = enter("/login", "dee")
@@ -252,6 +270,8 @@ fn main() {
       panic("a deck didn't duel twice")
     }
   }
+
+  try_removing_everyone(designer)
 
   // On Windows, :term is a kill.
   stopped = exec.stop(server, :term, 10s)
