@@ -118,6 +118,7 @@ A refused change does nothing. The first refusal that applies is given:
 `POST /spars` fights under the usual rules and today's tables, even during a night. Twenty rematches of
 the longest duels take under two seconds on a server where nobody else is sparring. Spars are
 unlimited, so a flood of them may slow others' spars, but it doesn't stall a night or other requests.
+Those that take real work, such as a full page of the longest duels, share the processor with it.
 
 `deck` lists one to five cards from left to right. Each is `{"id": …}` for one of your own, or a draft
 with the five fields of `POST /cards`, whose fragments you needn't own. Without `deck`, your current
