@@ -67,6 +67,10 @@ Nights and duels are listed newest first. For those and for players, pass a page
 and `?limit=` up to 50. A missing or empty `from` gives the first page, and one that isn't a `next` of
 that list gets 400.
 
+One address may make 600 accounts at once, and then one more every 6 seconds, which is 600 an hour.
+Past that, `POST /join` gets 429. A whole IPv6 /48 counts as one address, and a restart begins the
+count again.
+
 ## The game
 
 **A card** is a frame, a trigger, a target and one to three effects: "Whenever an ally falls, heal a

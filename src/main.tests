@@ -1976,3 +1976,17 @@ test "whatever fails, a removed player stays removed, and nobody else loses anyt
     expect run_night(dee).int_at("duels") == if is_gone { 2 } else { 3 }
   })
 }
+
+fn join_as(name: Str) -> Int {
+  anonymous().post("/join", "name={name}&password=a+long+password", :form).status()
+}
+
+test "one address may make 600 accounts at once, and then one every 6 seconds" with scenarios {
+  set_time_limit(120s)
+  with_server(() => {
+    statuses = tasks.map_index(601, i => join_as("junk{i}"))
+    expect statuses.count(status => status == 200) == 600 and statuses.has(429)
+    wait(6s)
+    expect join_as("late") == 200 and join_as("later") == 429
+  })
+}
