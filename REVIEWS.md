@@ -73,3 +73,7 @@ These follow the six above, which are still open. Each was seen, and none clearl
     Cyrillic е, while the designer had that name.
 11. **A bad `from` starts the list again.** `GET /duels?from=zz` and `GET /nights?from=1` each gave 200
     with the newest page, so a client that garbles `next` gets the same rows again with no warning.
+
+## What the owner decided
+Gaps 7, 8, 9 and 11 were mended, and the promise in gap 5 was narrowed. README.md and NOTES.md say what
+holds now. The other gaps are accepted as they are.
