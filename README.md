@@ -282,8 +282,9 @@ Several rules rest on these, which are only tested:
       accounts.
     - Proved, under rules 3, 4 and 7: clearing away a player's workshop changes no duel, and nobody
       else's cards or deck, and takes none of their fragments.
-    - Only tested: who may call those routes, the password, and that removal is just like leaving,
-      during a night and through crashes.
+    - Only tested: who may call those routes, the password, that the job which clears a workshop away
+      acts for the removed player, and that removal is just like leaving, during a night and through
+      crashes.
 
 The proved rules about what routes and jobs may change are also checked on every write.
 
