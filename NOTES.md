@@ -7,38 +7,30 @@ None.
 1. No card is forged, added to my deck or sent to fight if its parts cost more than its frame allows.
    Nor is a card altered, even in its name, unless it then fits.
 2. Every chain of reactions ends, even when two cards keep triggering each other, and so does every
-   duel.
-3. A past duel always replays with the cards and prices that it had.
+   duel and every spar.
+3. A past duel always replays with the cards and prices that it had, even after a player has gone.
 4. I never lose a fragment, and nobody uses one in two cards at once.
 5. My deck gets its duels each night, and gets them once, even if the server stops halfway.
 6. A night raises only overused fragments, never to more than 2 above the designer's price, and moves
    no price by more than 1. One deck alone can't keep a rise from wearing off.
-7. Nobody else changes my cards or my deck, except that the designer may remove my whole account.
-   Nobody else is shown a card of mine that hasn't fought them. Prices, each night's number of duels
-   and its totals over two or more decks are public. A fragment's totals are null where fewer than two
-   decks fielded it, on past nights too. When only one deck duels in a night, nothing that others can
-   read depends on what was in it. Earlier releases' nights stay public as they are, though a
-   surcharge that didn't fall then may hint at a lone deck.
-8. A spar changes nothing: no card, deck, fragment, duel, night or price, now or later.
-9. A spar goes exactly as a night's duel would with the same cards, sides and tables. No card over its
-   allowance fights, and every spar ends.
-10. A spar tells me nothing of another player's cards beyond those that have already fought me.
-11. A change to a card happens whole or not at all. After a refusal, my cards, deck and fragments are
-    as they were.
-12. A change to a card touches no other card, and never moves, adds or drops a card in my collection
-    or my deck.
-13. Following `next` gives each of my duels, and each night, exactly once.
-14. My account is only removed by me or by the designer, and never by a request with a wrong password.
-    Removing it changes nobody else's cards, deck or fragments, and every past duel still replays as
-    it was.
+7. Nobody else changes my cards or my deck. Only I or the designer may remove my whole account, and
+   never by a request with a wrong password. That changes nobody else's cards, deck or fragments.
+8. Nobody else is shown a card of mine that hasn't fought them, even by a spar. Prices, each night's
+   number of duels and its totals over two or more decks are public. A fragment's totals are null
+   where fewer than two decks fielded it, on past nights too. When only one deck duels in a night,
+   nothing that others can read depends on what was in it.
+9. A spar goes exactly as a night's duel would with the same cards, sides and tables, and changes
+   nothing: no card, deck, fragment, duel, night or price, now or later.
+10. A change to a card happens whole or not at all, so after a refusal my cards, deck and fragments
+    are as they were. It touches no other card, and never moves, adds or drops a card in my
+    collection or my deck.
+11. Following `next` gives each of my duels, and each night, exactly once.
 
 ## Other rules
 Nights
 - Night is midnight UTC, for everyone.
 - A deck duels for as long as its account lasts, even if its player never comes back. Duels are kept
   for good, and nothing caps the number of accounts.
-- A card that no longer fits stays in the deck, but sits out each night until it fits again, and the
-  rest of the deck duels. Old cards don't keep their old prices.
 - A deck that's alone duels a copy of itself, once, and its player gets both sides' prizes. Two
   decks duel each other twice, each hosting once.
 - A deck with no card that fits stays home, and finds nothing. Benched cards don't count as use.
@@ -50,9 +42,8 @@ Nights
 
 Cards
 - A name is 1 to 40 printable characters. An effect may come twice, and then takes two fragments.
-- A benched card that I take out of my deck can't go back until it fits. A dismantled card leaves
-  the deck.
-- Making a card cheaper but still too dear is refused. Putting its effects in another order alters it.
+- A dismantled card leaves the deck.
+- Putting a card's effects in another order alters it, so it has to fit.
 
 Duels
 - If the decks cost the same, the host goes first. Equal health at the end is a draw, even at 0.
@@ -72,14 +63,10 @@ Duels
 - A replay that wouldn't match the saved log gets 500. The saved log can still be read.
 
 Spars
-- During a night, a spar uses today's tables, even if the night began with others. A duel can be
-  rematched as soon as it's listed, and so can one that an earlier release fought.
-- A rematch leaves out the cards that my opponent had benched then, even if I dueled myself.
+- Any duel can be rematched as soon as it's listed.
+- If I dueled myself, I host the rematch, and the cards that I had benched then aren't against me.
 - A null in a request is malformed, so `"deck": null` gets 400, and doesn't mean my current deck.
 - A report's `slot` is the card's place in the fight, after the cards have closed up over benched ones.
-- Twenty rematches of the longest duels answer within two seconds on a server where nobody else is
-  sparring. Spars are unlimited, so a flood of them may slow others' spars. It mustn't stall a night
-  or any other request.
 
 Accounts
 - Deleting an account removes its fragments, cards and deck. Its duels are kept, with the cards'

@@ -98,8 +98,10 @@ moves each fragment's surcharge:
   as often as the average trigger, target or effect, whichever it is.
 - Otherwise it stays.
 
-A card that no longer fits its frame sits out until it does. One deck can't hold a rise, but any two
-can, so a player with a second account can keep others' cards on the bench. That's accepted.
+Every card is priced from today's tables, however old it is. One that no longer fits its frame is
+*benched*: it stays in its deck and sits out until it fits again, while the rest of the deck duels. One
+deck can't hold a rise, but any two can, so a player with a second account can keep others' cards on
+the bench. That's accepted.
 
 NOTES.md has the finer points.
 
@@ -178,118 +180,166 @@ say which fragments shared a card, but some things can be worked out:
 
 ## What's proved, and what's tested
 
-The numbers are those of the rules in NOTES.md. The proofs take the store's word that it keeps rows
-as they were saved, and don't cover running out of memory or time. A *workshop* is one player's
-fragments, cards and deck. A *view* is what a reply shows, and a *job* is work that the server does by
-itself, such as a night.
+In short, the three promises in SPEC.md are proved of the game's code. No card is forged or sent to
+fight if it costs more than its frame allows. Every chain of reactions ends. A saved duel is never
+changed, and the release that fought it replays it with the same result. So are most of the rules
+about fragments, prices and who may change or see a card.
 
-Several rules rest on these, which are only tested:
+What each trigger, target and effect does is only tested. So are the reading of requests, passwords,
+paging, and what happens in a crash.
+
+*Proved* means that `stet prove` has shown it for every input. *Only tested* means that `stet test`
+tries examples, or generated inputs and faults. The proofs take the store's word that it keeps rows as
+they were saved, and they don't cover running out of memory or time.
+
+The headings below follow the rules in NOTES.md. A *workshop* is one player's fragments, cards and
+deck. A *view* is what a reply shows, and a *job* is work that the server does by itself, such as a
+night. Whatever is proved of every route and job is also checked on every write.
+
+Several of the rules rest on three things that are only tested:
 - Each route reads its request correctly, gives the proved code the real caller and the right cards
   and tables, and sends back its answer with the right status.
 - Prices and allowances are looked up correctly in the tables.
-- A night counts each deck once, and leaves out its benched cards. Both its prices and the privacy of
-  its totals depend on that.
+- A night counts each deck once, and leaves out its benched cards.
 
-1. **A card has to fit its frame.**
-   - Proved: a workshop forges a card exactly when it fits, the fragments are spare and there's
-     room. It sets a deck exactly when each card is the player's own, comes once, and either fits or
-     is in the deck already. So no price stops a player keeping, reordering or shortening their deck.
-   - Proved: no route or job saves a new card, alters a card in any way or adds one to a deck, unless
-     it then fits that day's tables. A duel fields exactly those cards of a deck that fit, in order,
-     and benches the rest.
-2. **Chains and duels end.**
-   - Proved: every chain of reactions ends, and every duel ends with a result and never with a
-     panic, whatever the cards and tables.
-   - Only tested: what triggers, targets and effects do, and the order of reactions. There are
-     examples, an audit of generated logs, and a plain version of the rules that every generated
-     duel has to match line for line (src/plain_duel.tests).
-3. **A past duel replays as it was.**
-   - Proved: a night keeps the tables that it began with, and its duels have those. No route or job
-     changes or removes a saved duel. The release that fought a duel replays it with the same log
-     and winner. A duel's view has every card that fought, and the reader's own benched cards, at
-     the duel's own prices.
-   - Checked on every call: a replay is only shown if it matches the saved log.
-   - Only tested: that a later release plays duels the same way, on 300 that the first release
-     fought (src/recorded/duels.txt). So are reading a duel back from disk, and the rest of its
-     view, such as the log's lines and the outcome.
-4. **Fragments aren't lost or used twice.**
-   - Proved: a player's cards never use more of a fragment than they own, and no route or job
-     lowers a count in their workshop.
-   - Checked on every write: a workshop isn't removed while its player has an account.
-5. **Each deck gets its duels each night, and gets them once.**
-   - Proved: a night only enters the deck of a player who has an account. It takes a copy of the deck
-     as they left it, and no route or job alters that copy. A night that's over is never changed.
-   - Proved: a night skips nobody. If a player has an account, and their deck has a card that fits
-     when the night comes to them, the night doesn't end until they've hosted a duel.
-   - Only tested: that each deck is also a guest, that its duels use that copy, and that it gets its
-     duels and prizes once, through crashes, power cuts and a full disk. So is that a night begins at
-     each midnight, and gets to its end even if the clock is set back.
-6. **A night raises only overused fragments, and not far.**
-   - Proved: the step that moves prices follows the four rules under Prices exactly, and leaves the
-     designer's numbers alone. No route or job moves a surcharge except as a night ends. Then no
-     price moves by more than 1, and only what that night overused gets dearer, never to more than 2
-     above the designer's price. A surcharge always falls if it's above 2, or if the night counted
-     fewer than two decks with that fragment. A deck's fragments are counted exactly.
-   - Only tested: that a night ends by taking that step, and so that an overused fragment does rise.
-7. **Cards and decks are their player's.**
-   - Proved: no route or job changes a player's cards or deck unless it acts for that player, as
-     does the job that clears away a removed account's workshop.
-   - Proved: a deck has only its player's cards, each once. The views of a player's fragments, cards
-     and deck don't depend on anyone else's workshop. A duel's view is given to its two players, and
-     refused to anyone else. No part of it depends on the opponent's benched cards.
-   - Proved: a night's view has nothing of the decks but its prices, its number of duels and totals
-     for fragments that it counted in two or more decks. It lists only fragments whose prices moved,
-     and never counts more decks for one than it had duels. When one deck duels alone, the step that
-     moves prices gives the same ones whatever was in it. Some things can still be worked out from
-     all this: see What others can see.
-   - Only tested: that no other reply or refusal gives a card away, that the public totals are shown,
-     and that only the designer changes the tables. Nothing checks whether the time that a reply or a
-     night takes gives a card away.
-8. **A spar changes nothing.**
-   - Checked by the compiler: the route saves nothing.
-   - Tested: everything reads the same after spars, and after a restart, and a night that runs
-     meanwhile doesn't count them.
-9. **A spar goes as a night's duel would.**
-   - Proved: from either side, a spar's fight has the same fielded and benched cards, first mover, log
-     and winner as a duel of the same decks and tables. No card over its allowance fights, and each
-     fight ends without a panic. It's skipped exactly when none of the other side's cards fit.
-   - Proved: lists of cards are accepted exactly when each id is in the player's workshop and comes
-     once in its list, and every card fits. They then give just those cards, in order. The current
-     deck is accepted exactly when one of its cards fits.
-   - Only tested: which refusal comes first, finding the latest duels, and the reply, with its report
-     and `missing`.
-10. **A spar tells only of cards that have fought me.**
-    - Proved: a rematch is given to a duel's two players, and refused to anyone else. It takes the
-      player's side and exactly the cards that their opponent fielded, and nothing that it takes from
-      the duel depends on the benched ones.
-    - Only tested: that the reply draws on nothing else of another player's, and that their cards and
-      duels get the same 404 as ones that don't exist.
-11. **A change is whole, or doesn't happen.**
-    - Proved: a workshop refuses a change exactly when the card isn't in it, it's short of a fragment,
-      or the card would be altered and wouldn't fit. It gives the first of those reasons, and stays as
-      it was. Otherwise the card has each field that was given, and keeps the rest.
-    - Only tested: that the route saves the result, and that a change stays whole through races,
-      crashes and a bad disk.
-12. **A change touches no other card.**
-    - Proved: after a change, a workshop has the same ids in the same order, among its cards and in its
-      deck, and owns the same fragments. Every card with another id is as it was.
-    - Only tested: that the route does nothing else to the player's workshop.
-13. **Following `next` gives each row once.**
-    - Only tested: on lists and pages of drawn sizes, with nights added or players removed on the way,
-      and each `next` also sent garbled.
-14. **Only I or the designer remove my account.**
-    - Checked by the compiler: only the modules of `DELETE /me` and `DELETE /players/:id` remove
-      accounts.
-    - Proved, under rules 3, 4 and 7: clearing away a player's workshop changes no duel, and nobody
-      else's cards or deck, and takes none of their fragments.
-    - Only tested: who may call those routes, the password, that the job which clears a workshop away
-      acts for the removed player, and that removal is just like leaving, during a night and through
-      crashes.
+### 1. A card has to fit its frame
 
-The proved rules about what routes and jobs may change are also checked on every write.
+Proved:
+- A card is forged exactly when it fits, its fragments are spare and the workshop has room.
+- A deck is set exactly when each card is the player's own, comes once, and either fits or is already
+  in the deck. So no price stops a player keeping, reordering or shortening their deck.
+- No route or job saves a new card, alters a card or adds one to a deck, unless it then fits.
+- A duel fields exactly the cards that fit, in their order, and benches the rest.
 
-test/run.stet tries the built server at its largest: a full workshop and a change to each of its
-cards, duels of 12,000 lines, a night of ten of those, a night for 61 decks that's cut short by a
-kill, and the removal of all those players. It allows two seconds for twenty rematches of the longest
-duels, while nobody else is sparring. With 16 such spars kept going, it allows the same for each night
-and for each of several other requests, but doesn't time the spars.
+### 2. Chains and duels end
+
+It's proved that every chain of reactions ends, and that every duel and spar is fought to a result
+without a panic, whatever the cards and tables.
+
+What the cards do, and the order of their reactions, are only tested. Generated duels have to match a
+plain version of the rules line for line (src/plain_duel.tests).
+
+### 3. A past duel replays as it was
+
+Proved:
+- A night keeps the tables that it began with, and its duels have those tables.
+- No route or job changes or removes a saved duel.
+- The release that fought a duel replays it with the same log and winner.
+- A duel's view has every card that fought, and the reader's benched cards, at the duel's own prices.
+
+Each replay is also checked against the saved log before it's shown.
+
+That a later release plays duels the same way is only tested, on 300 that the first release fought
+(src/recorded/duels.txt). So are reading a duel back from disk, and the rest of its view.
+
+### 4. Fragments aren't lost or used twice
+
+It's proved that a player's cards never use more of a fragment than they own, and that no route or job
+lowers a count in their workshop.
+
+That a workshop lasts as long as its player's account isn't proved, but is checked on every write.
+
+### 5. Each deck gets its duels, and gets them once
+
+Proved:
+- A deck is only entered for a player who has an account. It's entered as they left it, and no route
+  or job alters that copy.
+- No step of a night passes over a deck that's due to host a duel, or ends the night while one waits.
+- A night that's over is never changed.
+
+Only tested:
+- Each deck is also a guest, and its duels use the copy that was entered.
+- Each deck gets its duels and prizes once, through crashes, power cuts and a full disk.
+- A night begins at each midnight, and gets to its end even if the clock is set back.
+
+### 6. A night raises only overused fragments, and not far
+
+Proved:
+- A deck's fragments are counted exactly.
+- The step that moves prices follows the four rules under Prices, and leaves the designer's numbers
+  alone.
+- No route or job moves a surcharge except as a night ends, and then no price moves by more than 1.
+- A night raises only what it overused, and never to more than 2 above the designer's price.
+- As a night ends, a surcharge falls if it's above 2, or if fewer than two decks were counted with
+  that fragment. It stops at 0.
+
+That a night ends by taking that step, so that an overused fragment does rise, is only tested.
+
+### 7. Cards, decks and accounts are their player's
+
+Proved:
+- No route or job changes a player's cards or deck unless it acts for that player.
+- A deck has only its player's cards, and has each of them once.
+
+The compiler checks that only the modules of `DELETE /me` and `DELETE /players/:id` remove accounts.
+
+Only tested:
+- Only the player or the designer removes an account, and never with a wrong password.
+- The job that clears away a removed player's workshop acts for that player.
+- Being removed is just like leaving, even during a night or a crash.
+- Only the designer changes the tables.
+
+### 8. Others only see the cards that fought them
+
+Proved:
+- The views of a player's fragments, cards and deck don't depend on anyone else's workshop.
+- A duel's view is given to its two players and to nobody else. No part of it depends on the
+  opponent's benched cards.
+- The same goes for what a rematch takes from a duel. It takes the player's side, and exactly the
+  cards that their opponent fielded.
+- A night's view tells nothing of the decks but the prices that moved, the number of duels, and the
+  totals for those of the moved fragments that were counted in two or more decks.
+- A night never counts more decks for a fragment than it had duels.
+- When no fragment was counted in two decks, the step that moves prices gives the same ones whatever
+  was fielded.
+
+Only tested:
+- No other reply or refusal gives a card away, and a spar's reply draws on nothing else of another
+  player's.
+- Another player's cards and duels get the same 404 as ones that don't exist.
+- The public totals are shown.
+
+Nothing checks whether the time that a reply or a night takes gives a card away. Some things can also
+be worked out from the totals, as What others can see explains.
+
+### 9. A spar goes as a duel would, and changes nothing
+
+Proved:
+- From either side, a spar has the same fielded and benched cards, first mover, log and winner as a
+  duel of the same decks and tables. It's skipped exactly when none of the other side's cards fit.
+- Lists of cards are accepted exactly when each id is the player's own and comes once in its list, and
+  every card fits. They then give just those cards, in order.
+- The current deck is accepted exactly when one of its cards fits.
+
+The compiler checks that the route saves nothing.
+
+Only tested:
+- Everything reads the same after spars, and a night that runs meanwhile doesn't count them.
+- The right refusal comes first, and `recent` finds the latest duels.
+- The reply is right, with its `report` and `missing`.
+
+### 10. A change to a card is whole, and touches no other
+
+Proved:
+- A change is refused exactly when the card isn't the player's, a fragment is short, or the card would
+  be altered and wouldn't fit. The first of those reasons is given, and the workshop stays as it was.
+- Otherwise the card has each field that was sent, and keeps the rest.
+- The other cards, the order of the cards and of the deck, and the fragments owned stay as they were.
+
+It's only tested that the route saves that result and nothing else, and that a change stays whole
+through races, crashes and a bad disk.
+
+### 11. Following `next` gives each row once
+
+This is only tested, on lists and pages of generated sizes, with nights added or players removed on
+the way.
+
+### Size and speed
+
+These are only tested. test/run.stet gives the built server a full workshop, duels of 12,000 lines, a
+night of ten of those, and a night for 61 decks that's cut short by a kill. It then removes all of
+those players.
+
+It allows two seconds for twenty rematches of the longest duels while nobody else is sparring. With 16
+such spars kept going, it allows the same for a night and for several other requests, but doesn't time
+the spars.
