@@ -72,7 +72,9 @@ Accounts
 - Deleting an account removes its fragments, cards and deck. Its duels are kept, with the cards'
   names, and opponents see null for the player's name. A deck that's already entered still duels.
 - `DELETE /me` reads `password` from its body. A null counts as leaving it out, and one that's empty
-  or isn't text is wrong. After five wrong ones, it's only tried once every 30 seconds.
+  or isn't text is wrong.
+- From one address, `DELETE /me` tries five wrong passwords at once, and the sixth to the tenth after
+  1.5 seconds each. It then gives 429, even for the right one, and tries one every 30 seconds.
 - `DELETE /players/:id` takes no password, and ignores any body. It bans nobody: anyone may then join
   under that name.
 - The designer can delete their own account too. The `DESIGNER_` settings then need a new name to

@@ -64,8 +64,9 @@ designer's account, and are only needed once. In another shell:
 | `GET /healthz` | anyone | Whether the server is ready |
 
 Nights and duels are listed newest first. For those and for players, pass a page's `next` as `?from=`,
-and `?limit=` up to 50. A missing or empty `from` gives the first page, and one that isn't a `next` of
-that list gets 400.
+and `?limit=` up to 50. A missing or empty `from` gives the first page. One that's garbled, or is from
+another list, gets 400, unless it still reads as a real `next`. For example, some changes to the last
+letter of a `next` for nights make no difference, and get the same page as the real one.
 
 One address may make 600 accounts at once, and then one more every 6 seconds, which is 600 an hour.
 Past that, `POST /join` gets 429. A whole IPv6 /48 counts as one address, and a restart begins the
