@@ -41,7 +41,9 @@ Nights
   Prices and allowances are 0 to 99, attack 0 to 99, health and strengths 1 to 99, and charges 1 to 5.
 
 Cards
-- A name is 1 to 40 printable characters. An effect may come twice, and then takes two fragments.
+- A name is 1 to 40 printable characters. Names can still be invisible or look alike, which is
+  accepted: a card may be named just U+3164, and a player may join as "dee" with a Cyrillic letter.
+- An effect may come twice, and then takes two fragments.
 - A dismantled card leaves the deck.
 - Putting a card's effects in another order alters it, so it has to fit.
 

@@ -102,7 +102,7 @@ moves each fragment's surcharge:
 Every card is priced from today's tables, however old it is. One that no longer fits its frame is
 *benched*: it stays in its deck and sits out until it fits again, while the rest of the deck duels. One
 deck can't hold a rise, but any two can, so a player with a second account can keep others' cards on
-the bench. That's accepted.
+the bench. A card that's near its allowance may also sit out every other night. Both are accepted.
 
 NOTES.md has the finer points.
 
