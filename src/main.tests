@@ -4,79 +4,26 @@ import tasks
 import server/access_test { Customer }
 import server/request_search
 import server/scenarios {
-  Reply, TestClient, anonymous, as_user, becomes_true, count_files_containing, day, kill,
-  move_clock, power_loss, set_disk_fault, start, wait,
+  Reply, TestClient, anonymous, becomes_true, count_files_containing, day, kill, move_clock,
+  power_loss, set_disk_fault, start, wait,
 }
 import server/two_worlds
 import ./tables { Stats }
+import ./scenes/helpers/bodies {
+  against_cards, against_duel, against_recent, card_json, medic, nurse, own, spite, storm, thorn,
+  wall,
+}
+import ./scenes/helpers/replies {
+  changes_in, ending, names_in, nights_in, results_in, rows_in, sides_in, verdict,
+}
+import ./scenes/helpers/setups { after_two_nights, with_thorn_and_wall, with_thorn_benched }
+import ./scenes/helpers/steps {
+  all_read_by, build_deck, duels_and_replays, fragments_owned, kit_size, leave_with, log_in,
+  path_of, run_night, set_deck, sign_up, spar, wait_for_night, with_key,
+}
 
-fn with_server(scenario: fn()) {
+pub fn with_server(scenario: fn()) {
   scenarios.run(main, settings: ["DESIGNER_NAME=dee", "DESIGNER_PASSWORD=dee password"], scenario)
-}
-
-fn sign_up(name: Str) -> TestClient {
-  as_user(name).with_login(anonymous().post("/join", "name={name}&password={name}+password", :form))
-}
-
-fn log_in(name: Str) -> TestClient {
-  as_user(name)
-    .with_login(anonymous().post("/login", "name={name}&password={name}+password", :form))
-}
-
-fn card_json(name: Str, frame: Str, trigger: Str, target: Str, effects: List<Text>) -> Text {
-  json.object()
-    .put("name", name)
-    .put("frame", frame)
-    .put("trigger", trigger)
-    .put("target", target)
-    .put("effects", effects)
-    .finish()
-}
-
-fn medic(name: Str = "Medic") -> Text {
-  card_json(name, "golem", "ally_falls", "neighbor", ["heal"])
-}
-
-// Forges the cards, and makes them the player's deck.
-fn build_deck(player: TestClient, cards: [Text]) {
-  ids = cards.map(card => player.post("/cards", card).text_at("id"))
-  expect player.put("/deck", json.object().put("cards", ids).finish()).status() == 200
-}
-
-fn thorn() -> Text { card_json("Thorn", "knight", "hurt", "culprit", ["strike"]) }
-
-// It still fits after two rises of each part.
-fn spite() -> Text { card_json("Spite", "wisp", "hurt", "culprit", ["strike"]) }
-
-fn wall() -> Text {
-  card_json("Wall", "knight", "duel_begins", "itself", ["shield"])
-}
-
-const kit_size = 27
-
-fn fragments_owned(player: TestClient) -> Int {
-  collection = player.get("/fragments")
-  List
-    .filled_by(collection.int_at("fragments.size"), i => collection.int_at("fragments.{i}.owned"))
-    .sum()
-}
-
-fn wait_for_night(number: Int) {
-  expect becomes_true(2m, () => anonymous().get("/nights/{number}").contains(`"is_over":true`))
-}
-
-// Returns the night as anyone can read it.
-fn run_night(designer: TestClient) -> ignorable Reply {
-  number = designer.post("/nights", "").int_at("number")
-  wait_for_night(number)
-  anonymous().get("/nights/{number}")
-}
-
-// One field of each of the night's price changes, as in "3, 1, 3".
-fn changes_in(night: Reply, field: Str) -> Text {
-  List
-    .filled_by(night.int_at("price_changes.size"), i => night.json_at("price_changes.{i}.{field}"))
-    .join(", ")
 }
 
 fn moves_in(night: Reply) -> Text {
@@ -193,10 +140,6 @@ test "when two requests want the last of a fragment, only one gets it" with scen
   })
 }
 
-fn with_key(player: TestClient, key: Int) -> TestClient {
-  player.with_header("idempotency-key", "key-{key}")
-}
-
 test "a player can have 1,000 replies a day saved for retries, and no more" with scenarios {
   with_server(() => {
     (ann, bo, no_deck) = (sign_up("ann"), sign_up("bo"), `{"cards":[]}`)
@@ -277,12 +220,6 @@ test "nights are listed newest first, a page at a time" with scenarios {
     expect rest.int_at("nights.size") == 1 and rest.int_at("nights.0.number") == 1
     expect rest.json_at("next") == "null"
   })
-}
-
-// The night of each row on a page of nights or of duels, as in "5, 4".
-fn nights_in(page: Reply, list: Str) -> Text {
-  field = if list == "nights" { "number" } else { "night" }
-  List.filled_by(page.int_at("{list}.size"), i => page.json_at("{list}.{i}.{field}")).join(", ")
 }
 
 test "only a missing or empty `from` gives the newest page" with scenarios {
@@ -480,19 +417,6 @@ test "a duel shows both decks and my benched cards, and goes on showing them" wi
       }
     }
   })
-}
-
-// Each of the player's duels, as it was saved and as it's replayed.
-fn duels_and_replays(player: TestClient) -> List<Reply> {
-  duels = player.get("/duels")
-  List
-    .filled_by(duels.int_at("duels.size"), i => "/duels/{duels.text_at("duels.{i}.id")}")
-    .flat_map(path => [player.get(path), player.get("{path}/replay")])
-}
-
-// The sides of whoever is reading the duel, and of their opponent.
-fn sides_in(duel: Reply) -> (Text, Text) {
-  if duel.text_at("side") == "host" { ("host", "guest") } else { ("guest", "host") }
 }
 
 test "a player sees their own benched cards, and null for their opponent's" with scenarios {
@@ -766,10 +690,6 @@ test "an old session needs the password to delete the account" with scenarios {
     expect ann.delete("/me").status() == 403
     expect ann.call("DELETE", "/me", `{"password":"ann password"}`).status() == 204
   })
-}
-
-fn leave_with(player: TestClient, password: Str) -> Int {
-  player.call("DELETE", "/me", json.object().put("password", password).finish()).status()
 }
 
 test "a wrong password deletes no account, even just after logging in" with scenarios {
@@ -1117,40 +1037,6 @@ test "when only one deck duels, nobody else can tell what was in it" with scenar
   })
 }
 
-fn nurse() -> Text {
-  card_json("Nurse", "scout", "round_begins", "neighbor", ["heal"])
-}
-
-fn storm() -> Text {
-  card_json("Storm", "wisp", "round_begins", "all_enemies", ["strike"])
-}
-
-fn own(id: Str) -> Text { json.object().put("id", id).finish() }
-fn against_cards(cards: [Text]) -> Text { `{"cards":[` + cards.join(",") + "]}" }
-fn against_duel(id: Str) -> Text { json.object().put("duel", id).finish() }
-fn against_recent(count: Int) -> Text { json.object().put("recent", count).finish() }
-
-// With no cards in `deck`, that's left out of the request.
-fn spar(player: TestClient, deck: [Text], against: Str) -> Reply {
-  listed: Text = if deck.is_empty() { "" } else { `"deck":[` + deck.join(",") + "]," }
-  player.post("/spars", `{` + listed + `"against":` + against + `}`)
-}
-
-// How a spar went, as in "won in 25 lines", or why it was refused, as in "422 over_allowance".
-fn ending(reply: Reply) -> Text {
-  if reply.status() != 200 { return "{reply.status()} {reply.text_at("error")}" }
-  "{reply.text_at("outcome")} in {reply.int_at("log.size")} lines"
-}
-
-// Each row of a spar's report, as its reactions, damage, healing and falls.
-fn rows_in(reply: Reply) -> List<Text> {
-  List.filled_by(reply.int_at("report.size"), slot => {
-    ["reactions", "damage", "healing", "falls"]
-      .map(field => reply.json_at("report.{slot}.{field}"))
-      .join(", ")
-  })
-}
-
 test "a new player spars with drafts, and is left as they were" with scenarios {
   with_server(() => {
     ann = sign_up("ann")
@@ -1250,22 +1136,6 @@ test "a spar is refused for an unknown card, then a repeated one, then one that'
   })
 }
 
-// Ann's Thorn beats Bob's Wall twice, and the next night loses twice to his Wall and Nurse. Returns
-// Ann, Bob and the designer.
-fn after_two_nights() -> (TestClient, TestClient, TestClient) {
-  (ann, bob, dee) = (sign_up("ann"), sign_up("bob"), log_in("dee"))
-  build_deck(ann, [thorn()])
-  build_deck(bob, [wall()])
-  run_night(dee)
-  ids: List<Text> = [
-    bob.get("/deck").text_at("cards.0.id"),
-    bob.post("/cards", nurse()).text_at("id"),
-  ]
-  expect bob.put("/deck", json.object().put("cards", ids).finish()).status() == 200
-  run_night(dee)
-  (ann, bob, dee)
-}
-
 test "a rematch with the same cards and tables goes as the duel did" with scenarios {
   with_server(() => {
     (ann, bob, _) = after_two_nights()
@@ -1361,14 +1231,6 @@ test "a player who dueled their own deck hosts the rematch" with scenarios {
   })
 }
 
-// One field of each result, as in "won, lost, null".
-fn results_in(series: Reply, field: Str) -> Text {
-  List
-    .filled_by(series.int_at("results.size"), i => series.json_at("results.{i}.{field}"))
-    .join(", ")
-    .replace(`"`, "")
-}
-
 fn counts_in(series: Reply) -> List<Int> {
   ["won", "lost", "drew", "skipped"].map(field => series.int_at(field))
 }
@@ -1451,11 +1313,6 @@ test "spars change nothing that anyone can read, and need no room on the disk" w
   })
 }
 
-fn all_read_by(player: TestClient) -> List<Text> {
-  pages = ["/cards", "/deck", "/fragments", "/duels", "/nights", "/tables"]
-  (pages.map(path => player.get(path)) + duels_and_replays(player)).map(reply => reply.body)
-}
-
 test "players spar at once while a night runs, and it takes no notice" with scenarios {
   with_server(() => {
     (ann, bob, dee) = after_two_nights()
@@ -1493,20 +1350,6 @@ test "during a night, a spar has today's tables and not the night's" with scenar
   })
 }
 
-// Ann forges Thorn and then Wall, and her deck is Wall and then Thorn. Returns Ann, and the paths
-// of Thorn and Wall.
-fn with_thorn_and_wall() -> (TestClient, Text, Text) {
-  ann = sign_up("ann")
-  ids = [thorn(), wall()].map(card => ann.post("/cards", card).text_at("id"))
-  expect ann.put("/deck", json.object().put("cards", ids.reversed()).finish()).status() == 200
-  (ann, "/cards/{ids[0]}", "/cards/{ids[1]}")
-}
-
-// The names in a list of cards, as in "Wall, Thorn".
-fn names_in(reply: Reply, list: Str = "cards") -> Text {
-  List.filled_by(reply.int_at("{list}.size"), i => reply.text_at("{list}.{i}.name")).join(", ")
-}
-
 // How many of a fragment are spare, and how many are owned, as in "0 of 1".
 fn spare(player: TestClient, fragment: Str) -> Text {
   collection = player.get("/fragments")
@@ -1514,12 +1357,6 @@ fn spare(player: TestClient, fragment: Str) -> Text {
   row = rows.first_where(it => collection.text_at("{it}.name") == fragment)
     else panic("no such fragment")
   "{collection.int_at("{row}.spare")} of {collection.int_at("{row}.owned")}"
-}
-
-// How a change went, as in "costs 7", or why it was refused, as in "422 over_allowance".
-fn verdict(reply: Reply) -> Text {
-  if reply.status() != 200 { return "{reply.status()} {reply.text_at("error")}" }
-  "costs {reply.int_at("cost")}"
 }
 
 test "a renamed card keeps its id, its parts and its places, through a restart" with scenarios {
@@ -1675,18 +1512,6 @@ test "a card that no longer fits can't be altered, and sits out until a change m
   })
 }
 
-// Ann's deck is Thorn and Medic, and Bob's is a Thorn of his own. After a night, Thorn costs 10 and
-// doesn't fit. Returns Ann, the designer, and the ids of her Thorn and Medic.
-fn with_thorn_benched() -> (TestClient, TestClient, Text, Text) {
-  (ann, bob, dee) = (sign_up("ann"), sign_up("bob"), log_in("dee"))
-  build_deck(ann, [thorn(), medic()])
-  build_deck(bob, [thorn()])
-  run_night(dee)
-  deck = ann.get("/deck")
-  expect deck.int_at("cards.0.cost") == 10 and deck.json_at("cards.0.fits") == "false"
-  (ann, dee, deck.text_at("cards.0.id"), deck.text_at("cards.1.id"))
-}
-
 test "a benched card is only renamed by a change that makes it fit" with scenarios {
   with_server(() => {
     (ann, _, thorn_id, _) = with_thorn_benched()
@@ -1763,10 +1588,6 @@ test "not even her past opponent can tell that Ann has changed a card" with scen
   })
 }
 
-fn set_deck(player: TestClient, ids: List<Text>) -> Reply {
-  player.put("/deck", json.object().put("cards", ids).finish())
-}
-
 test "a benched card may stay in its deck, in any slot, and duels again once it fits"
     with scenarios {
   with_server(() => {
@@ -1824,13 +1645,6 @@ test "the designer lists the players in the order that they joined, and nobody e
 
     for limit in [0, 51] { expect dee.get("/players?limit={limit}").status() == 400 }
   })
-}
-
-// The path by which the designer removes this player.
-fn path_of(designer: TestClient, name: Str) -> Text {
-  players = read_all(designer, "players", 50, [], _ => {}).map(row => json.parse(row))
-  player = players.first_where(it => it.at("name").as_text() == name) else panic("no such player")
-  "/players/{player.at("id").text()}"
 }
 
 // Ann, Bob and Cat join in that order, and each fields a Wall. Returns them, and the designer.

@@ -1,0 +1,85 @@
+// What the players and the designer do, and what they look up.
+import json
+import server/scenarios { Reply, TestClient, anonymous, as_user, becomes_true }
+
+pub fn sign_up(name: Str) -> TestClient {
+  as_user(name).with_login(anonymous().post("/join", "name={name}&password={name}+password", :form))
+}
+
+pub fn log_in(name: Str) -> TestClient {
+  as_user(name)
+    .with_login(anonymous().post("/login", "name={name}&password={name}+password", :form))
+}
+
+pub fn with_key(player: TestClient, key: Int) -> TestClient {
+  player.with_header("idempotency-key", "key-{key}")
+}
+
+pub fn leave_with(player: TestClient, password: Str) -> Int {
+  player.call("DELETE", "/me", json.object().put("password", password).finish()).status()
+}
+
+pub fn set_deck(player: TestClient, ids: List<Text>) -> Reply {
+  player.put("/deck", json.object().put("cards", ids).finish())
+}
+
+// Forges the cards, and makes them the player's deck.
+pub fn build_deck(player: TestClient, cards: [Text]) {
+  ids = cards.map(card => player.post("/cards", card).text_at("id"))
+  expect player.put("/deck", json.object().put("cards", ids).finish()).status() == 200
+}
+
+pub fn wait_for_night(number: Int) {
+  expect becomes_true(2m, () => anonymous().get("/nights/{number}").contains(`"is_over":true`))
+}
+
+// Returns the night as anyone can read it.
+pub fn run_night(designer: TestClient) -> ignorable Reply {
+  number = designer.post("/nights", "").int_at("number")
+  wait_for_night(number)
+  anonymous().get("/nights/{number}")
+}
+
+// With no cards in `deck`, that's left out of the request.
+pub fn spar(player: TestClient, deck: [Text], against: Str) -> Reply {
+  listed: Text = if deck.is_empty() { "" } else { `"deck":[` + deck.join(",") + "]," }
+  player.post("/spars", `{` + listed + `"against":` + against + `}`)
+}
+
+pub const kit_size = 27
+
+pub fn fragments_owned(player: TestClient) -> Int {
+  collection = player.get("/fragments")
+  List
+    .filled_by(collection.int_at("fragments.size"), i => collection.int_at("fragments.{i}.owned"))
+    .sum()
+}
+
+// Each of the player's duels, as it was saved and as it's replayed.
+pub fn duels_and_replays(player: TestClient) -> List<Reply> {
+  duels = player.get("/duels")
+  List
+    .filled_by(duels.int_at("duels.size"), i => "/duels/{duels.text_at("duels.{i}.id")}")
+    .flat_map(path => [player.get(path), player.get("{path}/replay")])
+}
+
+pub fn all_read_by(player: TestClient) -> List<Text> {
+  pages = ["/cards", "/deck", "/fragments", "/duels", "/nights", "/tables"]
+  (pages.map(path => player.get(path)) + duels_and_replays(player)).map(reply => reply.body)
+}
+
+// The path by which the designer removes this player.
+pub fn path_of(designer: TestClient, name: Str) -> Text {
+  var from = ""
+  loop {
+    page = designer.get("/players?limit=50&from={from}")
+    for at in 0..page.int_at("players.size") {
+      if page.text_at("players.{at}.name") == name {
+        return "/players/{page.text_at("players.{at}.id")}"
+      }
+    }
+
+    if page.json_at("next") == "null" { panic("no such player") }
+    from = page.text_at("next")
+  }
+}
