@@ -14,7 +14,7 @@ import ./scenes/helpers/bodies {
   wall,
 }
 import ./scenes/helpers/replies {
-  changes_in, ending, names_in, nights_in, results_in, rows_in, sides_in, verdict,
+  column, ending, prizes_in, refusal, report_in, row_named, rows_of, sides_in,
 }
 import ./scenes/helpers/setups { after_two_nights, with_thorn_and_wall, with_thorn_benched }
 import ./scenes/helpers/steps {
@@ -27,7 +27,7 @@ pub fn with_server(scenario: fn()) {
 }
 
 fn moves_in(night: Reply) -> Text {
-  "{changes_in(night, "before")} to {changes_in(night, "after")}"
+  "{column(night, "price_changes", "before")} to {column(night, "price_changes", "after")}"
 }
 
 test "a new player has the starter kit" with scenarios {
@@ -225,16 +225,17 @@ test "nights are listed newest first, a page at a time" with scenarios {
 test "only a missing or empty `from` gives the newest page" with scenarios {
   with_server(() => {
     (ann, dee) = (sign_up("ann"), log_in("dee"))
-    (list, other) = each(("nights", "duels"), ("duels", "nights"))
+    (list, number, other) = each(("nights", "number", "duels"), ("duels", "night", "nights"))
     build_deck(ann, [wall()])
     for _ in 0..5 { run_night(dee) }
     first = ann.get("/{list}?limit=2")
-    expect nights_in(first, list) == "5, 4" and ann.get("/{list}?limit=2&from=").body == first.body
+    expect column(first, list, number) == "5, 4"
+      and ann.get("/{list}?limit=2&from=").body == first.body
 
     run_night(dee)
     second = ann.get("/{list}?limit=2&from={first.text_at("next")}")
     last = ann.get("/{list}?limit=2&from={second.text_at("next")}")
-    expect nights_in(second, list) == "3, 2" and nights_in(last, list) == "1"
+    expect column(second, list, number) == "3, 2" and column(last, list, number) == "1"
 
     for from in ["zz", "1", "null", ann.get("/{other}?limit=2").text_at("next")] {
       expect ann.get("/{list}?from={from}").status() == 400
@@ -267,7 +268,7 @@ fn read_all(
   var rows = List<Text>(), from = ""
   loop {
     page = reader.get("/{list}?limit={limit}&from={from}")
-    rows.append(List.filled_by(page.int_at("{list}.size"), i => page.json_at("{list}.{i}")))
+    rows.append(rows_of(page, list).map(row => page.json_at(row)))
     if page.json_at("next") == "null" { return rows }
     from = page.text_at("next")
     between_pages(page)
@@ -477,7 +478,7 @@ test "whatever fails during a night, each deck duels exactly twice and prices mo
     for player in players {
       duels = player.get("/duels")
       expect duels.int_at("duels.size") == 2
-      prizes = duels.int_at("duels.0.prizes.size") + duels.int_at("duels.1.prizes.size")
+      prizes = prizes_in(duels)
       expect prizes >= 2 and fragments_owned(player) == kit_size + prizes
     }
 
@@ -509,7 +510,7 @@ test "a night that's cut off between duels goes on where it was" with scenarios 
       duels = player.get("/duels")
       expect duels.int_at("duels.size") == 2
       expect duels.text_at("duels.0.side") != duels.text_at("duels.1.side")
-      prizes = duels.int_at("duels.0.prizes.size") + duels.int_at("duels.1.prizes.size")
+      prizes = prizes_in(duels)
       expect prizes >= 2 and fragments_owned(player) == kit_size + prizes
     }
   })
@@ -607,13 +608,13 @@ test "a rise that benches all but one deck wears off, and the others duel again"
     for _ in 0..2 {
       crowded = run_night(dee)
       expect crowded.int_at("duels") == 3 and moves_in(crowded) == "4, 1, 3 to 5, 2, 4"
-      expect changes_in(crowded, "copies") == "3, 3, 3"
-      expect changes_in(crowded, "decks") == "3, 3, 3"
+      expect column(crowded, "price_changes", "copies") == "3, 3, 3"
+      expect column(crowded, "price_changes", "decks") == "3, 3, 3"
 
       lone = run_night(dee)
       expect lone.int_at("duels") == 1 and moves_in(lone) == "5, 2, 4 to 4, 1, 3"
-      expect changes_in(lone, "copies") == "null, null, null"
-      expect changes_in(lone, "decks") == "null, null, null"
+      expect column(lone, "price_changes", "copies") == "null, null, null"
+      expect column(lone, "price_changes", "decks") == "null, null, null"
     }
   })
 }
@@ -851,9 +852,7 @@ test "no sequence of requests breaks a rule" (seed: request_search.Seed) with sc
 // two_worlds can't make up a spar, so an outsider tries each kind, with the id of a secret card.
 fn pry_by_sparring(outsider: TestClient, card: Str) {
   duels = outsider.get("/duels")
-  rematches =
-    List.filled_by(duels.int_at("duels.size"), i => against_duel(duels.text_at("duels.{i}.id")))
-
+  rematches = rows_of(duels, "duels").map(row => against_duel(duels.text_at("{row}.id")))
   for against in rematches + [against_recent(20), against_cards([own(card)])] {
     for deck in [spite(), own(card)] { _ = spar(outsider, [deck], against) }
     _ = spar(anonymous(), [spite()], against)
@@ -962,8 +961,8 @@ test "totals are shown for each fragment that two decks fielded, and for no othe
 
     night = run_night(dee)
     expect night.int_at("duels") == 2 and moves_in(night) == "4, 2, 4 to 3, 1, 5"
-    expect changes_in(night, "copies") == "null, null, 3"
-    expect changes_in(night, "decks") == "null, null, 2"
+    expect column(night, "price_changes", "copies") == "null, null, 3"
+    expect column(night, "price_changes", "decks") == "null, null, 2"
   })
 }
 
@@ -1054,11 +1053,11 @@ test "a new player spars with drafts, and is left as they were" with scenarios {
 
     fool = card_json("Fool", "knight", "round_begins", "itself", ["strike"])
     fools = spar(ann, [fool], against_cards([wall()]))
-    expect fools.text_at("outcome") == "lost" and rows_in(fools) == ["3, 4, 0, 1"]
+    expect fools.text_at("outcome") == "lost" and report_in(fools) == ["3, 4, 0, 1"]
 
     kind = card_json("Kind", "scout", "round_begins", "opposite", ["heal"])
     kinds = spar(ann, [kind], against_cards([wall()]))
-    expect kinds.text_at("outcome") == "lost" and rows_in(kinds) == ["4, 4, 0, 1"]
+    expect kinds.text_at("outcome") == "lost" and report_in(kinds) == ["4, 4, 0, 1"]
 
     expect ann.get("/cards").json_at("cards") == "[]" and ann.get("/duels").json_at("duels") == "[]"
     expect ann.get("/fragments").body == kit
@@ -1072,7 +1071,7 @@ test "a forged card spars beside drafts, and the report says which fragments are
     forged = own(ann.post("/cards", thorn()).text_at("id"))
     mixed = spar(ann, [forged, thorn(), storm()], against_cards([wall(), nurse()]))
     expect ending(mixed) == "won in 39 lines"
-    expect rows_in(mixed) == ["2, 10, 0, 0", "1, 7, 0, 0", "2, 7, 0, 0"]
+    expect report_in(mixed) == ["2, 10, 0, 0", "1, 7, 0, 0", "2, 7, 0, 0"]
     expect mixed.int_at("report.2.slot") == 2 and mixed.text_at("report.2.name") == "Storm"
     expect mixed.json_at("missing")
       == `[{"name":"culprit","count":1},{"name":"all_enemies","count":1}]`
@@ -1127,11 +1126,11 @@ test "a spar is refused for an unknown card, then a repeated one, then one that'
     ann = sign_up("ann")
     forged = own(ann.post("/cards", thorn()).text_at("id"))
     dear = card_json("Thorn", "knight", "hurt", "culprit", ["strike", "strike"])
-    expect ending(spar(ann, [dear], against_cards([forged]))) == "422 over_allowance"
-    expect ending(spar(ann, [forged], against_cards([dear]))) == "422 over_allowance"
-    expect ending(spar(ann, [dear], against_cards([forged, forged]))) == "422 repeated_card"
+    expect refusal(spar(ann, [dear], against_cards([forged]))) == "422 over_allowance"
+    expect refusal(spar(ann, [forged], against_cards([dear]))) == "422 over_allowance"
+    expect refusal(spar(ann, [dear], against_cards([forged, forged]))) == "422 repeated_card"
     expect spar(ann, [dear], against_cards([own("unknown")])).status() == 404
-    expect ending(spar(ann, [], against_cards([forged]))) == "422 nothing_to_field"
+    expect refusal(spar(ann, [], against_cards([forged]))) == "422 nothing_to_field"
     expect spar(ann, [forged], against_cards([forged])).status() == 200
   })
 }
@@ -1178,13 +1177,13 @@ test "cards that no longer fit sit out of a rematch, on either side" with scenar
 
     for at in 2..4 {
       against = against_duel(duels.text_at("duels.{at}.id"))
-      expect ending(spar(ann, [], against)) == "422 nothing_to_field"
-      expect ending(spar(ann, [wall()], against)) == "422 over_allowance"
+      expect refusal(spar(ann, [], against)) == "422 nothing_to_field"
+      expect refusal(spar(ann, [wall()], against)) == "422 over_allowance"
     }
 
     series = spar(ann, [], against_recent(20))
-    expect results_in(series, "outcome") == "won, won, null, null"
-    expect counts_in(series) == [2, 0, 0, 2] and rows_in(series) == ["4, 20, 0, 0"]
+    expect column(series, "results", "outcome") == "won, won, null, null"
+    expect counts_in(series) == [2, 0, 0, 2] and report_in(series) == ["4, 20, 0, 0"]
 
     expect duels_and_replays(ann).map(duel => duel.body) == before
   })
@@ -1227,7 +1226,7 @@ test "a player who dueled their own deck hosts the rematch" with scenarios {
     rematch = spar(ann, [thorn()], against_duel(ann.get("/duels").text_at("duels.0.id")))
     expect rematch.text_at("side") == "host"
     expect rematch.body == spar(ann, [thorn()], against_cards([wall()])).body
-    expect results_in(spar(ann, [], against_recent(20)), "opponent") == "ann"
+    expect column(spar(ann, [], against_recent(20)), "results", "opponent") == "ann"
   })
 }
 
@@ -1239,15 +1238,17 @@ test "recent duels are fought again newest first, and the report sums them" with
   with_server(() => {
     (ann, _, _) = after_two_nights()
     (series, duels) = (spar(ann, [], against_recent(20)), ann.get("/duels"))
-    expect results_in(series, "duel")
-      == List.filled_by(4, i => duels.text_at("duels.{i}.id")).join(", ")
-    expect results_in(series, "opponent") == "bob, bob, bob, bob"
-    for field in ["was", "outcome"] { expect results_in(series, field) == "lost, lost, won, won" }
-    expect counts_in(series) == [2, 2, 0, 0] and rows_in(series) == ["14, 54, 0, 2"]
+    expect column(series, "results", "duel") == column(duels, "duels", "id")
+    expect column(series, "results", "opponent") == "bob, bob, bob, bob"
+    for field in ["was", "outcome"] {
+      expect column(series, "results", field) == "lost, lost, won, won"
+    }
+
+    expect counts_in(series) == [2, 2, 0, 0] and report_in(series) == ["14, 54, 0, 2"]
 
     latest = spar(ann, [], against_recent(1))
     expect latest.json_at("results") == "[{series.json_at("results.0")}]"
-    expect counts_in(latest) == [0, 1, 0, 0] and rows_in(latest) == ["4, 15, 0, 1"]
+    expect counts_in(latest) == [0, 1, 0, 0] and report_in(latest) == ["4, 15, 0, 1"]
   })
 }
 
@@ -1259,9 +1260,9 @@ test "a player who has left can still be sparred against" with scenarios {
 
     series = spar(ann, [own(ann.get("/deck").text_at("cards.0.id")), nurse()], against_recent(4))
     expect counts_in(series) == [4, 0, 0, 0]
-    expect results_in(series, "opponent") == "null, null, null, null"
-    expect results_in(series, "was") == "lost, lost, won, won"
-    expect rows_in(series) == ["12, 56, 0, 0", "14, 24, 20, 0"]
+    expect column(series, "results", "opponent") == "null, null, null, null"
+    expect column(series, "results", "was") == "lost, lost, won, won"
+    expect report_in(series) == ["12, 56, 0, 0", "14, 24, 20, 0"]
   })
 }
 
@@ -1272,8 +1273,9 @@ test "rematches have today's frames, and their draws are counted" with scenarios
     expect dee.patch("/tables", peaceful).status() == 200
 
     series = spar(ann, [], against_recent(3))
-    expect results_in(series, "outcome") == "lost, lost, drew"
-    expect results_in(series, "was") == "lost, lost, won" and counts_in(series) == [0, 2, 1, 0]
+    expect column(series, "results", "outcome") == "lost, lost, drew"
+    expect column(series, "results", "was") == "lost, lost, won"
+      and counts_in(series) == [0, 2, 1, 0]
   })
 }
 
@@ -1282,10 +1284,10 @@ test "a player with no duels gets no results, and a report of zeros" with scenar
     ann = sign_up("ann")
     series = spar(ann, [thorn()], against_recent(5))
     expect series.status() == 200 and series.json_at("results") == "[]"
-    expect counts_in(series) == [0, 0, 0, 0] and rows_in(series) == ["0, 0, 0, 0"]
+    expect counts_in(series) == [0, 0, 0, 0] and report_in(series) == ["0, 0, 0, 0"]
     expect spar(ann, [storm()], against_recent(5)).text_at("missing.0.name") == "all_enemies"
 
-    expect ending(spar(ann, [], against_recent(5))) == "422 nothing_to_field"
+    expect refusal(spar(ann, [], against_recent(5))) == "422 nothing_to_field"
     for count in [0, 21] {
       expect spar(ann, [thorn()], against_recent(count)).status() == 400
     }
@@ -1350,12 +1352,16 @@ test "during a night, a spar has today's tables and not the night's" with scenar
   })
 }
 
+// What a card costs after a change that worked.
+fn new_cost(changed: Reply) -> Int {
+  expect changed.status() == 200
+  changed.int_at("cost")
+}
+
 // How many of a fragment are spare, and how many are owned, as in "0 of 1".
 fn spare(player: TestClient, fragment: Str) -> Text {
   collection = player.get("/fragments")
-  rows = List.filled_by(collection.int_at("fragments.size"), i => "fragments.{i}")
-  row = rows.first_where(it => collection.text_at("{it}.name") == fragment)
-    else panic("no such fragment")
+  row = row_named(collection, "fragments", fragment)
   "{collection.int_at("{row}.spare")} of {collection.int_at("{row}.owned")}"
 }
 
@@ -1366,12 +1372,12 @@ test "a renamed card keeps its id, its parts and its places, through a restart" 
     collection = ann.get("/fragments").body
     for _ in 0..2 {
       renamed = ann.patch(thorn_path, `{"name":"Briar"}`)
-      expect verdict(renamed) == "costs 7" and renamed.body == briar
+      expect new_cost(renamed) == 7 and renamed.body == briar
     }
 
     expect ann.get("/cards").json_at("cards.0") == briar
-    expect names_in(ann.get("/cards")) == "Briar, Wall"
-    expect names_in(ann.get("/deck")) == "Wall, Briar"
+    expect column(ann.get("/cards"), "cards", "name") == "Briar, Wall"
+    expect column(ann.get("/deck"), "cards", "name") == "Wall, Briar"
     expect ann.get("/fragments").body == collection
 
     before = all_read_by(ann)
@@ -1386,7 +1392,7 @@ test "a new target takes its fragment, and frees the old one" with scenarios {
     (ann, thorn_path, _) = with_thorn_and_wall()
     expect spare(ann, "culprit") == "0 of 1" and spare(ann, "weakest_enemy") == "1 of 1"
     changed = ann.patch(thorn_path, `{"target":"weakest_enemy"}`)
-    expect verdict(changed) == "costs 8"
+    expect new_cost(changed) == 8
     expect changed.text_at("text") == "Whenever this is hurt, strike the weakest enemy for 2."
     expect spare(ann, "culprit") == "1 of 1" and spare(ann, "weakest_enemy") == "0 of 1"
   })
@@ -1396,11 +1402,11 @@ test "a card may keep its own fragments, and new effects replace all of the old"
   with_server(() => {
     (ann, thorn_path, _) = with_thorn_and_wall()
     twice = `{"frame":"scout","target":"culprit","effects":["strike","strike"]}`
-    expect verdict(ann.patch(thorn_path, twice)) == "costs 10"
+    expect new_cost(ann.patch(thorn_path, twice)) == 10
     expect spare(ann, "strike") == "1 of 3"
 
     weakening = ann.patch(thorn_path, `{"effects":["weaken"]}`)
-    expect verdict(weakening) == "costs 7" and weakening.text_at("frame") == "scout"
+    expect new_cost(weakening) == 7 and weakening.text_at("frame") == "scout"
     expect weakening.json_at("effects") == `["weaken"]`
     expect spare(ann, "strike") == "3 of 3" and spare(ann, "weaken") == "0 of 1"
   })
@@ -1410,11 +1416,11 @@ test "a card can't take a fragment from another, until that one gives it up" wit
   with_server(() => {
     (ann, thorn_path, wall_path) = with_thorn_and_wall()
     (before, early) = (all_read_by(ann), `{"name":"Briar","trigger":"duel_begins"}`)
-    expect verdict(ann.patch(thorn_path, early)) == "409 not_enough_fragments"
+    expect refusal(ann.patch(thorn_path, early)) == "409 not_enough_fragments"
     expect all_read_by(ann) == before
 
     expect ann.patch(wall_path, `{"trigger":"ally_falls"}`).status() == 200
-    expect verdict(ann.patch(thorn_path, early)) == "costs 4"
+    expect new_cost(ann.patch(thorn_path, early)) == 4
   })
 }
 
@@ -1428,7 +1434,7 @@ test "a changed card spars and duels in its slot, and past duels keep the card t
     duels = duels_and_replays(ann)
     expect duels.size == 2
     for fought in duels + [sparred] {
-      expect names_in(fought, "host.cards") == "Nurse, Thorn"
+      expect column(fought, "host.cards", "name") == "Nurse, Thorn"
       expect fought.text_at("host.cards.0.text") == changed.text_at("text")
     }
 
@@ -1487,10 +1493,10 @@ test "a change that's over the allowance today is refused, after one that lacks 
       `{"frame":"golem"}`,
       `{"target":"weakest_enemy"}`,
     ] {
-      expect verdict(ann.patch(thorn_path, dear)) == "422 over_allowance"
+      expect refusal(ann.patch(thorn_path, dear)) == "422 over_allowance"
     }
 
-    expect verdict(ann.patch(thorn_path, `{"target":"all_enemies"}`)) == "409 not_enough_fragments"
+    expect refusal(ann.patch(thorn_path, `{"target":"all_enemies"}`)) == "409 not_enough_fragments"
     expect all_read_by(ann) == before
   })
 }
@@ -1501,14 +1507,14 @@ test "a card that no longer fits can't be altered, and sits out until a change m
     (ann, thorn_path, _) = with_thorn_and_wall()
     expect log_in("dee").patch("/tables", `{"prices":{"strike":7}}`).status() == 200
     unaltered = ann.patch(thorn_path, thorn())
-    expect verdict(unaltered) == "costs 11" and unaltered.json_at("fits") == "false"
+    expect new_cost(unaltered) == 11 and unaltered.json_at("fits") == "false"
 
     // This is cheaper, but not by enough.
-    expect verdict(ann.patch(thorn_path, `{"trigger":"ally_falls"}`)) == "422 over_allowance"
-    expect names_in(spar(ann, [], against_cards([wall()])), "host.benched") == "Thorn"
+    expect refusal(ann.patch(thorn_path, `{"trigger":"ally_falls"}`)) == "422 over_allowance"
+    expect column(spar(ann, [], against_cards([wall()])), "host.benched", "name") == "Thorn"
 
-    expect verdict(ann.patch(thorn_path, `{"trigger":"falls"}`)) == "costs 8"
-    expect names_in(spar(ann, [], against_cards([wall()])), "host.cards") == "Wall, Thorn"
+    expect new_cost(ann.patch(thorn_path, `{"trigger":"falls"}`)) == 8
+    expect column(spar(ann, [], against_cards([wall()])), "host.cards", "name") == "Wall, Thorn"
   })
 }
 
@@ -1516,15 +1522,15 @@ test "a benched card is only renamed by a change that makes it fit" with scenari
   with_server(() => {
     (ann, _, thorn_id, _) = with_thorn_benched()
     path = "/cards/{thorn_id}"
-    expect verdict(ann.patch(path, `{"name":"Briar"}`)) == "422 over_allowance"
-    expect names_in(ann.get("/cards")) == "Thorn, Medic"
+    expect refusal(ann.patch(path, `{"name":"Briar"}`)) == "422 over_allowance"
+    expect column(ann.get("/cards"), "cards", "name") == "Thorn, Medic"
 
     unaltered = ann.patch(path, `{"name":"Thorn"}`)
-    expect verdict(unaltered) == "costs 10" and unaltered.json_at("fits") == "false"
+    expect new_cost(unaltered) == 10 and unaltered.json_at("fits") == "false"
 
     roomier = ann.patch(path, `{"name":"Briar","frame":"scout"}`)
-    expect verdict(roomier) == "costs 10" and roomier.json_at("fits") == "true"
-    expect names_in(ann.get("/cards")) == "Briar, Medic"
+    expect new_cost(roomier) == 10 and roomier.json_at("fits") == "true"
+    expect column(ann.get("/cards"), "cards", "name") == "Briar, Medic"
   })
 }
 
@@ -1540,7 +1546,8 @@ test "when changes race, each is whole, and only one gets the last of a fragment
 
     cards = ann.get("/cards")
     expect statuses == [200, 409, 200] or statuses == [409, 200, 200]
-    expect names_in(cards) == if statuses[0] == 200 { "Winner, Wall" } else { "Thorn, Winner" }
+    expect column(cards, "cards", "name")
+      == if statuses[0] == 200 { "Winner, Wall" } else { "Thorn, Winner" }
     expect cards.text_at("cards.0.frame") == "scout" and spare(ann, "ally_falls") == "0 of 1"
   })
 }
@@ -1568,8 +1575,8 @@ test "a card that's changed once its deck has been entered duels as it was" with
     expect anonymous().get("/nights/1").int_at("duels") == 0
 
     wait_for_night(1)
-    expect names_in(duels_and_replays(ann)[0], "host.cards") == "Wall, Thorn"
-    expect names_in(ann.get("/deck")) == "Nurse, Thorn"
+    expect column(duels_and_replays(ann)[0], "host.cards", "name") == "Wall, Thorn"
+    expect column(ann.get("/deck"), "cards", "name") == "Nurse, Thorn"
   })
 }
 
@@ -1596,18 +1603,19 @@ test "a benched card may stay in its deck, in any slot, and duels again once it 
     same = set_deck(ann, [thorn_id, medic_id])
     expect same.status() == 200 and same.json_at("cards.0.fits") == "false"
     longer = set_deck(ann, [wall_id, thorn_id, medic_id])
-    expect names_in(longer) == "Wall, Thorn, Medic" and longer.json_at("cards.1.fits") == "false"
+    expect column(longer, "cards", "name") == "Wall, Thorn, Medic"
+      and longer.json_at("cards.1.fits") == "false"
 
     expect run_night(dee).int_at("duels") == 1
     alone = duels_and_replays(ann)[0]
     expect alone.int_at("night") == 2 and alone.text_at("opponent") == "ann"
-    expect names_in(alone, "host.cards") == "Wall, Medic"
-    expect names_in(alone, "host.benched") == "Thorn"
+    expect column(alone, "host.cards", "name") == "Wall, Medic"
+    expect column(alone, "host.benched", "name") == "Thorn"
 
     run_night(dee)
     duel = duels_and_replays(ann)[0]
     cards = "{duel.text_at("side")}.cards"
-    expect duel.int_at("night") == 3 and names_in(duel, cards) == "Wall, Thorn, Medic"
+    expect duel.int_at("night") == 3 and column(duel, cards, "name") == "Wall, Thorn, Medic"
     expect duel.int_at("{cards}.1.cost") == 7
   })
 }
@@ -1615,11 +1623,11 @@ test "a benched card may stay in its deck, in any slot, and duels again once it 
 test "a benched card can't be in its deck twice, or come back once it has left" with scenarios {
   with_server(() => {
     (ann, _, thorn_id, medic_id) = with_thorn_benched()
-    expect verdict(set_deck(ann, [thorn_id, thorn_id])) == "422 repeated_card"
-    expect names_in(set_deck(ann, [thorn_id])) == "Thorn"
-    expect names_in(set_deck(ann, [medic_id])) == "Medic"
-    expect verdict(set_deck(ann, [thorn_id, medic_id])) == "422 over_allowance"
-    expect names_in(ann.get("/deck")) == "Medic"
+    expect refusal(set_deck(ann, [thorn_id, thorn_id])) == "422 repeated_card"
+    expect column(set_deck(ann, [thorn_id]), "cards", "name") == "Thorn"
+    expect column(set_deck(ann, [medic_id]), "cards", "name") == "Medic"
+    expect refusal(set_deck(ann, [thorn_id, medic_id])) == "422 over_allowance"
+    expect column(ann.get("/deck"), "cards", "name") == "Medic"
   })
 }
 
@@ -1629,13 +1637,14 @@ test "the designer lists the players in the order that they joined, and nobody e
     joined = anonymous().post("/join", "name=zed&password=zed+password", :form)
     (ann, _, dee) = (sign_up("ann"), sign_up("cat"), log_in("dee"))
     all = dee.get("/players")
-    expect names_in(all, "players") == "dee, zed, ann, cat" and all.json_at("next") == "null"
+    expect column(all, "players", "name") == "dee, zed, ann, cat" and all.json_at("next") == "null"
     expect all.json_at("players.1") == `{"id":"` + joined.text_at("id") + `","name":"zed"}`
     expect ann.get("/players").status() == 403 and anonymous().get("/players").status() == 401
 
     first = dee.get("/players?limit=2")
     rest = dee.get("/players?limit=2&from={first.text_at("next")}")
-    expect names_in(first, "players") == "dee, zed" and names_in(rest, "players") == "ann, cat"
+    expect column(first, "players", "name") == "dee, zed"
+      and column(rest, "players", "name") == "ann, cat"
     expect rest.json_at("next") == "null" and dee.get("/players?from=").body == all.body
 
     for _ in 0..2 { run_night(dee) }
@@ -1664,7 +1673,7 @@ test "a player whom the designer removes duels no more, and others keep all that
     expect dee.delete(path).status() == 204
     expect dee.delete(path).status() == 404 and dee.delete("/players/unknown").status() == 404
     expect cat.get("/cards").status() == 401
-    expect names_in(dee.get("/players"), "players") == "dee, ann, bob"
+    expect column(dee.get("/players"), "players", "name") == "dee, ann, bob"
 
     expected = before.map(body => body.replace(`"opponent":"cat"`, `"opponent":null`))
     expect [ann, bob].flat_map(all_read_by) == expected
@@ -1675,7 +1684,7 @@ test "a player whom the designer removes duels no more, and others keep all that
 
     expect run_night(dee).int_at("duels") == 2
     duels = ann.get("/duels?limit=2")
-    expect nights_in(duels, "duels") == "2, 2"
+    expect column(duels, "duels", "night") == "2, 2"
     for at in 0..2 { expect duels.text_at("duels.{at}.opponent") == "bob" }
 
     // The name is free again, and nothing comes with it.
@@ -1694,10 +1703,10 @@ test "only the designer removes a player, and nobody removes a designer" with sc
 
     for name in ["dee", "eve"] { expect dee.delete(path_of(dee, name)).status() == 403 }
     first = dee.get("/players?limit=2")
-    expect names_in(dee.get("/players"), "players") == "dee, ann, bob, cat, eve"
+    expect column(dee.get("/players"), "players", "name") == "dee, ann, bob, cat, eve"
 
     expect dee.delete(path_of(dee, "ann")).status() == 204
-    expect names_in(dee.get("/players?limit=2&from={first.text_at("next")}"), "players")
+    expect column(dee.get("/players?limit=2&from={first.text_at("next")}"), "players", "name")
       == "bob, cat"
   })
 }
@@ -1754,7 +1763,7 @@ test "during a night, being removed is just like leaving" with scenarios {
     for player in [ann, bob] {
       duels = player.get("/duels")
       expect duels.int_at("duels.size") == 2 and duels.contains(`"opponent":null`) == is_entered
-      prizes = duels.int_at("duels.0.prizes.size") + duels.int_at("duels.1.prizes.size")
+      prizes = prizes_in(duels)
       expect fragments_owned(player) == kit_size + prizes
     }
 
@@ -1786,7 +1795,8 @@ test "whatever fails, a removed player stays removed, and nobody else loses anyt
     (path, before) = (path_of(dee, "cat"), all_read_by(ann))
     reply = simulate(() => dee.delete(path))
     is_gone = cat.get("/cards").status() == 401
-    expect is_gone or (reply.end is not :status(204) and names_in(cat.get("/deck")) == "Wall")
+    expect is_gone
+      or (reply.end is not :status(204) and column(cat.get("/deck"), "cards", "name") == "Wall")
     expect all_read_by(ann) == before
     expect run_night(dee).int_at("duels") == if is_gone { 2 } else { 3 }
   })

@@ -1,54 +1,43 @@
 // Ways to read a reply.
 import server/scenarios { Reply }
 
-// One field of each of the night's price changes, as in "3, 1, 3".
-pub fn changes_in(night: Reply, field: Str) -> Text {
-  List
-    .filled_by(night.int_at("price_changes.size"), i => night.json_at("price_changes.{i}.{field}"))
-    .join(", ")
+// The path of each row of a list, as in "cards.0".
+pub fn rows_of(reply: Reply, list: Str) -> List<Text> {
+  List.filled_by(reply.int_at("{list}.size"), at => "{list}.{at}")
 }
 
-// The night of each row on a page of nights or of duels, as in "5, 4".
-pub fn nights_in(page: Reply, list: Str) -> Text {
-  field = if list == "nights" { "number" } else { "night" }
-  List.filled_by(page.int_at("{list}.size"), i => page.json_at("{list}.{i}.{field}")).join(", ")
+pub fn row_named(reply: Reply, list: Str, name: Str) -> Text {
+  rows_of(reply, list).first_where(row => reply.text_at("{row}.name") == name)
+    else panic("no row has that name")
 }
 
-// One field of each result, as in "won, lost, null".
-pub fn results_in(series: Reply, field: Str) -> Text {
-  List
-    .filled_by(series.int_at("results.size"), i => series.json_at("results.{i}.{field}"))
-    .join(", ")
-    .replace(`"`, "")
+// One field of each row of a list, as in "Wall, Thorn" or "3, null, 1".
+pub fn column(reply: Reply, list: Str, field: Str) -> Text {
+  rows_of(reply, list).map(row => reply.json_at("{row}.{field}")).join(", ").replace(`"`, "")
 }
 
-// The names in a list of cards, as in "Wall, Thorn".
-pub fn names_in(reply: Reply, list: Str = "cards") -> Text {
-  List.filled_by(reply.int_at("{list}.size"), i => reply.text_at("{list}.{i}.name")).join(", ")
-}
+// Why a request was refused, as in "422 over_allowance".
+pub fn refusal(reply: Reply) -> Text { "{reply.status()} {reply.text_at("error")}" }
 
 // The sides of whoever is reading the duel, and of their opponent.
 pub fn sides_in(duel: Reply) -> (Text, Text) {
   if duel.text_at("side") == "host" { ("host", "guest") } else { ("guest", "host") }
 }
 
-// How a spar went, as in "won in 25 lines", or why it was refused, as in "422 over_allowance".
-pub fn ending(reply: Reply) -> Text {
-  if reply.status() != 200 { return "{reply.status()} {reply.text_at("error")}" }
-  "{reply.text_at("outcome")} in {reply.int_at("log.size")} lines"
+// How many fragments the reader found in a page of duels.
+pub fn prizes_in(duels: Reply) -> Int {
+  rows_of(duels, "duels").sum(row => duels.int_at("{row}.prizes.size"))
 }
 
-// How a change went, as in "costs 7", or why it was refused, as in "422 over_allowance".
-pub fn verdict(reply: Reply) -> Text {
-  if reply.status() != 200 { return "{reply.status()} {reply.text_at("error")}" }
-  "costs {reply.int_at("cost")}"
+// How a spar went, as in "won in 25 lines".
+pub fn ending(spar: Reply) -> Text {
+  expect spar.status() == 200
+  "{spar.text_at("outcome")} in {spar.int_at("log.size")} lines"
 }
 
 // Each row of a spar's report, as its reactions, damage, healing and falls.
-pub fn rows_in(reply: Reply) -> List<Text> {
-  List.filled_by(reply.int_at("report.size"), slot => {
-    ["reactions", "damage", "healing", "falls"]
-      .map(field => reply.json_at("report.{slot}.{field}"))
-      .join(", ")
+pub fn report_in(spar: Reply) -> List<Text> {
+  rows_of(spar, "report").map(row => {
+    ["reactions", "damage", "healing", "falls"].map(it => spar.json_at("{row}.{it}")).join(", ")
   })
 }

@@ -1,6 +1,7 @@
 // What the players and the designer do, and what they look up.
 import json
 import server/scenarios { Reply, TestClient, anonymous, as_user, becomes_true }
+import ./replies { row_named, rows_of }
 
 pub fn sign_up(name: Str) -> TestClient {
   as_user(name).with_login(anonymous().post("/join", "name={name}&password={name}+password", :form))
@@ -50,16 +51,14 @@ pub const kit_size = 27
 
 pub fn fragments_owned(player: TestClient) -> Int {
   collection = player.get("/fragments")
-  List
-    .filled_by(collection.int_at("fragments.size"), i => collection.int_at("fragments.{i}.owned"))
-    .sum()
+  rows_of(collection, "fragments").sum(row => collection.int_at("{row}.owned"))
 }
 
 // Each of the player's duels, as it was saved and as it's replayed.
 pub fn duels_and_replays(player: TestClient) -> List<Reply> {
   duels = player.get("/duels")
-  List
-    .filled_by(duels.int_at("duels.size"), i => "/duels/{duels.text_at("duels.{i}.id")}")
+  rows_of(duels, "duels")
+    .map(row => "/duels/{duels.text_at("{row}.id")}")
     .flat_map(path => [player.get(path), player.get("{path}/replay")])
 }
 
@@ -70,16 +69,6 @@ pub fn all_read_by(player: TestClient) -> List<Text> {
 
 // The path by which the designer removes this player.
 pub fn path_of(designer: TestClient, name: Str) -> Text {
-  var from = ""
-  loop {
-    page = designer.get("/players?limit=50&from={from}")
-    for at in 0..page.int_at("players.size") {
-      if page.text_at("players.{at}.name") == name {
-        return "/players/{page.text_at("players.{at}.id")}"
-      }
-    }
-
-    if page.json_at("next") == "null" { panic("no such player") }
-    from = page.text_at("next")
-  }
+  page = designer.get("/players?limit=50")
+  "/players/{page.text_at("{row_named(page, "players", name)}.id")}"
 }
