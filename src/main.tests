@@ -18,8 +18,8 @@ import ./scenes/helpers/replies {
 }
 import ./scenes/helpers/setups { after_two_nights, with_thorn_and_wall, with_thorn_benched }
 import ./scenes/helpers/steps {
-  all_read_by, build_deck, duels_and_replays, fragments_owned, kit_size, leave_with, log_in,
-  path_of, run_night, set_deck, sign_up, spar, wait_for_night, with_key,
+  all_read_by, build_deck, duels_and_replays, forge, fragments_owned, join, kit_size, leave_with,
+  log_in, path_of, run_night, set_deck, sign_up, spar, wait_for_night, with_key,
 }
 
 pub fn with_server(scenario: fn()) {
@@ -142,24 +142,24 @@ test "when two requests want the last of a fragment, only one gets it" with scen
 
 test "a player can have 1,000 replies a day saved for retries, and no more" with scenarios {
   with_server(() => {
-    (ann, bo, no_deck) = (sign_up("ann"), sign_up("bo"), `{"cards":[]}`)
+    (ann, bo) = (sign_up("ann"), sign_up("bo"))
 
     // That's enough to forge and dismantle a full workshop's cards eight times over.
     for round in 0..500 {
-      id = with_key(ann, 2 * round).post("/cards", medic()).text_at("id")
+      id = forge(with_key(ann, 2 * round), medic())
       expect with_key(ann, 2 * round + 1).delete("/cards/{id}").status() == 204
     }
 
-    expect with_key(ann, 1000).put("/deck", no_deck).status() == 429
+    expect set_deck(with_key(ann, 1000), []).status() == 429
 
     // Her retries and her writes without a key still work, and so do other players' keys.
     expect with_key(ann, 0).post("/cards", medic()).status() == 201
     expect ann.get("/cards").int_at("cards.size") == 0
-    expect ann.put("/deck", no_deck).status() == 200
-    expect with_key(bo, 1000).put("/deck", no_deck).status() == 200
+    expect set_deck(ann, []).status() == 200
+    expect set_deck(with_key(bo, 1000), []).status() == 200
 
     wait(day + 1h)
-    expect with_key(ann, 1000).put("/deck", no_deck).status() == 200
+    expect set_deck(with_key(ann, 1000), []).status() == 200
   })
 }
 
@@ -168,9 +168,9 @@ test "a deck takes only the player's own cards, and can be emptied" with scenari
     (ann, bo) = (sign_up("ann"), sign_up("bo"))
     build_deck(ann, [medic()])
     id = ann.get("/deck").text_at("cards.0.id")
-    expect bo.put("/deck", `{"cards":["` + id + `"]}`).status() == 404
-    expect ann.put("/deck", `{"cards":["a","b","c","d","e","f"]}`).status() == 400
-    expect ann.put("/deck", `{"cards":[]}`).int_at("cards.size") == 0
+    expect set_deck(bo, [id]).status() == 404
+    expect set_deck(ann, ["a", "b", "c", "d", "e", "f"]).status() == 400
+    expect set_deck(ann, []).int_at("cards.size") == 0
   })
 }
 
@@ -178,15 +178,14 @@ test "a deck is shown in its order, and is judged at today's prices" with scenar
   with_server(() => {
     (ann, dee) = (sign_up("ann"), log_in("dee"))
     forged = [medic(), thorn()].map(card => ann.post("/cards", card))
-    deck = json.object().put("cards", forged.reversed().map(card => card.text_at("id"))).finish()
+    deck = forged.reversed().map(card => card.text_at("id"))
 
     expect dee.patch("/tables", `{"prices":{"strike":5}}`).status() == 200
-    refused = ann.put("/deck", deck)
-    expect refused.status() == 422 and refused.text_at("error") == "over_allowance"
+    expect refusal(set_deck(ann, deck)) == "422 over_allowance"
     expect ann.get("/deck").int_at("cards.size") == 0
 
     expect dee.patch("/tables", `{"prices":{"strike":3}}`).status() == 200
-    expect ann.put("/deck", deck).status() == 200
+    expect set_deck(ann, deck).status() == 200
     expect ann.get("/deck").json_at("cards") == "[{forged[1].body},{forged[0].body}]"
   })
 }
@@ -971,7 +970,7 @@ test "when one deck duels alone, every rise wears off, and no counts are shown" 
     (ann, bo, dee) = (sign_up("ann"), sign_up("bo"), log_in("dee"))
     for player in [ann, bo] { build_deck(player, [medic()]) }
     run_night(dee)
-    expect bo.put("/deck", `{"cards":[]}`).status() == 200
+    expect set_deck(bo, []).status() == 200
     expect ann.delete("/cards/{ann.get("/cards").text_at("cards.0.id")}").status() == 204
 
     // Of the three fragments that rose, she keeps `heal`, which is a sixth of her effects, and
@@ -1068,7 +1067,7 @@ test "a forged card spars beside drafts, and the report says which fragments are
     with scenarios {
   with_server(() => {
     ann = sign_up("ann")
-    forged = own(ann.post("/cards", thorn()).text_at("id"))
+    forged = own(forge(ann, thorn()))
     mixed = spar(ann, [forged, thorn(), storm()], against_cards([wall(), nurse()]))
     expect ending(mixed) == "won in 39 lines"
     expect report_in(mixed) == ["2, 10, 0, 0", "1, 7, 0, 0", "2, 7, 0, 0"]
@@ -1124,7 +1123,7 @@ test "a spar is refused for an unknown card, then a repeated one, then one that'
     with scenarios {
   with_server(() => {
     ann = sign_up("ann")
-    forged = own(ann.post("/cards", thorn()).text_at("id"))
+    forged = own(forge(ann, thorn()))
     dear = card_json("Thorn", "knight", "hurt", "culprit", ["strike", "strike"])
     expect refusal(spar(ann, [dear], against_cards([forged]))) == "422 over_allowance"
     expect refusal(spar(ann, [forged], against_cards([dear]))) == "422 over_allowance"
@@ -1599,7 +1598,7 @@ test "a benched card may stay in its deck, in any slot, and duels again once it 
     with scenarios {
   with_server(() => {
     (ann, dee, thorn_id, medic_id) = with_thorn_benched()
-    wall_id = ann.post("/cards", wall()).text_at("id")
+    wall_id = forge(ann, wall())
     same = set_deck(ann, [thorn_id, medic_id])
     expect same.status() == 200 and same.json_at("cards.0.fits") == "false"
     longer = set_deck(ann, [wall_id, thorn_id, medic_id])
@@ -1634,7 +1633,7 @@ test "a benched card can't be in its deck twice, or come back once it has left" 
 test "the designer lists the players in the order that they joined, and nobody else can"
     with scenarios {
   with_server(() => {
-    joined = anonymous().post("/join", "name=zed&password=zed+password", :form)
+    joined = join("zed")
     (ann, _, dee) = (sign_up("ann"), sign_up("cat"), log_in("dee"))
     all = dee.get("/players")
     expect column(all, "players", "name") == "dee, zed, ann, cat" and all.json_at("next") == "null"
@@ -1802,16 +1801,12 @@ test "whatever fails, a removed player stays removed, and nobody else loses anyt
   })
 }
 
-fn join_as(name: Str) -> Int {
-  anonymous().post("/join", "name={name}&password=a+long+password", :form).status()
-}
-
 test "one address may make 600 accounts at once, and then one every 6 seconds" with scenarios {
   set_time_limit(120s)
   with_server(() => {
-    statuses = tasks.map_index(601, i => join_as("junk{i}"))
+    statuses = tasks.map_index(601, i => join("junk{i}").status())
     expect statuses.count(status => status == 200) == 600 and statuses.has(429)
     wait(6s)
-    expect join_as("late") == 200 and join_as("later") == 429
+    expect join("late").status() == 200 and join("later").status() == 429
   })
 }

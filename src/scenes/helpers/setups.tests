@@ -1,8 +1,7 @@
 // The games that tests of more than one subject begin with.
-import json
 import server/scenarios { TestClient }
 import ./bodies { medic, nurse, thorn, wall }
-import ./steps { build_deck, log_in, run_night, sign_up }
+import ./steps { build_deck, forge, log_in, run_night, set_deck, sign_up }
 
 // Ann's Thorn beats Bob's Wall twice, and the next night loses twice to his Wall and Nurse. Returns
 // Ann, Bob and the designer.
@@ -11,11 +10,8 @@ pub fn after_two_nights() -> (TestClient, TestClient, TestClient) {
   build_deck(ann, [thorn()])
   build_deck(bob, [wall()])
   run_night(dee)
-  ids: List<Text> = [
-    bob.get("/deck").text_at("cards.0.id"),
-    bob.post("/cards", nurse()).text_at("id"),
-  ]
-  expect bob.put("/deck", json.object().put("cards", ids).finish()).status() == 200
+  wall_id = bob.get("/deck").text_at("cards.0.id")
+  expect set_deck(bob, [wall_id, forge(bob, nurse())]).status() == 200
   run_night(dee)
   (ann, bob, dee)
 }
@@ -24,9 +20,9 @@ pub fn after_two_nights() -> (TestClient, TestClient, TestClient) {
 // of Thorn and Wall.
 pub fn with_thorn_and_wall() -> (TestClient, Text, Text) {
   ann = sign_up("ann")
-  ids = [thorn(), wall()].map(card => ann.post("/cards", card).text_at("id"))
-  expect ann.put("/deck", json.object().put("cards", ids.reversed()).finish()).status() == 200
-  (ann, "/cards/{ids[0]}", "/cards/{ids[1]}")
+  (thorn_id, wall_id) = (forge(ann, thorn()), forge(ann, wall()))
+  expect set_deck(ann, [wall_id, thorn_id]).status() == 200
+  (ann, "/cards/{thorn_id}", "/cards/{wall_id}")
 }
 
 // Ann's deck is Thorn and Medic, and Bob's is a Thorn of his own. After a night, Thorn costs 10 and

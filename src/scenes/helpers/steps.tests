@@ -3,14 +3,14 @@ import json
 import server/scenarios { Reply, TestClient, anonymous, as_user, becomes_true }
 import ./replies { row_named, rows_of }
 
-pub fn sign_up(name: Str) -> TestClient {
-  as_user(name).with_login(anonymous().post("/join", "name={name}&password={name}+password", :form))
+// Ann's password is "ann password", and so on.
+fn send_login(path: Str, name: Str) -> Reply {
+  anonymous().post(path, "name={name}&password={name}+password", :form)
 }
 
-pub fn log_in(name: Str) -> TestClient {
-  as_user(name)
-    .with_login(anonymous().post("/login", "name={name}&password={name}+password", :form))
-}
+pub fn join(name: Str) -> Reply { send_login("/join", name) }
+pub fn sign_up(name: Str) -> TestClient { as_user(name).with_login(join(name)) }
+pub fn log_in(name: Str) -> TestClient { as_user(name).with_login(send_login("/login", name)) }
 
 pub fn with_key(player: TestClient, key: Int) -> TestClient {
   player.with_header("idempotency-key", "key-{key}")
@@ -20,14 +20,16 @@ pub fn leave_with(player: TestClient, password: Str) -> Int {
   player.call("DELETE", "/me", json.object().put("password", password).finish()).status()
 }
 
+// Returns the new card's id.
+pub fn forge(player: TestClient, card: Str) -> Text { player.post("/cards", card).text_at("id") }
+
 pub fn set_deck(player: TestClient, ids: List<Text>) -> Reply {
   player.put("/deck", json.object().put("cards", ids).finish())
 }
 
 // Forges the cards, and makes them the player's deck.
 pub fn build_deck(player: TestClient, cards: [Text]) {
-  ids = cards.map(card => player.post("/cards", card).text_at("id"))
-  expect player.put("/deck", json.object().put("cards", ids).finish()).status() == 200
+  expect set_deck(player, cards.map(card => forge(player, card))).status() == 200
 }
 
 pub fn wait_for_night(number: Int) {
