@@ -13,14 +13,14 @@ test "a card that prices have outgrown sits out, and the rest close up" {
   duel = Duel(
     tables,
     Entry { player: "ann", deck: [thorn, medic] },
-    Entry { player: "bo", deck: [medic] },
+    Entry { player: "bob", deck: [medic] },
   )
   expect duel.host.fielded == [medic] and duel.host.benched == [thorn]
   expect duel.battle == fight.fight(tables, [medic], [medic])
 }
 
-expect Duel(Tables(), Entry { player: "ann", deck: [] }, Entry { player: "bo", deck: [] })
-    .side_of("cy")
+expect Duel(Tables(), Entry { player: "ann", deck: [] }, Entry { player: "bob", deck: [] })
+    .side_of("cat")
   is none
 
 test "a duel that another release would have fought differently isn't replayed" {
@@ -49,7 +49,7 @@ fn spelled(event: Event) -> Text {
 // The seed, who went first, who won, the length of the log and a digest of the whole log.
 fn record_of(seed: Int) -> Text {
   Matchup { tables, host, guest } = matchup(seed)
-  duel = Duel(tables, Entry { player: "ann", deck: host }, Entry { player: "bo", deck: guest })
+  duel = Duel(tables, Entry { player: "ann", deck: host }, Entry { player: "bob", deck: guest })
   Battle { lead, log, winner } = duel.replay() else panic("a new duel replays")
   digest = codec.hex(sha256.sha256(log.map(spelled).join("\n"))[..4])
   "{seed} {lead.name} {winner?.name else "draw"} {log.size} {digest}"

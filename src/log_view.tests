@@ -9,7 +9,7 @@ test "a log reads as a story" {
   thorn = Card { ..sample(:knight, :hurt, :culprit, [:strike]), name: "Thorn" }
   guard = Card { ..sample(:wisp, :duel_begins, :itself, [:shield]), name: "Guard" }
   duel =
-    Duel(Tables(), Entry { player: "ann", deck: [thorn] }, Entry { player: "bo", deck: [guard] })
+    Duel(Tables(), Entry { player: "ann", deck: [thorn] }, Entry { player: "bob", deck: [guard] })
   expect of(duel, duel.battle.log).map(line => "{line.line} {line.text}").join("\n") == """
     0 The duel begins.
     1 Guard (guest 0) reacts to line 0.
@@ -56,7 +56,7 @@ test "each line has its event's fields, and names its card" (seed: u32) {
   duel = Duel(
     tables,
     Entry { player: "ann", deck: named(hosts, "host") },
-    Entry { player: "bo", deck: named(guests, "guest") },
+    Entry { player: "bob", deck: named(guests, "guest") },
   )
 
   for at, line in of(duel, duel.battle.log) {

@@ -86,7 +86,7 @@ test "a card is forged, priced, kept through a crash and dismantled" with scenar
     expect ann.get("/fragments").int_at("fragments.7.spare") == 0
 
     path = "/cards/{forged.text_at("id")}"
-    expect sign_up("bo").delete(path).status() == 404
+    expect sign_up("bob").delete(path).status() == 404
     expect ann.delete(path).status() == 204
     expect ann.get("/fragments").int_at("fragments.7.spare") == 1
   })
@@ -94,8 +94,8 @@ test "a card is forged, priced, kept through a crash and dismantled" with scenar
 
 test "a card is shown with today's prices, strengths and frame" with scenarios {
   with_server(() => {
-    (ann, bo, dee) = (sign_up("ann"), sign_up("bo"), log_in("dee"))
-    for player in [ann, bo] { build_deck(player, [thorn()]) }
+    (ann, bob, dee) = (sign_up("ann"), sign_up("bob"), log_in("dee"))
+    for player in [ann, bob] { build_deck(player, [thorn()]) }
     run_night(dee)
     changes = `{"prices":{"culprit":0},"strengths":{"strike":7},`
       + `"frames":{"knight":{"allowance":9,"attack":4,"health":5,"charges":3}}}`
@@ -142,7 +142,7 @@ test "when two requests want the last of a fragment, only one gets it" with scen
 
 test "a player can have 1,000 replies a day saved for retries, and no more" with scenarios {
   with_server(() => {
-    (ann, bo) = (sign_up("ann"), sign_up("bo"))
+    (ann, bob) = (sign_up("ann"), sign_up("bob"))
 
     // That's enough to forge and dismantle a full workshop's cards eight times over.
     for round in 0..500 {
@@ -156,7 +156,7 @@ test "a player can have 1,000 replies a day saved for retries, and no more" with
     expect with_key(ann, 0).post("/cards", medic()).status() == 201
     expect ann.get("/cards").int_at("cards.size") == 0
     expect set_deck(ann, []).status() == 200
-    expect set_deck(with_key(bo, 1000), []).status() == 200
+    expect set_deck(with_key(bob, 1000), []).status() == 200
 
     wait(day + 1h)
     expect set_deck(with_key(ann, 1000), []).status() == 200
@@ -165,10 +165,10 @@ test "a player can have 1,000 replies a day saved for retries, and no more" with
 
 test "a deck takes only the player's own cards, and can be emptied" with scenarios {
   with_server(() => {
-    (ann, bo) = (sign_up("ann"), sign_up("bo"))
+    (ann, bob) = (sign_up("ann"), sign_up("bob"))
     build_deck(ann, [medic()])
     id = ann.get("/deck").text_at("cards.0.id")
-    expect set_deck(bo, [id]).status() == 404
+    expect set_deck(bob, [id]).status() == 404
     expect set_deck(ann, ["a", "b", "c", "d", "e", "f"]).status() == 400
     expect set_deck(ann, []).int_at("cards.size") == 0
   })
@@ -193,7 +193,7 @@ test "a deck is shown in its order, and is judged at today's prices" with scenar
 test "decks duel each midnight, and a server that was down catches up with one night"
     with scenarios {
   with_server(() => {
-    for name in ["ann", "bo", "cy"] { build_deck(sign_up(name), [medic()]) }
+    for name in ["ann", "bob", "cat"] { build_deck(sign_up(name), [medic()]) }
     wait(14h)
     expect anonymous().get("/nights").int_at("nights.size") == 0
     wait(1h)
@@ -303,35 +303,35 @@ test "following `next` gives each night and each duel once, and no other `from` 
 
 test "both players see a duel, newest first, and nobody else does" with scenarios {
   with_server(() => {
-    (ann, bo, cy, dee) = (sign_up("ann"), sign_up("bo"), sign_up("cy"), log_in("dee"))
+    (ann, bob, cat, dee) = (sign_up("ann"), sign_up("bob"), sign_up("cat"), log_in("dee"))
     build_deck(ann, [thorn()])
     run_night(dee)
-    build_deck(bo, [medic()])
+    build_deck(bob, [medic()])
     run_night(dee)
 
     page = ann.get("/duels?limit=2")
-    expect page.int_at("duels.1.night") == 2 and page.text_at("duels.1.opponent") == "bo"
+    expect page.int_at("duels.1.night") == 2 and page.text_at("duels.1.opponent") == "bob"
     rest = ann.get("/duels?from={page.text_at("next")}")
     expect rest.int_at("duels.size") == 1 and rest.text_at("duels.0.opponent") == "ann"
 
     path = "/duels/{page.text_at("duels.0.id")}"
-    expect ann.get(path).text_at("outcome") == "won" and bo.get(path).text_at("outcome") == "lost"
-    expect ann.get(path).text_at("first_to_move") == bo.get(path).text_at("side")
-    expect ann.get(path).json_at("log") == bo.get(path).json_at("log")
-    expect cy.get(path).status() == 404 and cy.get("{path}/replay").status() == 404
-    expect cy.get("/duels").int_at("duels.size") == 0
+    expect ann.get(path).text_at("outcome") == "won" and bob.get(path).text_at("outcome") == "lost"
+    expect ann.get(path).text_at("first_to_move") == bob.get(path).text_at("side")
+    expect ann.get(path).json_at("log") == bob.get(path).json_at("log")
+    expect cat.get(path).status() == 404 and cat.get("{path}/replay").status() == 404
+    expect cat.get("/duels").int_at("duels.size") == 0
   })
 }
 
 test "a player's duels name their opponent, and just the fragments that they found" with scenarios {
   with_server(() => {
-    (ann, bo) = (sign_up("ann"), sign_up("bo"))
+    (ann, bob) = (sign_up("ann"), sign_up("bob"))
     build_deck(ann, [thorn()])
-    build_deck(bo, [medic()])
+    build_deck(bob, [medic()])
     kit = ann.get("/fragments")
     run_night(log_in("dee"))
 
-    for (player, opponent) in [(ann, "bo"), (bo, "ann")] {
+    for (player, opponent) in [(ann, "bob"), (bob, "ann")] {
       (duels, collection) = (player.get("/duels"), player.get("/fragments"))
       var prizes = List<Text>()
       for at in 0..2 {
@@ -363,9 +363,9 @@ test "a deck that draws with itself finds both sides' prizes" with scenarios {
 
 test "a duel replays as it was, after its cards, its prices and a player have gone" with scenarios {
   with_server(() => {
-    (ann, bo, dee) = (sign_up("ann"), sign_up("bo"), log_in("dee"))
+    (ann, bob, dee) = (sign_up("ann"), sign_up("bob"), log_in("dee"))
     build_deck(ann, [thorn()])
-    build_deck(bo, [medic()])
+    build_deck(bob, [medic()])
     run_night(dee)
     path = "/duels/{ann.get("/duels").text_at("duels.0.id")}"
     original = ann.get(path).body
@@ -376,21 +376,21 @@ test "a duel replays as it was, after its cards, its prices and a player have go
     expect dee.patch("/tables", changes).status() == 200
     run_night(dee)
     expect ann.delete("/cards/{ann.get("/cards").text_at("cards.0.id")}").status() == 204
-    expect bo.delete("/me").status() == 204
+    expect bob.delete("/me").status() == 204
     wait(1m)
     power_loss()
     start([])
 
-    expected = original.replace(`"opponent":"bo"`, `"opponent":null`)
+    expected = original.replace(`"opponent":"bob"`, `"opponent":null`)
     expect ann.get(path).body == expected and ann.get("{path}/replay").body == expected
   })
 }
 
 test "a duel shows both decks and my benched cards, and goes on showing them" with scenarios {
   with_server(() => {
-    (ann, bo, dee) = (sign_up("ann"), sign_up("bo"), log_in("dee"))
+    (ann, bob, dee) = (sign_up("ann"), sign_up("bob"), log_in("dee"))
     build_deck(ann, [thorn(), medic("Ann's medic")])
-    build_deck(bo, [medic("Bo's medic")])
+    build_deck(bob, [medic("Bob's medic")])
     expect dee.patch("/tables", `{"prices":{"strike":5}}`).status() == 200
     run_night(dee)
     expect dee.patch("/tables", `{"prices":{"strike":0}}`).status() == 200
@@ -399,8 +399,9 @@ test "a duel shows both decks and my benched cards, and goes on showing them" wi
       summary = ann.get("/duels")
       (id, side) = (summary.text_at("duels.{at}.id"), summary.text_at("duels.{at}.side"))
       other = if side == "host" { "guest" } else { "host" }
-      (anns, bos) = ([ann.get("/duels/{id}"), ann.get("/duels/{id}/replay")], bo.get("/duels/{id}"))
-      expect bos.json_at("{side}.benched") == "null" and bos.json_at("{other}.benched") == "[]"
+      (anns, bobs) =
+        ([ann.get("/duels/{id}"), ann.get("/duels/{id}/replay")], bob.get("/duels/{id}"))
+      expect bobs.json_at("{side}.benched") == "null" and bobs.json_at("{other}.benched") == "[]"
       for duel in anns {
         expect duel.int_at("{side}.benched.size") == 1
         expect duel.text_at("{side}.benched.0.name") == "Thorn"
@@ -409,10 +410,10 @@ test "a duel shows both decks and my benched cards, and goes on showing them" wi
         expect duel.json_at("{other}.benched") == "null"
       }
 
-      for duel in [anns[0], anns[1], bos] {
+      for duel in [anns[0], anns[1], bobs] {
         expect duel.int_at("{side}.cards.size") == 1
         expect duel.text_at("{side}.cards.0.name") == "Ann's medic"
-        expect duel.text_at("{other}.cards.0.name") == "Bo's medic"
+        expect duel.text_at("{other}.cards.0.name") == "Bob's medic"
         expect duel.text_at("first_to_move") == "host"
       }
     }
@@ -464,7 +465,7 @@ test "a player who duels their own deck sees its benched cards on both sides" wi
 test "whatever fails during a night, each deck duels exactly twice and prices move once"
     with scenarios {
   with_server(() => {
-    (players, dee) = (["ann", "bo", "cy"].map(name => sign_up(name)), log_in("dee"))
+    (players, dee) = (["ann", "bob", "cat"].map(name => sign_up(name)), log_in("dee"))
     for player in players { build_deck(player, [medic()]) }
     once = dee.with_header("idempotency-key", "tonight")
     simulate(() => {
@@ -539,7 +540,7 @@ test "however the clock moves during a night, the night ends, with each deck's d
   restarts: Bool,
 ) with scenarios {
   with_server(() => {
-    for name in ["ann", "bo"] { build_deck(sign_up(name), [medic()]) }
+    for name in ["ann", "bob"] { build_deck(sign_up(name), [medic()]) }
     dee = log_in("dee")
     set_disk_fault(:slow(1s))
     expect dee.post("/nights", "").status() == 202
@@ -557,9 +558,9 @@ test "however the clock moves during a night, the night ends, with each deck's d
 
 test "a deck that's changed as the night begins duels wholly old or wholly new" with scenarios {
   with_server(() => {
-    (ann, bo, dee) = (sign_up("ann"), sign_up("bo"), log_in("dee"))
+    (ann, bob, dee) = (sign_up("ann"), sign_up("bob"), log_in("dee"))
     build_deck(ann, [medic(), thorn()])
-    build_deck(bo, [medic()])
+    build_deck(bob, [medic()])
     path = "/cards/{ann.get("/cards").text_at("cards.0.id")}"
     simulate(only: [], () => {
       _ = tasks.map_index(2, i => if i == 0 { dee.post("/nights", "") } else { ann.delete(path) })
@@ -579,8 +580,8 @@ test "a deck that's changed as the night begins duels wholly old or wholly new" 
 
 test "players wake to raised prices, and to a card that no longer fits" with scenarios {
   with_server(() => {
-    (ann, bo, cy) = (sign_up("ann"), sign_up("bo"), sign_up("cy"))
-    for player in [ann, bo] { build_deck(player, [thorn()]) }
+    (ann, bob, cat) = (sign_up("ann"), sign_up("bob"), sign_up("cat"))
+    for player in [ann, bob] { build_deck(player, [thorn()]) }
     run_night(log_in("dee"))
 
     night = anonymous().get("/nights/1")
@@ -590,7 +591,7 @@ test "players wake to raised prices, and to a card that no longer fits" with sce
 
     deck = ann.get("/deck")
     expect deck.int_at("cards.0.cost") == 10 and deck.json_at("cards.0.fits") == "false"
-    expect cy.post("/cards", thorn()).status() == 422
+    expect cat.post("/cards", thorn()).status() == 422
 
     duel = ann.get("/duels/{ann.get("/duels").text_at("duels.0.id")}/replay")
     expect duel.int_at("host.cards.0.cost") == 7 and duel.int_at("tables.effects.0.price") == 3
@@ -636,9 +637,9 @@ test "rises stop at 2 above the designer's price" with scenarios {
 
 test "the tables show a rise, which stays on top of the designer's next price" with scenarios {
   with_server(() => {
-    (ann, bo, dee) = (sign_up("ann"), sign_up("bo"), log_in("dee"))
+    (ann, bob, dee) = (sign_up("ann"), sign_up("bob"), log_in("dee"))
     build_deck(ann, [thorn()])
-    build_deck(bo, [card_json("Twice", "wisp", "falls", "opposite", ["strike", "strike"])])
+    build_deck(bob, [card_json("Twice", "wisp", "falls", "opposite", ["strike", "strike"])])
     run_night(dee)
     expect anonymous().get("/nights/1").json_at("price_changes")
       == `[{"fragment":"strike","before":3,"after":4,"copies":3,"decks":2}]`
@@ -651,9 +652,9 @@ test "the tables show a rise, which stays on top of the designer's next price" w
 
 test "a deleted account's deck stays home from then on" with scenarios {
   with_server(() => {
-    (ann, bo) = (sign_up("ann"), sign_up("bo"))
-    for player in [ann, bo] { build_deck(player, [medic()]) }
-    expect bo.delete("/me").status() == 204
+    (ann, bob) = (sign_up("ann"), sign_up("bob"))
+    for player in [ann, bob] { build_deck(player, [medic()]) }
+    expect bob.delete("/me").status() == 204
     wait(1m)
     run_night(log_in("dee"))
     expect anonymous().get("/nights/1").int_at("duels") == 1
@@ -860,38 +861,38 @@ fn pry_by_sparring(outsider: TestClient, card: Str) {
 
 test "nobody else can tell what Ann has forged, or what's in her deck" with scenarios {
   two_worlds.run(with_server, worlds => {
-    (ann, bo) = (sign_up("ann"), sign_up("bo"))
-    deck = worlds.secretly(owner: ann, outsiders: [bo, anonymous()], () => {
+    (ann, bob) = (sign_up("ann"), sign_up("bob"))
+    deck = worlds.secretly(owner: ann, outsiders: [bob, anonymous()], () => {
       build_deck(ann, [medic()])
       ann.get("/deck")
     })
 
-    pry_by_sparring(bo, deck.text_at("cards.0.id"))
+    pry_by_sparring(bob, deck.text_at("cards.0.id"))
   })
 }
 
 test "a night doesn't tell even her opponent of the cards that Ann left out of her deck"
     with scenarios {
   two_worlds.run(with_server, worlds => {
-    (ann, bo, cy, dee) = (sign_up("ann"), sign_up("bo"), sign_up("cy"), log_in("dee"))
-    for player in [ann, bo] { build_deck(player, [thorn()]) }
-    card = worlds.secretly(owner: ann, outsiders: [bo, cy, anonymous()], () => {
+    (ann, bob, cat, dee) = (sign_up("ann"), sign_up("bob"), sign_up("cat"), log_in("dee"))
+    for player in [ann, bob] { build_deck(player, [thorn()]) }
+    card = worlds.secretly(owner: ann, outsiders: [bob, cat, anonymous()], () => {
       ann.post("/cards", medic())
     })
 
     run_night(dee)
-    for outsider in [bo, cy] { pry_by_sparring(outsider, card.text_at("id")) }
+    for outsider in [bob, cat] { pry_by_sparring(outsider, card.text_at("id")) }
   })
 }
 
 test "not even her opponent can tell that Ann's deck has a benched card" with scenarios {
   set_time_limit(120s)
   two_worlds.run(with_server, worlds => {
-    (ann, bo, dee) = (sign_up("ann"), sign_up("bo"), log_in("dee"))
-    build_deck(bo, [wall()])
+    (ann, bob, dee) = (sign_up("ann"), sign_up("bob"), log_in("dee"))
+    build_deck(bob, [wall()])
     deck = worlds.secretly_either(
       owner: ann,
-      outsiders: [bo, anonymous()],
+      outsiders: [bob, anonymous()],
       () => {
         build_deck(ann, [medic("Secret"), thorn()])
         ann.get("/deck")
@@ -904,12 +905,12 @@ test "not even her opponent can tell that Ann's deck has a benched card" with sc
 
     expect dee.patch("/tables", `{"prices":{"heal":5}}`).status() == 200
     run_night(dee)
-    expect duels_and_replays(bo).size == 4
+    expect duels_and_replays(bob).size == 4
 
     // Nor can he by a rematch, whether or not the card fits again.
-    pry_by_sparring(bo, deck.text_at("cards.0.id"))
+    pry_by_sparring(bob, deck.text_at("cards.0.id"))
     expect dee.patch("/tables", `{"prices":{"heal":2}}`).status() == 200
-    pry_by_sparring(bo, deck.text_at("cards.0.id"))
+    pry_by_sparring(bob, deck.text_at("cards.0.id"))
   })
 }
 
@@ -917,25 +918,25 @@ test "a night tells onlookers which fragments were fielded, and not in what card
     with scenarios {
   set_time_limit(120s)
   two_worlds.run(with_server, worlds => {
-    (ann, bo, cy, dee) = (sign_up("ann"), sign_up("bo"), sign_up("cy"), log_in("dee"))
+    (ann, bob, cat, dee) = (sign_up("ann"), sign_up("bob"), sign_up("cat"), log_in("dee"))
 
     // Both worlds field the same fragments. The decks change hands, and the larger one has other
     // names, frames and pairings. In one world it also has a card that a rise has benched.
     deck = worlds.secretly_either(
       owner: ann,
-      outsiders: [cy, anonymous()],
+      outsiders: [cat, anonymous()],
       () => {
         build_deck(ann, [
           thorn(),
           medic(),
           card_json("Bench", "wisp", "falls", "itself", ["strike", "weaken"]),
         ])
-        build_deck(bo, [thorn()])
+        build_deck(bob, [thorn()])
         ann.get("/deck")
       },
       () => {
         build_deck(ann, [thorn()])
-        build_deck(bo, [
+        build_deck(bob, [
           card_json("Avenger", "scout", "ally_falls", "culprit", ["strike"]),
           card_json("Nurse", "wisp", "hurt", "neighbor", ["heal"]),
         ])
@@ -946,17 +947,17 @@ test "a night tells onlookers which fragments were fielded, and not in what card
     expect dee.patch("/tables", `{"prices":{"weaken":50}}`).status() == 200
     run_night(dee)
     expect anonymous().get("/nights/1").int_at("price_changes.size") == 3
-    pry_by_sparring(cy, deck.text_at("cards.0.id"))
+    pry_by_sparring(cat, deck.text_at("cards.0.id"))
   })
 }
 
 test "totals are shown for each fragment that two decks fielded, and for no other" with scenarios {
   with_server(() => {
-    (ann, bo, dee) = (sign_up("ann"), sign_up("bo"), log_in("dee"))
-    for player in [ann, bo] { build_deck(player, [spite()]) }
+    (ann, bob, dee) = (sign_up("ann"), sign_up("bob"), log_in("dee"))
+    for player in [ann, bob] { build_deck(player, [spite()]) }
     run_night(dee)
     build_deck(ann, [card_json("Twice", "wisp", "hurt", "itself", ["strike", "strike"])])
-    build_deck(bo, [card_json("Once", "wisp", "falls", "opposite", ["strike"])])
+    build_deck(bob, [card_json("Once", "wisp", "falls", "opposite", ["strike"])])
 
     night = run_night(dee)
     expect night.int_at("duels") == 2 and moves_in(night) == "4, 2, 4 to 3, 1, 5"
@@ -967,10 +968,10 @@ test "totals are shown for each fragment that two decks fielded, and for no othe
 
 test "when one deck duels alone, every rise wears off, and no counts are shown" with scenarios {
   with_server(() => {
-    (ann, bo, dee) = (sign_up("ann"), sign_up("bo"), log_in("dee"))
-    for player in [ann, bo] { build_deck(player, [medic()]) }
+    (ann, bob, dee) = (sign_up("ann"), sign_up("bob"), log_in("dee"))
+    for player in [ann, bob] { build_deck(player, [medic()]) }
     run_night(dee)
-    expect set_deck(bo, []).status() == 200
+    expect set_deck(bob, []).status() == 200
     expect ann.delete("/cards/{ann.get("/cards").text_at("cards.0.id")}").status() == 204
 
     // Of the three fragments that rose, she keeps `heal`, which is a sixth of her effects, and
@@ -1013,15 +1014,15 @@ test "a lone deck's night reads the same whether or not it fields what had risen
 
 test "when only one deck duels, nobody else can tell what was in it" with scenarios {
   two_worlds.run(with_server, worlds => {
-    (ann, bo, dee) = (sign_up("ann"), sign_up("bo"), log_in("dee"))
-    for player in [ann, bo] { build_deck(player, [spite()]) }
+    (ann, bob, dee) = (sign_up("ann"), sign_up("bob"), log_in("dee"))
+    for player in [ann, bob] { build_deck(player, [spite()]) }
     run_night(dee)
-    build_deck(bo, [])
+    build_deck(bob, [])
 
     // In one world she fields the three fragments that rose, and in the other none of them.
     deck = worlds.secretly_either(
       owner: ann,
-      outsiders: [bo, anonymous()],
+      outsiders: [bob, anonymous()],
       () => ann.get("/deck"),
       () => {
         build_deck(ann, [wall(), medic()])
@@ -1031,7 +1032,7 @@ test "when only one deck duels, nobody else can tell what was in it" with scenar
 
     night = run_night(dee)
     expect night.int_at("duels") == 1 and night.int_at("price_changes.size") == 3
-    pry_by_sparring(bo, deck.text_at("cards.0.id"))
+    pry_by_sparring(bob, deck.text_at("cards.0.id"))
   })
 }
 
@@ -1583,14 +1584,14 @@ test "not even her past opponent can tell that Ann has changed a card" with scen
   set_time_limit(120s)
   two_worlds.run(with_server, worlds => {
     (ann, _, wall_path) = with_thorn_and_wall()
-    bo = sign_up("bo")
-    build_deck(bo, [spite()])
+    bob = sign_up("bob")
+    build_deck(bob, [spite()])
     run_night(log_in("dee"))
-    card = worlds.secretly(owner: ann, outsiders: [bo, anonymous()], () => {
+    card = worlds.secretly(owner: ann, outsiders: [bob, anonymous()], () => {
       ann.patch(wall_path, nurse())
     })
 
-    pry_by_sparring(bo, card.text_at("id"))
+    pry_by_sparring(bob, card.text_at("id"))
   })
 }
 

@@ -62,8 +62,8 @@ test "each deck hosts once and visits once, and meets itself only when it's alon
 test "a player with no deck, no card that fits or no account stays home" {
   var game = Game()
   ann = game.join("ann", [medic])
-  game.join("bo", [thorn])
-  game.join("cy", [])
+  game.join("bob", [thorn])
+  game.join("cat", [])
   game.state.workshops.put("gone", game.state.workshop_of(ann))
   game.state.tables.set_base_price(:effect(:strike), 9)
   game.run_night()
@@ -140,7 +140,7 @@ test "a full deck duels with all of its cards, in order, as host and as guest" {
 
   var game = Game()
   ann = game.join("ann", deck)
-  game.join("bo", [medic])
+  game.join("bob", [medic])
   game.run_night()
   lineups = game.duels().flat_map(duel => [duel.host, duel.guest]).filter(it => it.player == ann)
   expect lineups.size == 2 and lineups.all(lineup => lineup.fielded == deck)
@@ -159,7 +159,7 @@ test "a night keeps the tables that it began with, and only one is under way at 
 
 test "a night's end moves today's prices, and keeps what the designer changed meanwhile" {
   var game = Game()
-  for name in ["ann", "bo"] { game.join(name, [thorn]) }
+  for name in ["ann", "bob"] { game.join(name, [thorn]) }
   game.begin_night()
   game.state.tables.set_base_price(:effect(:strike), 9)
   game.play_out(1)
@@ -188,7 +188,7 @@ test "surcharges that an earlier release left above 2 come down to 2, even while
 
 test "benched cards don't count as use" {
   var game = Game()
-  for name in ["ann", "bo"] { game.join(name, [medic, thorn]) }
+  for name in ["ann", "bob"] { game.join(name, [medic, thorn]) }
   game.state.tables.set_base_price(:effect(:strike), 9)
   game.run_night()
   expect game.price(:strike) == 9 and game.price(:heal) == 3
@@ -200,9 +200,9 @@ fn Game.prizes_of(self, player: Str) -> Int {
 
 test "a duel gives each side a fragment, and the winner two" {
   var game = Game()
-  (ann, bo) = (game.join("ann", [thorn]), game.join("bo", [medic]))
+  (ann, bob) = (game.join("ann", [thorn]), game.join("bob", [medic]))
   game.run_night()
-  expect game.prizes_of(ann) == 4 and game.prizes_of(bo) == 2
+  expect game.prizes_of(ann) == 4 and game.prizes_of(bob) == 2
 }
 
 test "over many nights, every deck meets every other, and every fragment is found" {
@@ -211,9 +211,9 @@ test "over many nights, every deck meets every other, and every fragment is foun
   // These share no fragment, so no price rises.
   players = [
     game.join("ann", [medic]),
-    game.join("bo", [thorn]),
-    game.join("cy", [sample(:scout, :falls, :opposite, [:weaken])]),
-    game.join("di", [sample(:wisp, :attacks, :itself, [:shield])]),
+    game.join("bob", [thorn]),
+    game.join("cat", [sample(:scout, :falls, :opposite, [:weaken])]),
+    game.join("dan", [sample(:wisp, :attacks, :itself, [:shield])]),
   ]
 
   for _ in 0..60 { game.run_night() }
@@ -225,11 +225,11 @@ test "over many nights, every deck meets every other, and every fragment is foun
 
 test "a player who leaves during the night is still dueled, and isn't brought back by a prize" {
   var game = Game()
-  (ann, bo) = (game.join("ann", [thorn]), game.join("bo", [thorn]))
+  (ann, bob) = (game.join("ann", [thorn]), game.join("bob", [thorn]))
   game.begin_night()
   advance(edit game.state, edit game.tx, 1)
-  var leaving = saved_state.fake_tx(bo, Moment.epoch())
-  game.state.remove_member(edit leaving, bo)
+  var leaving = saved_state.fake_tx(bob, Moment.epoch())
+  game.state.remove_member(edit leaving, bob)
   game.play_out(1)
   expect game.duels().size == 2 and game.state.workshops.all().keys() == [ann]
 }

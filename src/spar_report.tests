@@ -3,7 +3,7 @@ import ./sample_cards { sample }
 
 // The deck's report, after it has taken that side against `theirs`.
 fn report_on(deck: Deck, side: Side, theirs: Deck) -> Report {
-  (own, other) = (Entry { player: "ann", deck }, Entry { player: "bo", deck: theirs })
+  (own, other) = (Entry { player: "ann", deck }, Entry { player: "bob", deck: theirs })
   duel = if side is :host { Duel(Tables(), own, other) } else { Duel(Tables(), other, own) }
   var report = Report(deck, Workshop(), Tables())
   report.add(side, duel.battle.log)

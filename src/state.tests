@@ -23,8 +23,8 @@ fn with_players(players: [Str]) -> State {
 test "only its player makes or removes a workshop" {
   before = with_players(["ann"])
   expect is_allowed(before, "ann", state => state.workshops.remove("ann"))
-  expect not is_allowed(before, each("bo", ""), state => state.workshops.remove("ann"))
-  expect not is_allowed(before, each("bo", ""), state => state.workshops.put("cy", Workshop()))
+  expect not is_allowed(before, each("bob", ""), state => state.workshops.remove("ann"))
+  expect not is_allowed(before, each("bob", ""), state => state.workshops.put("cat", Workshop()))
 }
 
 fn edit_ann(edit state: State, work: fn(edit Workshop) fails Refusal) {
@@ -36,7 +36,7 @@ test "others may give a player fragments, but not touch their cards or their dec
   medic = sample(:golem, :ally_falls, :neighbor, [:heal])
   edit_ann(edit before, workshop => workshop.forge("a", medic, Tables()))
 
-  user = each("ann", "bo", "")
+  user = each("ann", "bob", "")
   expect is_allowed(before, user, state => edit_ann(edit state, it => it.collect(:effect(:stun))))
   expect is_allowed(before, user, state => edit_ann(edit state, it => it.dismantle("a")))
     == (user == "ann")
@@ -71,7 +71,7 @@ test "a new card has to fit today, and an old one needn't" {
   var before = with_players(["ann"]), stale = Workshop()
   before.tables = dear_tables()
   stale.forge("a", medic, Tables())
-  player = each("ann", "bo")
+  player = each("ann", "bob")
   expect not is_allowed(before, player, state => state.workshops.put(player, stale))
 
   before.workshops.put("ann", stale)
@@ -287,7 +287,7 @@ test "a past duel is never changed or removed" {
 }
 
 test "a removed member's workshop is deleted, and nobody else's is" {
-  var state = with_players(["ann", "bo"]), tx = saved_state.fake_tx("ann", Moment.epoch())
+  var state = with_players(["ann", "bob"]), tx = saved_state.fake_tx("ann", Moment.epoch())
   state.remove_member(edit tx, "ann")
-  expect state.workshops.all().keys() == ["bo"]
+  expect state.workshops.all().keys() == ["bob"]
 }
