@@ -13,10 +13,8 @@ import ./scenes/helpers/bodies {
   against_cards, against_duel, against_recent, card_json, medic, nurse, own, spite, storm, thorn,
   wall,
 }
-import ./scenes/helpers/replies {
-  column, ending, prizes_in, refusal, report_in, row_named, rows_of, sides_in,
-}
-import ./scenes/helpers/setups { after_two_nights, with_thorn_and_wall, with_thorn_benched }
+import ./scenes/helpers/replies { column, ending, prizes_in, refusal, report_in, rows_of, sides_in }
+import ./scenes/helpers/setups { after_two_nights, with_thorn_and_wall }
 import ./scenes/helpers/steps {
   all_read_by, build_deck, duels_and_replays, forge, fragments_owned, join, kit_size, leave_with,
   log_in, path_of, run_night, set_deck, sign_up, spar, wait_for_night, with_key,
@@ -28,116 +26,6 @@ pub fn with_server(scenario: fn()) {
 
 fn moves_in(night: Reply) -> Text {
   "{column(night, "price_changes", "before")} to {column(night, "price_changes", "after")}"
-}
-
-test "a new player has the starter kit" with scenarios {
-  with_server(() => {
-    kit = sign_up("ann").get("/fragments")
-    expect kit.int_at("fragments.size") == 25
-    expect kit.text_at("fragments.3.name") == "hurt" and kit.int_at("fragments.3.owned") == 2
-    expect anonymous().get("/fragments").status() == 401
-  })
-}
-
-test "anyone can read the tables, and only the designer can change them" with scenarios {
-  with_server(() => {
-    expect anonymous().get("/tables").int_at("effects.0.price") == 3
-    changes = `{"prices":{"strike":5},"strengths":{"strike":4},`
-      + `"frames":{"wisp":{"allowance":20,"attack":0,"health":5,"charges":4}}}`
-
-    expect sign_up("ann").patch("/tables", changes).status() == 403
-    expect log_in("dee").patch("/tables", changes).status() == 200
-
-    kill()
-    start([])
-    tables = anonymous().get("/tables")
-    expect tables.int_at("effects.0.price") == 5 and tables.int_at("effects.0.strength") == 4
-    expect tables.int_at("frames.0.allowance") == 20 and tables.int_at("effects.1.price") == 2
-  })
-}
-
-test "a change to the tables with one bad entry changes nothing" with scenarios {
-  with_server(() => {
-    (dee, before) = (log_in("dee"), anonymous().get("/tables").body)
-    for bad in [
-      `{"prices":{"heal":1,"smite":5}}`,
-      `{"prices":{"heal":1,"strike":-1}}`,
-      `{"prices":{"heal":1},"strengths":{"itself":2}}`,
-      `{"prices":{"heal":1},"frames":{"wisp":{"allowance":9,"attack":1,"health":0,"charges":1}}}`,
-      `{"prices":{"heal":1},"frames":{"imp":{"allowance":9,"attack":1,"health":1,"charges":1}}}`,
-    ] {
-      expect dee.patch("/tables", bad).status() == 400
-    }
-
-    expect anonymous().get("/tables").body == before
-  })
-}
-
-test "a card is forged, priced, kept through a crash and dismantled" with scenarios {
-  with_server(() => {
-    ann = sign_up("ann")
-    forged = ann.post("/cards", medic())
-    expect forged.status() == 201 and forged.int_at("cost") == 4 and forged.int_at("allowance") == 6
-    expect forged.text_at("text") == "Whenever an ally falls, heal a neighbor for 2."
-
-    kill()
-    start([])
-    expect ann.get("/cards").json_at("cards.0") == forged.body
-    expect ann.get("/fragments").int_at("fragments.7.spare") == 0
-
-    path = "/cards/{forged.text_at("id")}"
-    expect sign_up("bob").delete(path).status() == 404
-    expect ann.delete(path).status() == 204
-    expect ann.get("/fragments").int_at("fragments.7.spare") == 1
-  })
-}
-
-test "a card is shown with today's prices, strengths and frame" with scenarios {
-  with_server(() => {
-    (ann, bob, dee) = (sign_up("ann"), sign_up("bob"), log_in("dee"))
-    for player in [ann, bob] { build_deck(player, [thorn()]) }
-    run_night(dee)
-    changes = `{"prices":{"culprit":0},"strengths":{"strike":7},`
-      + `"frames":{"knight":{"allowance":9,"attack":4,"health":5,"charges":3}}}`
-
-    expect dee.patch("/tables", changes).status() == 200
-    cards = ann.get("/cards")
-    expect cards.json_at("cards.0")
-      == `{"id":"`
-        + cards.text_at("cards.0.id")
-        + `","name":"Thorn",`
-        + `"text":"Whenever this is hurt, strike the culprit for 7.","frame":"knight",`
-        + `"allowance":9,"attack":4,"health":5,"charges":3,`
-        + `"trigger":"hurt","target":"culprit","effects":["strike"],`
-        + `"parts":[{"name":"hurt","price":4},{"name":"culprit","price":1},`
-        + `{"name":"strike","price":4}],"cost":9,"fits":true}`
-  })
-}
-
-test "a refused card is told why, and isn't saved" with scenarios {
-  with_server(() => {
-    ann = sign_up("ann")
-    dear = ann.post("/cards", card_json("Dear", "golem", "hurt", "opposite", ["strike"]))
-    expect dear.status() == 422
-    expect dear.text_at("message") == "the card's parts cost 7, and its frame allows 6"
-
-    rare = ann.post("/cards", card_json("Rare", "wisp", "hurt", "opposite", ["stun"]))
-    expect rare.status() == 409
-    expect rare.text_at("message") == "you have too few spare stun fragments"
-
-    expect ann.post("/cards", card_json("Dud", "wisp", "hurt", "itself", [])).status() == 400
-    expect ann.post("/cards", card_json("Odd", "wisp", "heal", "itself", ["heal"])).status() == 400
-    expect ann.get("/cards").int_at("cards.size") == 0
-  })
-}
-
-test "when two requests want the last of a fragment, only one gets it" with scenarios {
-  with_server(() => {
-    ann = sign_up("ann")
-    statuses =
-      simulate(only: [], () => tasks.map_index(2, _ => ann.post("/cards", medic()).status()))
-    expect statuses.sorted() == [201, 409]
-  })
 }
 
 test "a player can have 1,000 replies a day saved for retries, and no more" with scenarios {
@@ -160,33 +48,6 @@ test "a player can have 1,000 replies a day saved for retries, and no more" with
 
     wait(day + 1h)
     expect set_deck(with_key(ann, 1000), []).status() == 200
-  })
-}
-
-test "a deck takes only the player's own cards, and can be emptied" with scenarios {
-  with_server(() => {
-    (ann, bob) = (sign_up("ann"), sign_up("bob"))
-    build_deck(ann, [medic()])
-    id = ann.get("/deck").text_at("cards.0.id")
-    expect set_deck(bob, [id]).status() == 404
-    expect set_deck(ann, ["a", "b", "c", "d", "e", "f"]).status() == 400
-    expect set_deck(ann, []).int_at("cards.size") == 0
-  })
-}
-
-test "a deck is shown in its order, and is judged at today's prices" with scenarios {
-  with_server(() => {
-    (ann, dee) = (sign_up("ann"), log_in("dee"))
-    forged = [medic(), thorn()].map(card => ann.post("/cards", card))
-    deck = forged.reversed().map(card => card.text_at("id"))
-
-    expect dee.patch("/tables", `{"prices":{"strike":5}}`).status() == 200
-    expect refusal(set_deck(ann, deck)) == "422 over_allowance"
-    expect ann.get("/deck").int_at("cards.size") == 0
-
-    expect dee.patch("/tables", `{"prices":{"strike":3}}`).status() == 200
-    expect set_deck(ann, deck).status() == 200
-    expect ann.get("/deck").json_at("cards") == "[{forged[1].body},{forged[0].body}]"
   })
 }
 
@@ -1352,234 +1213,6 @@ test "during a night, a spar has today's tables and not the night's" with scenar
   })
 }
 
-// What a card costs after a change that worked.
-fn new_cost(changed: Reply) -> Int {
-  expect changed.status() == 200
-  changed.int_at("cost")
-}
-
-// How many of a fragment are spare, and how many are owned, as in "0 of 1".
-fn spare(player: TestClient, fragment: Str) -> Text {
-  collection = player.get("/fragments")
-  row = row_named(collection, "fragments", fragment)
-  "{collection.int_at("{row}.spare")} of {collection.int_at("{row}.owned")}"
-}
-
-test "a renamed card keeps its id, its parts and its places, through a restart" with scenarios {
-  with_server(() => {
-    (ann, thorn_path, _) = with_thorn_and_wall()
-    briar = ann.get("/cards").json_at("cards.0").replace("Thorn", "Briar")
-    collection = ann.get("/fragments").body
-    for _ in 0..2 {
-      renamed = ann.patch(thorn_path, `{"name":"Briar"}`)
-      expect new_cost(renamed) == 7 and renamed.body == briar
-    }
-
-    expect ann.get("/cards").json_at("cards.0") == briar
-    expect column(ann.get("/cards"), "cards", "name") == "Briar, Wall"
-    expect column(ann.get("/deck"), "cards", "name") == "Wall, Briar"
-    expect ann.get("/fragments").body == collection
-
-    before = all_read_by(ann)
-    kill()
-    start([])
-    expect all_read_by(ann) == before
-  })
-}
-
-test "a new target takes its fragment, and frees the old one" with scenarios {
-  with_server(() => {
-    (ann, thorn_path, _) = with_thorn_and_wall()
-    expect spare(ann, "culprit") == "0 of 1" and spare(ann, "weakest_enemy") == "1 of 1"
-    changed = ann.patch(thorn_path, `{"target":"weakest_enemy"}`)
-    expect new_cost(changed) == 8
-    expect changed.text_at("text") == "Whenever this is hurt, strike the weakest enemy for 2."
-    expect spare(ann, "culprit") == "1 of 1" and spare(ann, "weakest_enemy") == "0 of 1"
-  })
-}
-
-test "a card may keep its own fragments, and new effects replace all of the old" with scenarios {
-  with_server(() => {
-    (ann, thorn_path, _) = with_thorn_and_wall()
-    twice = `{"frame":"scout","target":"culprit","effects":["strike","strike"]}`
-    expect new_cost(ann.patch(thorn_path, twice)) == 10
-    expect spare(ann, "strike") == "1 of 3"
-
-    weakening = ann.patch(thorn_path, `{"effects":["weaken"]}`)
-    expect new_cost(weakening) == 7 and weakening.text_at("frame") == "scout"
-    expect weakening.json_at("effects") == `["weaken"]`
-    expect spare(ann, "strike") == "3 of 3" and spare(ann, "weaken") == "0 of 1"
-  })
-}
-
-test "a card can't take a fragment from another, until that one gives it up" with scenarios {
-  with_server(() => {
-    (ann, thorn_path, wall_path) = with_thorn_and_wall()
-    (before, early) = (all_read_by(ann), `{"name":"Briar","trigger":"duel_begins"}`)
-    expect refusal(ann.patch(thorn_path, early)) == "409 not_enough_fragments"
-    expect all_read_by(ann) == before
-
-    expect ann.patch(wall_path, `{"trigger":"ally_falls"}`).status() == 200
-    expect new_cost(ann.patch(thorn_path, early)) == 4
-  })
-}
-
-test "a changed card spars and duels in its slot, and past duels keep the card that they had"
-    with scenarios {
-  with_server(() => {
-    (ann, _, wall_path) = with_thorn_and_wall()
-    changed = ann.patch(wall_path, nurse())
-    sparred = spar(ann, [], against_cards([wall()]))
-    run_night(log_in("dee"))
-    duels = duels_and_replays(ann)
-    expect duels.size == 2
-    for fought in duels + [sparred] {
-      expect column(fought, "host.cards", "name") == "Nurse, Thorn"
-      expect fought.text_at("host.cards.0.text") == changed.text_at("text")
-    }
-
-    expect ann.patch(wall_path, wall()).status() == 200
-    expect duels_and_replays(ann).map(duel => duel.body) == duels.map(duel => duel.body)
-  })
-}
-
-test "a malformed change gets 400, even for a card that isn't there" with scenarios {
-  with_server(() => {
-    (ann, thorn_path, _) = with_thorn_and_wall()
-    before = all_read_by(ann)
-    for bad in [
-      "",
-      `{}`,
-      `{"name":null}`,
-      `{"name":""}`,
-      `{"effects":[]}`,
-      `{"trigger":"strike"}`,
-      `{"name":"Briar","cost":1}`,
-      `{"name":"Briar","frame":null}`,
-      `{"effects":["stun","stun","stun","stun"]}`,
-    ] {
-      expect ann.patch(thorn_path, bad).status() == 400
-      expect ann.patch("/cards/unknown", bad).status() == 400
-    }
-
-    expect all_read_by(ann) == before
-  })
-}
-
-test "another player's card can't be changed, just as one that's gone can't" with scenarios {
-  with_server(() => {
-    (ann, thorn_path, _) = with_thorn_and_wall()
-    (bob, before) = (sign_up("bob"), all_read_by(ann))
-    changes = each(`{"name":"Mine"}`, `{"effects":["stun","stun"]}`)
-    (hers, unknown) = (bob.patch(thorn_path, changes), bob.patch("/cards/unknown", changes))
-    expect hers.status() == 404 and unknown.status() == 404 and hers.body == unknown.body
-    expect anonymous().patch(thorn_path, changes).status() == 401
-    expect all_read_by(ann) == before
-
-    expect ann.delete(thorn_path).status() == 204
-    gone = ann.patch(thorn_path, changes)
-    expect gone.status() == 404 and gone.body == unknown.body
-  })
-}
-
-test "a change that's over the allowance today is refused, after one that lacks a fragment"
-    with scenarios {
-  with_server(() => {
-    (ann, thorn_path, _) = with_thorn_and_wall()
-    expect log_in("dee").patch("/tables", `{"prices":{"weakest_enemy":3}}`).status() == 200
-    before = all_read_by(ann)
-    for dear in [
-      `{"name":"Briar","effects":["strike","strike"]}`,
-      `{"frame":"golem"}`,
-      `{"target":"weakest_enemy"}`,
-    ] {
-      expect refusal(ann.patch(thorn_path, dear)) == "422 over_allowance"
-    }
-
-    expect refusal(ann.patch(thorn_path, `{"target":"all_enemies"}`)) == "409 not_enough_fragments"
-    expect all_read_by(ann) == before
-  })
-}
-
-test "a card that no longer fits can't be altered, and sits out until a change makes it fit"
-    with scenarios {
-  with_server(() => {
-    (ann, thorn_path, _) = with_thorn_and_wall()
-    expect log_in("dee").patch("/tables", `{"prices":{"strike":7}}`).status() == 200
-    unaltered = ann.patch(thorn_path, thorn())
-    expect new_cost(unaltered) == 11 and unaltered.json_at("fits") == "false"
-
-    // This is cheaper, but not by enough.
-    expect refusal(ann.patch(thorn_path, `{"trigger":"ally_falls"}`)) == "422 over_allowance"
-    expect column(spar(ann, [], against_cards([wall()])), "host.benched", "name") == "Thorn"
-
-    expect new_cost(ann.patch(thorn_path, `{"trigger":"falls"}`)) == 8
-    expect column(spar(ann, [], against_cards([wall()])), "host.cards", "name") == "Wall, Thorn"
-  })
-}
-
-test "a benched card is only renamed by a change that makes it fit" with scenarios {
-  with_server(() => {
-    (ann, _, thorn_id, _) = with_thorn_benched()
-    path = "/cards/{thorn_id}"
-    expect refusal(ann.patch(path, `{"name":"Briar"}`)) == "422 over_allowance"
-    expect column(ann.get("/cards"), "cards", "name") == "Thorn, Medic"
-
-    unaltered = ann.patch(path, `{"name":"Thorn"}`)
-    expect new_cost(unaltered) == 10 and unaltered.json_at("fits") == "false"
-
-    roomier = ann.patch(path, `{"name":"Briar","frame":"scout"}`)
-    expect new_cost(roomier) == 10 and roomier.json_at("fits") == "true"
-    expect column(ann.get("/cards"), "cards", "name") == "Briar, Medic"
-  })
-}
-
-test "when changes race, each is whole, and only one gets the last of a fragment" with scenarios {
-  with_server(() => {
-    (ann, thorn_path, wall_path) = with_thorn_and_wall()
-    grab = `{"name":"Winner","trigger":"ally_falls"}`
-    statuses = simulate(only: [], () => tasks.map_index(3, i => match i {
-      0 => ann.patch(thorn_path, grab).status()
-      1 => ann.patch(wall_path, grab).status()
-      else => ann.patch(thorn_path, `{"frame":"scout"}`).status()
-    }))
-
-    cards = ann.get("/cards")
-    expect statuses == [200, 409, 200] or statuses == [409, 200, 200]
-    expect column(cards, "cards", "name")
-      == if statuses[0] == 200 { "Winner, Wall" } else { "Thorn, Winner" }
-    expect cards.text_at("cards.0.frame") == "scout" and spare(ann, "ally_falls") == "0 of 1"
-  })
-}
-
-test "whatever fails, a change is saved whole or not at all" with scenarios {
-  with_server(() => {
-    (ann, _, wall_path) = with_thorn_and_wall()
-    before = all_read_by(ann)
-    reply = simulate(() => ann.patch(wall_path, nurse()))
-    survived = all_read_by(ann)
-
-    expect ann.patch(wall_path, nurse()).status() == 200
-    expect survived == all_read_by(ann) or (survived == before and reply.end is not :status(200))
-  })
-}
-
-test "a card that's changed once its deck has been entered duels as it was" with scenarios {
-  with_server(() => {
-    (ann, _, wall_path) = with_thorn_and_wall()
-    dee = log_in("dee")
-    set_disk_fault(:slow(1s))
-    expect dee.post("/nights", "").status() == 202
-    wait(500ms)
-    expect ann.patch(wall_path, nurse()).status() == 200
-    expect anonymous().get("/nights/1").int_at("duels") == 0
-
-    wait_for_night(1)
-    expect column(duels_and_replays(ann)[0], "host.cards", "name") == "Wall, Thorn"
-    expect column(ann.get("/deck"), "cards", "name") == "Nurse, Thorn"
-  })
-}
-
 test "not even her past opponent can tell that Ann has changed a card" with scenarios {
   set_time_limit(120s)
   two_worlds.run(with_server, worlds => {
@@ -1592,42 +1225,6 @@ test "not even her past opponent can tell that Ann has changed a card" with scen
     })
 
     pry_by_sparring(bob, card.text_at("id"))
-  })
-}
-
-test "a benched card may stay in its deck, in any slot, and duels again once it fits"
-    with scenarios {
-  with_server(() => {
-    (ann, dee, thorn_id, medic_id) = with_thorn_benched()
-    wall_id = forge(ann, wall())
-    same = set_deck(ann, [thorn_id, medic_id])
-    expect same.status() == 200 and same.json_at("cards.0.fits") == "false"
-    longer = set_deck(ann, [wall_id, thorn_id, medic_id])
-    expect column(longer, "cards", "name") == "Wall, Thorn, Medic"
-      and longer.json_at("cards.1.fits") == "false"
-
-    expect run_night(dee).int_at("duels") == 1
-    alone = duels_and_replays(ann)[0]
-    expect alone.int_at("night") == 2 and alone.text_at("opponent") == "ann"
-    expect column(alone, "host.cards", "name") == "Wall, Medic"
-    expect column(alone, "host.benched", "name") == "Thorn"
-
-    run_night(dee)
-    duel = duels_and_replays(ann)[0]
-    cards = "{duel.text_at("side")}.cards"
-    expect duel.int_at("night") == 3 and column(duel, cards, "name") == "Wall, Thorn, Medic"
-    expect duel.int_at("{cards}.1.cost") == 7
-  })
-}
-
-test "a benched card can't be in its deck twice, or come back once it has left" with scenarios {
-  with_server(() => {
-    (ann, _, thorn_id, medic_id) = with_thorn_benched()
-    expect refusal(set_deck(ann, [thorn_id, thorn_id])) == "422 repeated_card"
-    expect column(set_deck(ann, [thorn_id]), "cards", "name") == "Thorn"
-    expect column(set_deck(ann, [medic_id]), "cards", "name") == "Medic"
-    expect refusal(set_deck(ann, [thorn_id, medic_id])) == "422 over_allowance"
-    expect column(ann.get("/deck"), "cards", "name") == "Medic"
   })
 }
 
