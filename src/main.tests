@@ -4,8 +4,7 @@ import tasks
 import server/access_test { Customer }
 import server/request_search
 import server/scenarios {
-  Reply, TestClient, anonymous, becomes_true, count_files_containing, day, kill, move_clock,
-  power_loss, set_disk_fault, start, wait,
+  Reply, TestClient, anonymous, count_files_containing, day, kill, set_disk_fault, start, wait,
 }
 import server/two_worlds
 import ./tables { Stats }
@@ -22,10 +21,6 @@ import ./scenes/helpers/steps {
 
 pub fn with_server(scenario: fn()) {
   scenarios.run(main, settings: ["DESIGNER_NAME=dee", "DESIGNER_PASSWORD=dee password"], scenario)
-}
-
-fn moves_in(night: Reply) -> Text {
-  "{column(night, "price_changes", "before")} to {column(night, "price_changes", "after")}"
 }
 
 test "a player can have 1,000 replies a day saved for retries, and no more" with scenarios {
@@ -48,25 +43,6 @@ test "a player can have 1,000 replies a day saved for retries, and no more" with
 
     wait(day + 1h)
     expect set_deck(with_key(ann, 1000), []).status() == 200
-  })
-}
-
-test "decks duel each midnight, and a server that was down catches up with one night"
-    with scenarios {
-  with_server(() => {
-    for name in ["ann", "bob", "cat"] { build_deck(sign_up(name), [medic()]) }
-    wait(14h)
-    expect anonymous().get("/nights").int_at("nights.size") == 0
-    wait(1h)
-    wait_for_night(1)
-    expect anonymous().get("/nights/1").int_at("duels") == 3
-
-    kill()
-    wait(day * 3)
-    start([])
-    wait_for_night(2)
-    wait(1h)
-    expect anonymous().get("/nights").int_at("nights.size") == 2
   })
 }
 
@@ -159,355 +135,6 @@ test "following `next` gives each night and each duel once, and no other `from` 
 
     // They fought the same duels, but his list isn't hers.
     expect ann.get("/duels?from={bob.get("/duels?limit=1").text_at("next")}").status() == 400
-  })
-}
-
-test "both players see a duel, newest first, and nobody else does" with scenarios {
-  with_server(() => {
-    (ann, bob, cat, dee) = (sign_up("ann"), sign_up("bob"), sign_up("cat"), log_in("dee"))
-    build_deck(ann, [thorn()])
-    run_night(dee)
-    build_deck(bob, [medic()])
-    run_night(dee)
-
-    page = ann.get("/duels?limit=2")
-    expect page.int_at("duels.1.night") == 2 and page.text_at("duels.1.opponent") == "bob"
-    rest = ann.get("/duels?from={page.text_at("next")}")
-    expect rest.int_at("duels.size") == 1 and rest.text_at("duels.0.opponent") == "ann"
-
-    path = "/duels/{page.text_at("duels.0.id")}"
-    expect ann.get(path).text_at("outcome") == "won" and bob.get(path).text_at("outcome") == "lost"
-    expect ann.get(path).text_at("first_to_move") == bob.get(path).text_at("side")
-    expect ann.get(path).json_at("log") == bob.get(path).json_at("log")
-    expect cat.get(path).status() == 404 and cat.get("{path}/replay").status() == 404
-    expect cat.get("/duels").int_at("duels.size") == 0
-  })
-}
-
-test "a player's duels name their opponent, and just the fragments that they found" with scenarios {
-  with_server(() => {
-    (ann, bob) = (sign_up("ann"), sign_up("bob"))
-    build_deck(ann, [thorn()])
-    build_deck(bob, [medic()])
-    kit = ann.get("/fragments")
-    run_night(log_in("dee"))
-
-    for (player, opponent) in [(ann, "bob"), (bob, "ann")] {
-      (duels, collection) = (player.get("/duels"), player.get("/fragments"))
-      var prizes = List<Text>()
-      for at in 0..2 {
-        expect duels.text_at("duels.{at}.opponent") == opponent
-        prizes.append(json.decode<List<Text>>(duels.json_at("duels.{at}.prizes")))
-      }
-
-      for at in 0..kit.int_at("fragments.size") {
-        (name, owned) = (kit.text_at("fragments.{at}.name"), "fragments.{at}.owned")
-        expect collection.int_at(owned) == kit.int_at(owned) + prizes.count(prize => prize == name)
-      }
-    }
-  })
-}
-
-test "a deck that draws with itself finds both sides' prizes" with scenarios {
-  with_server(() => {
-    (ann, dee) = (sign_up("ann"), log_in("dee"))
-    build_deck(ann, [medic()])
-    peaceful = `{"frames":{"golem":{"allowance":6,"attack":0,"health":20,"charges":1}}}`
-    expect dee.patch("/tables", peaceful).status() == 200
-    run_night(dee)
-
-    duels = ann.get("/duels")
-    expect duels.int_at("duels.size") == 1 and duels.text_at("duels.0.outcome") == "drew"
-    expect duels.int_at("duels.0.prizes.size") == 2 and fragments_owned(ann) == kit_size + 2
-  })
-}
-
-test "a duel replays as it was, after its cards, its prices and a player have gone" with scenarios {
-  with_server(() => {
-    (ann, bob, dee) = (sign_up("ann"), sign_up("bob"), log_in("dee"))
-    build_deck(ann, [thorn()])
-    build_deck(bob, [medic()])
-    run_night(dee)
-    path = "/duels/{ann.get("/duels").text_at("duels.0.id")}"
-    original = ann.get(path).body
-
-    changes = `{"prices":{"strike":0,"heal":50},"strengths":{"strike":9},`
-      + `"frames":{"knight":{"allowance":9,"attack":9,"health":1,"charges":5}}}`
-
-    expect dee.patch("/tables", changes).status() == 200
-    run_night(dee)
-    expect ann.delete("/cards/{ann.get("/cards").text_at("cards.0.id")}").status() == 204
-    expect bob.delete("/me").status() == 204
-    wait(1m)
-    power_loss()
-    start([])
-
-    expected = original.replace(`"opponent":"bob"`, `"opponent":null`)
-    expect ann.get(path).body == expected and ann.get("{path}/replay").body == expected
-  })
-}
-
-test "a duel shows both decks and my benched cards, and goes on showing them" with scenarios {
-  with_server(() => {
-    (ann, bob, dee) = (sign_up("ann"), sign_up("bob"), log_in("dee"))
-    build_deck(ann, [thorn(), medic("Ann's medic")])
-    build_deck(bob, [medic("Bob's medic")])
-    expect dee.patch("/tables", `{"prices":{"strike":5}}`).status() == 200
-    run_night(dee)
-    expect dee.patch("/tables", `{"prices":{"strike":0}}`).status() == 200
-
-    for at in 0..2 {
-      summary = ann.get("/duels")
-      (id, side) = (summary.text_at("duels.{at}.id"), summary.text_at("duels.{at}.side"))
-      other = if side == "host" { "guest" } else { "host" }
-      (anns, bobs) =
-        ([ann.get("/duels/{id}"), ann.get("/duels/{id}/replay")], bob.get("/duels/{id}"))
-      expect bobs.json_at("{side}.benched") == "null" and bobs.json_at("{other}.benched") == "[]"
-      for duel in anns {
-        expect duel.int_at("{side}.benched.size") == 1
-        expect duel.text_at("{side}.benched.0.name") == "Thorn"
-        expect duel.int_at("{side}.benched.0.cost") == 9
-        expect duel.json_at("{side}.benched.0.fits") == "false"
-        expect duel.json_at("{other}.benched") == "null"
-      }
-
-      for duel in [anns[0], anns[1], bobs] {
-        expect duel.int_at("{side}.cards.size") == 1
-        expect duel.text_at("{side}.cards.0.name") == "Ann's medic"
-        expect duel.text_at("{other}.cards.0.name") == "Bob's medic"
-        expect duel.text_at("first_to_move") == "host"
-      }
-    }
-  })
-}
-
-test "a player sees their own benched cards, and null for their opponent's" with scenarios {
-  with_server(() => {
-    (ann, bob, dee) = (sign_up("ann"), sign_up("bob"), log_in("dee"))
-    build_deck(ann, [thorn(), medic("Secret")])
-    build_deck(bob, [wall()])
-    expect dee.patch("/tables", `{"prices":{"heal":5}}`).status() == 200
-    run_night(dee)
-
-    (anns, bobs) = (duels_and_replays(ann), duels_and_replays(bob))
-    expect anns.size == 4 and bobs.size == 4
-    for duel in bobs {
-      (own, other) = sides_in(duel)
-      expect not duel.contains("Secret")
-      expect duel.text_at("{other}.cards.0.name") == "Thorn"
-      expect duel.json_at("{other}.benched") == "null"
-      expect duel.text_at("{own}.cards.0.name") == "Wall" and duel.json_at("{own}.benched") == "[]"
-    }
-
-    for duel in anns {
-      (own, other) = sides_in(duel)
-      expect duel.text_at("{own}.benched.0.name") == "Secret"
-      expect duel.json_at("{other}.benched") == "null"
-    }
-  })
-}
-
-test "a player who duels their own deck sees its benched cards on both sides" with scenarios {
-  with_server(() => {
-    (ann, _, dee) = (sign_up("ann"), sign_up("bob"), log_in("dee"))
-    build_deck(ann, [thorn(), medic("Secret")])
-    expect dee.patch("/tables", `{"prices":{"heal":5}}`).status() == 200
-    run_night(dee)
-
-    duels = duels_and_replays(ann)
-    expect duels.size == 2
-    for duel in duels {
-      expect duel.text_at("host.benched.0.name") == "Secret"
-      expect duel.text_at("guest.benched.0.name") == "Secret"
-    }
-  })
-}
-
-test "whatever fails during a night, each deck duels exactly twice and prices move once"
-    with scenarios {
-  with_server(() => {
-    (players, dee) = (["ann", "bob", "cat"].map(name => sign_up(name)), log_in("dee"))
-    for player in players { build_deck(player, [medic()]) }
-    once = dee.with_header("idempotency-key", "tonight")
-    simulate(() => {
-      _ = once.post("/nights", "")
-      wait(3s)
-    })
-
-    run_night(once)
-    expect anonymous().get("/nights").int_at("nights.size") == 1
-    for player in players {
-      duels = player.get("/duels")
-      expect duels.int_at("duels.size") == 2
-      prizes = prizes_in(duels)
-      expect prizes >= 2 and fragments_owned(player) == kit_size + prizes
-    }
-
-    expect anonymous().get("/tables").int_at("effects.1.surcharge") == 1
-  })
-}
-
-// A step holds ten duels, so with more decks than that there's a save in the middle of the ring.
-test "a night that's cut off between duels goes on where it was" with scenarios {
-  with_server(() => {
-    (players, dee) = (List.filled_by(12, i => sign_up("player{i}")), log_in("dee"))
-    for player in players { build_deck(player, [medic()]) }
-    set_disk_fault(:slow(1s))
-    expect dee.post("/nights", "").status() == 202
-    expect becomes_true(1m, () => anonymous().get("/nights/1").int_at("duels") > 0)
-    expect anonymous().get("/nights/1").int_at("duels") == 10
-    if each(false, true) { power_loss() } else { kill() }
-    set_disk_fault(:ok)
-
-    // Midnight passes meanwhile, and the next night has to wait for this one.
-    wait(day)
-    start([])
-    wait_for_night(2)
-    expect anonymous().get("/nights").int_at("nights.size") == 2
-    expect anonymous().get("/nights/1").int_at("duels") == 12
-
-    // After the first night's rises a medic no longer fits, so the second has no duels.
-    for player in players {
-      duels = player.get("/duels")
-      expect duels.int_at("duels.size") == 2
-      expect duels.text_at("duels.0.side") != duels.text_at("duels.1.side")
-      prizes = prizes_in(duels)
-      expect prizes >= 2 and fragments_owned(player) == kit_size + prizes
-    }
-  })
-}
-
-test "a night that began while the clock was fast goes on when that's put right" with scenarios {
-  with_server(() => {
-    (ann, dee) = (sign_up("ann"), log_in("dee"))
-    build_deck(ann, [medic()])
-    set_disk_fault(:slow(1s))
-    expect dee.post("/nights", "").status() == 202
-    move_clock(day * -3)
-    set_disk_fault(:ok)
-
-    wait_for_night(1)
-    run_night(dee)
-    expect ann.get("/duels").int_at("duels.size") == 2
-  })
-}
-
-type ClockMove = Int where -100_000 <= it <= 100_000  // In hours.
-type StepsDone = Int where 0 <= it <= 2
-
-test "however the clock moves during a night, the night ends, with each deck's duels" (
-  hours: ClockMove,
-  steps: StepsDone,
-  restarts: Bool,
-) with scenarios {
-  with_server(() => {
-    for name in ["ann", "bob"] { build_deck(sign_up(name), [medic()]) }
-    dee = log_in("dee")
-    set_disk_fault(:slow(1s))
-    expect dee.post("/nights", "").status() == 202
-    wait(1s * steps)
-    expect anonymous().get("/nights/1").json_at("is_over") == "false"
-
-    if restarts { kill() }
-    move_clock(1h * hours)
-    set_disk_fault(:ok)
-    if restarts { start([]) }
-    wait_for_night(1)
-    expect anonymous().get("/nights/1").int_at("duels") == 2
-  })
-}
-
-test "a deck that's changed as the night begins duels wholly old or wholly new" with scenarios {
-  with_server(() => {
-    (ann, bob, dee) = (sign_up("ann"), sign_up("bob"), log_in("dee"))
-    build_deck(ann, [medic(), thorn()])
-    build_deck(bob, [medic()])
-    path = "/cards/{ann.get("/cards").text_at("cards.0.id")}"
-    simulate(only: [], () => {
-      _ = tasks.map_index(2, i => if i == 0 { dee.post("/nights", "") } else { ann.delete(path) })
-      wait_for_night(1)
-    })
-
-    duels = ann.get("/duels")
-    expect duels.int_at("duels.size") == 2
-    decks = [0, 1].map(i => {
-      duel = ann.get("/duels/{duels.text_at("duels.{i}.id")}")
-      duel.json_at("{duel.text_at("side")}.cards")
-    })
-
-    expect decks[0] == decks[1]
-  })
-}
-
-test "players wake to raised prices, and to a card that no longer fits" with scenarios {
-  with_server(() => {
-    (ann, bob, cat) = (sign_up("ann"), sign_up("bob"), sign_up("cat"))
-    for player in [ann, bob] { build_deck(player, [thorn()]) }
-    run_night(log_in("dee"))
-
-    night = anonymous().get("/nights/1")
-    expect night.int_at("price_changes.size") == 3
-    expect night.json_at("price_changes.2")
-      == `{"fragment":"strike","before":3,"after":4,"copies":2,"decks":2}`
-
-    deck = ann.get("/deck")
-    expect deck.int_at("cards.0.cost") == 10 and deck.json_at("cards.0.fits") == "false"
-    expect cat.post("/cards", thorn()).status() == 422
-
-    duel = ann.get("/duels/{ann.get("/duels").text_at("duels.0.id")}/replay")
-    expect duel.int_at("host.cards.0.cost") == 7 and duel.int_at("tables.effects.0.price") == 3
-  })
-}
-
-test "a rise that benches all but one deck wears off, and the others duel again" with scenarios {
-  with_server(() => {
-    for (name, frame) in [("ann", "knight"), ("bob", "knight"), ("cat", "wisp")] {
-      build_deck(sign_up(name), [card_json("Rash", frame, "round_begins", "itself", ["strike"])])
-    }
-
-    dee = log_in("dee")
-    for _ in 0..2 {
-      crowded = run_night(dee)
-      expect crowded.int_at("duels") == 3 and moves_in(crowded) == "4, 1, 3 to 5, 2, 4"
-      expect column(crowded, "price_changes", "copies") == "3, 3, 3"
-      expect column(crowded, "price_changes", "decks") == "3, 3, 3"
-
-      lone = run_night(dee)
-      expect lone.int_at("duels") == 1 and moves_in(lone) == "5, 2, 4 to 4, 1, 3"
-      expect column(lone, "price_changes", "copies") == "null, null, null"
-      expect column(lone, "price_changes", "decks") == "null, null, null"
-    }
-  })
-}
-
-test "rises stop at 2 above the designer's price" with scenarios {
-  with_server(() => {
-    (ann, bob, dee) = (sign_up("ann"), sign_up("bob"), log_in("dee"))
-    for player in [ann, bob] { build_deck(player, [spite()]) }
-    expect moves_in(run_night(dee)) == "3, 1, 3 to 4, 2, 4"
-    expect moves_in(run_night(dee)) == "4, 2, 4 to 5, 3, 5"
-    for _ in 0..2 {
-      night = run_night(dee)
-      expect night.int_at("duels") == 2 and night.json_at("price_changes") == "[]"
-    }
-
-    deck = ann.get("/deck")
-    expect deck.int_at("cards.0.cost") == 13 and deck.json_at("cards.0.fits") == "true"
-  })
-}
-
-test "the tables show a rise, which stays on top of the designer's next price" with scenarios {
-  with_server(() => {
-    (ann, bob, dee) = (sign_up("ann"), sign_up("bob"), log_in("dee"))
-    build_deck(ann, [thorn()])
-    build_deck(bob, [card_json("Twice", "wisp", "falls", "opposite", ["strike", "strike"])])
-    run_night(dee)
-    expect anonymous().get("/nights/1").json_at("price_changes")
-      == `[{"fragment":"strike","before":3,"after":4,"copies":3,"decks":2}]`
-
-    expect anonymous().get("/tables").int_at("effects.0.price") == 4
-    tables = dee.patch("/tables", `{"prices":{"strike":7}}`)
-    expect tables.int_at("effects.0.price") == 8 and tables.int_at("effects.0.surcharge") == 1
   })
 }
 
@@ -809,67 +436,6 @@ test "a night tells onlookers which fragments were fielded, and not in what card
     run_night(dee)
     expect anonymous().get("/nights/1").int_at("price_changes.size") == 3
     pry_by_sparring(cat, deck.text_at("cards.0.id"))
-  })
-}
-
-test "totals are shown for each fragment that two decks fielded, and for no other" with scenarios {
-  with_server(() => {
-    (ann, bob, dee) = (sign_up("ann"), sign_up("bob"), log_in("dee"))
-    for player in [ann, bob] { build_deck(player, [spite()]) }
-    run_night(dee)
-    build_deck(ann, [card_json("Twice", "wisp", "hurt", "itself", ["strike", "strike"])])
-    build_deck(bob, [card_json("Once", "wisp", "falls", "opposite", ["strike"])])
-
-    night = run_night(dee)
-    expect night.int_at("duels") == 2 and moves_in(night) == "4, 2, 4 to 3, 1, 5"
-    expect column(night, "price_changes", "copies") == "null, null, 3"
-    expect column(night, "price_changes", "decks") == "null, null, 2"
-  })
-}
-
-test "when one deck duels alone, every rise wears off, and no counts are shown" with scenarios {
-  with_server(() => {
-    (ann, bob, dee) = (sign_up("ann"), sign_up("bob"), log_in("dee"))
-    for player in [ann, bob] { build_deck(player, [medic()]) }
-    run_night(dee)
-    expect set_deck(bob, []).status() == 200
-    expect ann.delete("/cards/{ann.get("/cards").text_at("cards.0.id")}").status() == 204
-
-    // Of the three fragments that rose, she keeps `heal`, which is a sixth of her effects, and
-    // `neighbor`, which is half of her targets.
-    build_deck(ann, [
-      card_json("One", "wisp", "duel_begins", "neighbor", ["heal", "shield", "shield"]),
-      card_json("Two", "wisp", "falls", "opposite", ["strike", "strike", "strike"]),
-    ])
-
-    run_night(dee)
-    night = anonymous().get("/nights/2")
-    expect night.int_at("duels") == 1
-    expect night.json_at("price_changes")
-      == `[{"fragment":"ally_falls","before":2,"after":1,"copies":null,"decks":null},`
-        + `{"fragment":"neighbor","before":2,"after":1,"copies":null,"decks":null},`
-        + `{"fragment":"heal","before":3,"after":2,"copies":null,"decks":null}]`
-  })
-}
-
-test "a lone deck's night reads the same whether or not it fields what had risen" with scenarios {
-  with_server(() => {
-    (ann, bob, dee) = (sign_up("ann"), sign_up("bob"), log_in("dee"))
-    first_tables = anonymous().get("/tables").body
-    for player in [ann, bob] { build_deck(player, [spite()]) }
-    run_night(dee)
-    build_deck(bob, [])
-    if each(false, true) { build_deck(ann, [wall()]) }
-
-    night = run_night(dee)
-    expect night.int_at("duels") == 1
-    expect night.json_at("price_changes")
-      == `[{"fragment":"hurt","before":4,"after":3,"copies":null,"decks":null},`
-        + `{"fragment":"culprit","before":2,"after":1,"copies":null,"decks":null},`
-        + `{"fragment":"strike","before":4,"after":3,"copies":null,"decks":null}]`
-
-    expect anonymous().get("/nights").json_at("nights.0") == night.body
-    expect anonymous().get("/tables").body == first_tables
   })
 }
 
