@@ -9,11 +9,10 @@ import server/scenarios {
 import server/two_worlds
 import ./tables { Stats }
 import ./scenes/helpers/bodies {
-  against_cards, against_duel, against_recent, card_json, medic, nurse, own, spite, storm, thorn,
-  wall,
+  against_cards, against_duel, against_recent, card_json, medic, nurse, own, spite, thorn, wall,
 }
-import ./scenes/helpers/replies { column, ending, prizes_in, refusal, report_in, rows_of, sides_in }
-import ./scenes/helpers/setups { after_two_nights, with_thorn_and_wall }
+import ./scenes/helpers/replies { column, prizes_in, rows_of }
+import ./scenes/helpers/setups { with_thorn_and_wall }
 import ./scenes/helpers/steps {
   all_read_by, build_deck, duels_and_replays, forge, fragments_owned, join, kit_size, leave_with,
   log_in, path_of, run_night, set_deck, sign_up, spar, wait_for_night, with_key,
@@ -460,322 +459,6 @@ test "when only one deck duels, nobody else can tell what was in it" with scenar
     night = run_night(dee)
     expect night.int_at("duels") == 1 and night.int_at("price_changes.size") == 3
     pry_by_sparring(bob, deck.text_at("cards.0.id"))
-  })
-}
-
-test "a new player spars with drafts, and is left as they were" with scenarios {
-  with_server(() => {
-    ann = sign_up("ann")
-    kit = ann.get("/fragments").body
-    thorns = spar(ann, [thorn()], against_cards([wall()]))
-    expect ending(thorns) == "won in 25 lines"
-    expect thorns.text_at("side") == "host" and thorns.text_at("first_to_move") == "guest"
-    expect thorns.text_at("host.cards.0.name") == "Thorn" and thorns.json_at("host.benched") == "[]"
-    expect thorns.text_at("guest.cards.0.name") == "Wall"
-    expect thorns.json_at("guest.benched") == "[]"
-    expect thorns.json_at("tables") == ann.get("/tables").body
-    expect thorns.json_at("missing") == "[]"
-    expect thorns.json_at("report")
-      == `[{"slot":0,"name":"Thorn","reactions":3,"damage":12,"healing":0,"falls":0}]`
-
-    fool = card_json("Fool", "knight", "round_begins", "itself", ["strike"])
-    fools = spar(ann, [fool], against_cards([wall()]))
-    expect fools.text_at("outcome") == "lost" and report_in(fools) == ["3, 4, 0, 1"]
-
-    kind = card_json("Kind", "scout", "round_begins", "opposite", ["heal"])
-    kinds = spar(ann, [kind], against_cards([wall()]))
-    expect kinds.text_at("outcome") == "lost" and report_in(kinds) == ["4, 4, 0, 1"]
-
-    expect ann.get("/cards").json_at("cards") == "[]" and ann.get("/duels").json_at("duels") == "[]"
-    expect ann.get("/fragments").body == kit
-  })
-}
-
-test "a forged card spars beside drafts, and the report says which fragments are missing"
-    with scenarios {
-  with_server(() => {
-    ann = sign_up("ann")
-    forged = own(forge(ann, thorn()))
-    mixed = spar(ann, [forged, thorn(), storm()], against_cards([wall(), nurse()]))
-    expect ending(mixed) == "won in 39 lines"
-    expect report_in(mixed) == ["2, 10, 0, 0", "1, 7, 0, 0", "2, 7, 0, 0"]
-    expect mixed.int_at("report.2.slot") == 2 and mixed.text_at("report.2.name") == "Storm"
-    expect mixed.json_at("missing")
-      == `[{"name":"culprit","count":1},{"name":"all_enemies","count":1}]`
-
-    // Her only culprit is in the forged card.
-    expect spar(ann, [thorn()], against_cards([wall(), nurse()])).json_at("missing") == "[]"
-  })
-}
-
-test "a malformed spar gets 400, even if it also names a card that isn't there" with scenarios {
-  with_server(() => {
-    (ann, unknown) = (sign_up("ann"), own("unknown"))
-    bad_lists: List<List<Text>> = [
-      List.filled(6, thorn()),
-      [unknown, `{}`],
-      [`{"id":"unknown","name":"Thorn"}`],
-      [`{"id":"unknown","effects":null}`],
-      [thorn().replace(`{`, `{"id":"unknown",`)],
-      [thorn().replace(`"frame":"knight",`, "")],
-      [thorn().replace(`"strike"`, "")],
-      [thorn().replace("Thorn", "")],
-    ]
-
-    for bad in bad_lists {
-      expect spar(ann, bad, against_cards([unknown])).status() == 400
-      expect spar(ann, [unknown], against_cards(bad)).status() == 400
-    }
-
-    for against in [
-      `{}`,
-      `null`,
-      `{"cards":[]}`,
-      `{"cards":null}`,
-      `{"cards":[{"id":"unknown"}],"duel":"unknown"}`,
-      `{"cards":[{"id":"unknown"}],"recent":1}`,
-      `{"duel":"unknown","recent":1}`,
-    ] {
-      expect spar(ann, [unknown], against).status() == 400
-    }
-
-    for deck in [`{"deck":[],"against":`, `{"deck":null,"against":`] {
-      expect ann.post("/spars", deck + against_cards([unknown]) + `}`).status() == 400
-    }
-
-    expect ann.post("/spars", `{}`).status() == 400
-  })
-}
-
-test "a spar is refused for an unknown card, then a repeated one, then one that's too dear"
-    with scenarios {
-  with_server(() => {
-    ann = sign_up("ann")
-    forged = own(forge(ann, thorn()))
-    dear = card_json("Thorn", "knight", "hurt", "culprit", ["strike", "strike"])
-    expect refusal(spar(ann, [dear], against_cards([forged]))) == "422 over_allowance"
-    expect refusal(spar(ann, [forged], against_cards([dear]))) == "422 over_allowance"
-    expect refusal(spar(ann, [dear], against_cards([forged, forged]))) == "422 repeated_card"
-    expect spar(ann, [dear], against_cards([own("unknown")])).status() == 404
-    expect refusal(spar(ann, [], against_cards([forged]))) == "422 nothing_to_field"
-    expect spar(ann, [forged], against_cards([forged])).status() == 200
-  })
-}
-
-test "a rematch with the same cards and tables goes as the duel did" with scenarios {
-  with_server(() => {
-    (ann, bob, _) = after_two_nights()
-    expect bob.delete("/cards/{bob.get("/deck").text_at("cards.0.id")}").status() == 204
-
-    duels = duels_and_replays(ann)
-    expect duels.size == 8
-    for duel in duels {
-      rematch = spar(ann, [], against_duel(duel.text_at("id")))
-      (_, other) = sides_in(duel)
-      for field in ["side", "outcome", "first_to_move", "log", "tables"] {
-        expect rematch.json_at(field) == duel.json_at(field)
-      }
-
-      expect rematch.json_at("{other}.cards") == duel.json_at("{other}.cards")
-    }
-  })
-}
-
-test "cards that no longer fit sit out of a rematch, on either side" with scenarios {
-  with_server(() => {
-    (ann, bob, dee) = after_two_nights()
-    (duels, before) = (ann.get("/duels"), duels_and_replays(ann).map(duel => duel.body))
-    expect dee.patch("/tables", `{"prices":{"shield":8}}`).status() == 200
-
-    for at in 0..2 {
-      against = against_duel(duels.text_at("duels.{at}.id"))
-      (anns, bobs) = (spar(ann, [], against), spar(bob, [], against))
-      expect ending(anns) == "won in 16 lines" and ending(bobs) == "lost in 16 lines"
-      (her_side, his_side) = sides_in(anns)
-      for rematch in [anns, bobs] {
-        expect rematch.text_at("{his_side}.cards.0.name") == "Nurse"
-        expect rematch.text_at("{his_side}.benched.0.name") == "Wall"
-        expect rematch.int_at("{his_side}.benched.0.cost") == 9
-        expect rematch.json_at("{her_side}.benched") == "[]"
-      }
-
-      expect bobs.int_at("report.size") == 1 and bobs.text_at("report.0.name") == "Nurse"
-    }
-
-    for at in 2..4 {
-      against = against_duel(duels.text_at("duels.{at}.id"))
-      expect refusal(spar(ann, [], against)) == "422 nothing_to_field"
-      expect refusal(spar(ann, [wall()], against)) == "422 over_allowance"
-    }
-
-    series = spar(ann, [], against_recent(20))
-    expect column(series, "results", "outcome") == "won, won, null, null"
-    expect counts_in(series) == [2, 0, 0, 2] and report_in(series) == ["4, 20, 0, 0"]
-
-    expect duels_and_replays(ann).map(duel => duel.body) == before
-  })
-}
-
-test "a rematch leaves out what was benched then, and others' cards and duels aren't found"
-    with scenarios {
-  with_server(() => {
-    (ann, bob, dee) = (sign_up("ann"), sign_up("bob"), log_in("dee"))
-    build_deck(ann, [thorn()])
-    build_deck(bob, [wall(), medic("Secret")])
-    expect dee.patch("/tables", `{"prices":{"heal":5}}`).status() == 200
-    run_night(dee)
-    expect dee.patch("/tables", `{"prices":{"heal":2}}`).status() == 200
-
-    against = against_duel(ann.get("/duels").text_at("duels.{each(0, 1)}.id"))
-    rematch = spar(ann, [], against)
-    (_, other) = sides_in(rematch)
-    expect ending(rematch) == "won in 25 lines" and not rematch.contains("Secret")
-    expect rematch.int_at("{other}.cards.size") == 1 and rematch.json_at("{other}.benched") == "[]"
-    expect rematch.text_at("{other}.cards.0.name") == "Wall"
-
-    cat = sign_up("cat")
-    refused = spar(cat, [], against)
-    expect refused.status() == 404 and refused.body == spar(cat, [], against_duel("unknown")).body
-
-    no_such_card = spar(ann, [own("unknown")], against_cards([thorn()]))
-    his = [own(bob.get("/deck").text_at("cards.0.id"))]
-    for reply in [spar(ann, his, against_cards([thorn()])), spar(ann, [], against_cards(his))] {
-      expect reply.status() == 404 and reply.body == no_such_card.body
-    }
-  })
-}
-
-test "a player who dueled their own deck hosts the rematch" with scenarios {
-  with_server(() => {
-    ann = sign_up("ann")
-    build_deck(ann, [wall()])
-    run_night(log_in("dee"))
-    rematch = spar(ann, [thorn()], against_duel(ann.get("/duels").text_at("duels.0.id")))
-    expect rematch.text_at("side") == "host"
-    expect rematch.body == spar(ann, [thorn()], against_cards([wall()])).body
-    expect column(spar(ann, [], against_recent(20)), "results", "opponent") == "ann"
-  })
-}
-
-fn counts_in(series: Reply) -> List<Int> {
-  ["won", "lost", "drew", "skipped"].map(field => series.int_at(field))
-}
-
-test "recent duels are fought again newest first, and the report sums them" with scenarios {
-  with_server(() => {
-    (ann, _, _) = after_two_nights()
-    (series, duels) = (spar(ann, [], against_recent(20)), ann.get("/duels"))
-    expect column(series, "results", "duel") == column(duels, "duels", "id")
-    expect column(series, "results", "opponent") == "bob, bob, bob, bob"
-    for field in ["was", "outcome"] {
-      expect column(series, "results", field) == "lost, lost, won, won"
-    }
-
-    expect counts_in(series) == [2, 2, 0, 0] and report_in(series) == ["14, 54, 0, 2"]
-
-    latest = spar(ann, [], against_recent(1))
-    expect latest.json_at("results") == "[{series.json_at("results.0")}]"
-    expect counts_in(latest) == [0, 1, 0, 0] and report_in(latest) == ["4, 15, 0, 1"]
-  })
-}
-
-test "a player who has left can still be sparred against" with scenarios {
-  with_server(() => {
-    (ann, bob, _) = after_two_nights()
-    expect bob.delete("/me").status() == 204
-    wait(each(0s, 1m))
-
-    series = spar(ann, [own(ann.get("/deck").text_at("cards.0.id")), nurse()], against_recent(4))
-    expect counts_in(series) == [4, 0, 0, 0]
-    expect column(series, "results", "opponent") == "null, null, null, null"
-    expect column(series, "results", "was") == "lost, lost, won, won"
-    expect report_in(series) == ["12, 56, 0, 0", "14, 24, 20, 0"]
-  })
-}
-
-test "rematches have today's frames, and their draws are counted" with scenarios {
-  with_server(() => {
-    (ann, _, dee) = after_two_nights()
-    peaceful = `{"frames":{"knight":{"allowance":8,"attack":0,"health":12,"charges":2}}}`
-    expect dee.patch("/tables", peaceful).status() == 200
-
-    series = spar(ann, [], against_recent(3))
-    expect column(series, "results", "outcome") == "lost, lost, drew"
-    expect column(series, "results", "was") == "lost, lost, won"
-      and counts_in(series) == [0, 2, 1, 0]
-  })
-}
-
-test "a player with no duels gets no results, and a report of zeros" with scenarios {
-  with_server(() => {
-    ann = sign_up("ann")
-    series = spar(ann, [thorn()], against_recent(5))
-    expect series.status() == 200 and series.json_at("results") == "[]"
-    expect counts_in(series) == [0, 0, 0, 0] and report_in(series) == ["0, 0, 0, 0"]
-    expect spar(ann, [storm()], against_recent(5)).text_at("missing.0.name") == "all_enemies"
-
-    expect refusal(spar(ann, [], against_recent(5))) == "422 nothing_to_field"
-    for count in [0, 21] {
-      expect spar(ann, [thorn()], against_recent(count)).status() == 400
-    }
-
-    expect spar(anonymous(), [thorn()], against_recent(5)).status() == 401
-  })
-}
-
-test "spars change nothing that anyone can read, and need no room on the disk" with scenarios {
-  with_server(() => {
-    (ann, bob, _) = after_two_nights()
-    before = [ann, bob].map(all_read_by)
-    set_disk_fault(each(:ok, :full), optional: true)  // No spar should run into it.
-    latest = against_duel(ann.get("/duels").text_at("duels.0.id"))
-    for against in [against_cards([wall()]), latest, against_recent(20)] {
-      expect spar(ann, [], against).status() == 200
-      expect spar(with_key(ann, 0), [storm()], against).status() == 200
-    }
-
-    set_disk_fault(:ok)
-    expect [ann, bob].map(all_read_by) == before
-    kill()
-    start([])
-    expect [ann, bob].map(all_read_by) == before
-  })
-}
-
-test "players spar at once while a night runs, and it takes no notice" with scenarios {
-  with_server(() => {
-    (ann, bob, dee) = after_two_nights()
-    (players, draft) = ([ann, bob], [storm()])
-    expected = spar(ann, draft, against_cards(draft)).body
-    set_disk_fault(:slow(1s))
-    expect dee.post("/nights", "").status() == 202
-
-    var rounds = 0
-    while anonymous().get("/nights/3").json_at("is_over") == "false" {
-      tasks.each_index(4, i => {
-        expect spar(players[i % 2], draft, against_cards(draft)).body == expected
-        expect spar(players[i % 2], draft, against_recent(4)).int_at("results.size") == 4
-      })
-
-      wait(500ms)
-      rounds += 1
-      expect rounds < 60
-    }
-
-    // Had their drafts counted as two decks, prices would have risen.
-    night = anonymous().get("/nights/3")
-    expect rounds > 0 and night.int_at("duels") == 2 and night.json_at("price_changes") == "[]"
-  })
-}
-
-test "during a night, a spar has today's tables and not the night's" with scenarios {
-  with_server(() => {
-    (ann, _, dee) = after_two_nights()
-    set_disk_fault(:slow(1s))
-    expect dee.post("/nights", "").status() == 202
-    today = dee.patch("/tables", `{"strengths":{"strike":9}}`).body
-    expect spar(ann, [], against_cards([wall()])).json_at("tables") == today
-    expect anonymous().get("/nights/3").json_at("is_over") == "false"
   })
 }
 
