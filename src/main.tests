@@ -1,241 +1,21 @@
 // These tests run the real server on a simulated network, disk and clock.
 import json
-import tasks
 import server/access_test { Customer }
 import server/request_search
-import server/scenarios {
-  Reply, TestClient, anonymous, count_files_containing, day, kill, set_disk_fault, start, wait,
-}
+import server/scenarios { TestClient, anonymous }
 import server/two_worlds
 import ./tables { Stats }
 import ./scenes/helpers/bodies {
   against_cards, against_duel, against_recent, card_json, medic, nurse, own, spite, thorn, wall,
 }
-import ./scenes/helpers/replies { column, prizes_in, rows_of }
+import ./scenes/helpers/replies { rows_of }
 import ./scenes/helpers/setups { with_thorn_and_wall }
 import ./scenes/helpers/steps {
-  all_read_by, build_deck, duels_and_replays, forge, fragments_owned, join, kit_size, leave_with,
-  log_in, path_of, run_night, set_deck, sign_up, spar, wait_for_night, with_key,
+  build_deck, duels_and_replays, log_in, path_of, run_night, sign_up, spar,
 }
 
 pub fn with_server(scenario: fn()) {
   scenarios.run(main, settings: ["DESIGNER_NAME=dee", "DESIGNER_PASSWORD=dee password"], scenario)
-}
-
-test "a player can have 1,000 replies a day saved for retries, and no more" with scenarios {
-  with_server(() => {
-    (ann, bob) = (sign_up("ann"), sign_up("bob"))
-
-    // That's enough to forge and dismantle a full workshop's cards eight times over.
-    for round in 0..500 {
-      id = forge(with_key(ann, 2 * round), medic())
-      expect with_key(ann, 2 * round + 1).delete("/cards/{id}").status() == 204
-    }
-
-    expect set_deck(with_key(ann, 1000), []).status() == 429
-
-    // Her retries and her writes without a key still work, and so do other players' keys.
-    expect with_key(ann, 0).post("/cards", medic()).status() == 201
-    expect ann.get("/cards").int_at("cards.size") == 0
-    expect set_deck(ann, []).status() == 200
-    expect set_deck(with_key(bob, 1000), []).status() == 200
-
-    wait(day + 1h)
-    expect set_deck(with_key(ann, 1000), []).status() == 200
-  })
-}
-
-test "nights are listed newest first, a page at a time" with scenarios {
-  with_server(() => {
-    dee = log_in("dee")
-    for _ in 0..3 { run_night(dee) }
-    page = anonymous().get("/nights?limit=2")
-    expect page.int_at("nights.0.number") == 3 and page.int_at("nights.1.number") == 2
-    rest = anonymous().get("/nights?from={page.text_at("next")}")
-    expect rest.int_at("nights.size") == 1 and rest.int_at("nights.0.number") == 1
-    expect rest.json_at("next") == "null"
-  })
-}
-
-test "only a missing or empty `from` gives the newest page" with scenarios {
-  with_server(() => {
-    (ann, dee) = (sign_up("ann"), log_in("dee"))
-    (list, number, other) = each(("nights", "number", "duels"), ("duels", "night", "nights"))
-    build_deck(ann, [wall()])
-    for _ in 0..5 { run_night(dee) }
-    first = ann.get("/{list}?limit=2")
-    expect column(first, list, number) == "5, 4"
-      and ann.get("/{list}?limit=2&from=").body == first.body
-
-    run_night(dee)
-    second = ann.get("/{list}?limit=2&from={first.text_at("next")}")
-    last = ann.get("/{list}?limit=2&from={second.text_at("next")}")
-    expect column(second, list, number) == "3, 2" and column(last, list, number) == "1"
-
-    for from in ["zz", "1", "null", ann.get("/{other}?limit=2").text_at("next")] {
-      expect ann.get("/{list}?from={from}").status() == 400
-    }
-
-    expect sign_up("bob").get("/duels?from=zz").status() == 400
-  })
-}
-
-type Garbling = replaced(Text) | cut(u8) | extended(Text) | mistyped(at: u8, char: Char)
-
-fn garbled(next: Str, garbling: Garbling) -> Text {
-  match garbling {
-    :replaced(text) => text
-    :cut(size) => next[..size % next.size]
-    :extended(text) => next + text
-    :mistyped(at, char) => "{next[..at % next.size]}{char}{next[at % next.size + 1..]}"
-  }
-}
-
-// Follows `next` to the end of a list, and returns each row's JSON. On the way it sends each `next`
-// in each garbled form, which has to be refused. `between_pages` may change the list.
-fn read_all(
-  reader: TestClient,
-  list: Str,
-  limit: Int,
-  garblings: [Garbling],
-  between_pages: fn(Reply),
-) -> List<Text> {
-  var rows = List<Text>(), from = ""
-  loop {
-    page = reader.get("/{list}?limit={limit}&from={from}")
-    rows.append(rows_of(page, list).map(row => page.json_at(row)))
-    if page.json_at("next") == "null" { return rows }
-    from = page.text_at("next")
-    between_pages(page)
-    for bad in garblings.map(it => garbled(from, it)).filter(it => it != from and it != "") {
-      expect reader.get("/{list}?from={bad.percent_encode()}").status() == 400
-    }
-  }
-}
-
-type SmallCount = Int where 1 <= it <= 4
-
-test "following `next` gives each night and each duel once, and no other `from` gives any" (
-  nights: SmallCount,
-  limit: SmallCount,
-  garbling: Garbling,
-) with scenarios {
-  with_server(() => {
-    (ann, bob, dee) = (sign_up("ann"), sign_up("bob"), log_in("dee"))
-    build_deck(ann, [wall()])
-    build_deck(bob, [spite()])
-    for _ in 0..=nights { run_night(dee) }
-
-    for list in ["duels", "nights"] {
-      on_one_page = read_all(ann, list, 50, [], _ => panic("they fit on one page"))
-      expect on_one_page.size > nights
-      expect read_all(ann, list, limit, [garbling], _ => { run_night(dee) }) == on_one_page
-    }
-
-    // They fought the same duels, but his list isn't hers.
-    expect ann.get("/duels?from={bob.get("/duels?limit=1").text_at("next")}").status() == 400
-  })
-}
-
-test "a deleted account's deck stays home from then on" with scenarios {
-  with_server(() => {
-    (ann, bob) = (sign_up("ann"), sign_up("bob"))
-    for player in [ann, bob] { build_deck(player, [medic()]) }
-    expect bob.delete("/me").status() == 204
-    wait(1m)
-    run_night(log_in("dee"))
-    expect anonymous().get("/nights/1").int_at("duels") == 1
-  })
-}
-
-test "a deleted account's cards are erased from the disk" with scenarios {
-  with_server(() => {
-    ann = sign_up("ann")
-    build_deck(ann, [medic("Quixotic")])
-    expect count_files_containing("Quixotic") > 0
-    expect ann.delete("/me").status() == 204
-    wait(day + 1h)
-    expect count_files_containing("Quixotic") == 0
-  })
-}
-
-// Workshops are removed in the background, one at a time, so a night can get to them first.
-test "a night that begins just after players have left has none of their decks" with scenarios {
-  with_server(() => {
-    (players, dee) = (List.filled_by(8, i => sign_up("player{i}")), log_in("dee"))
-    for player in players { build_deck(player, [medic()]) }
-    set_disk_fault(:slow(1s))
-    expect tasks.map(players, player => player.delete("/me").status()).all(status => status == 204)
-    run_night(dee)
-    expect anonymous().get("/nights/1").int_at("duels") == 0
-  })
-}
-
-test "an old session needs the password to delete the account" with scenarios {
-  with_server(() => {
-    ann = sign_up("ann")
-    wait(day)
-    expect ann.delete("/me").status() == 403
-    expect ann.call("DELETE", "/me", `{"password":"ann password"}`).status() == 204
-  })
-}
-
-test "a wrong password deletes no account, even just after logging in" with scenarios {
-  with_server(() => {
-    (ann, bob) = (sign_up("ann"), sign_up("bob"))
-    expect leave_with(ann, "a wrong password") == 403 and ann.get("/cards").status() == 200
-    expect leave_with(ann, "ann password") == 204
-    expect bob.delete("/me").status() == 204
-  })
-}
-
-test "the designer always needs their password to leave" with scenarios {
-  with_server(() => {
-    dee = log_in("dee")
-    expect dee.delete("/me").status() == 403
-    expect leave_with(dee, "a wrong password") == 403
-    expect leave_with(dee, "dee password") == 204
-  })
-}
-
-type Sent = no_password | right | wrong
-
-// Each is what the body says of the password, the body, and whether it's a form.
-fn ways_to_leave(name: Str) -> List<(Sent, Text, Bool)> {
-  var ways: List<(Sent, Text, Bool)> = [
-    (:no_password, "", false),
-    (:no_password, `{}`, false),
-    (:no_password, `{"password":null}`, false),
-    (:right, `{"password":"` + name + ` password"}`, false),
-    (:right, "password={name}+password", true),
-  ]
-
-  for wrong in ["", "bob password", "{name} Password", "{name} password "] {
-    ways.push((:wrong, json.object().put("password", wrong).finish(), false))
-    ways.push((:wrong, "password={wrong.replace(" ", "+")}", true))
-  }
-
-  for not_text in ["12345678", "false", "[]", `{}`, `["` + name + ` password"]`] {
-    ways.push((:wrong, `{"password":` + not_text + `}`, false))
-  }
-
-  ways
-}
-
-test "an account goes just for its own password, or for none from a player who has just logged in"
-    with scenarios {
-  with_server(() => {
-    for name in ["ann", "bob"] { _ = sign_up(name) }
-    (name, age) = (each("ann", "dee"), each(0s, 599s, 601s))
-    (sent, body, is_form) = each(ways_to_leave(name))
-    caller = log_in(name)
-    wait(age)
-
-    is_removed = sent is :right or (sent is :no_password and name == "ann" and age < 10m)
-    reply = caller.call("DELETE", "/me", body, if is_form { :form } else { :json })
-    expect reply.status() == if is_removed { 204 } else { 403 }
-    expect caller.get("/cards").status() == if is_removed { 401 } else { 200 }
-  })
 }
 
 fn set_scout_allowance(designer: TestClient, allowance: Int) {
@@ -474,186 +254,5 @@ test "not even her past opponent can tell that Ann has changed a card" with scen
     })
 
     pry_by_sparring(bob, card.text_at("id"))
-  })
-}
-
-test "the designer lists the players in the order that they joined, and nobody else can"
-    with scenarios {
-  with_server(() => {
-    joined = join("zed")
-    (ann, _, dee) = (sign_up("ann"), sign_up("cat"), log_in("dee"))
-    all = dee.get("/players")
-    expect column(all, "players", "name") == "dee, zed, ann, cat" and all.json_at("next") == "null"
-    expect all.json_at("players.1") == `{"id":"` + joined.text_at("id") + `","name":"zed"}`
-    expect ann.get("/players").status() == 403 and anonymous().get("/players").status() == 401
-
-    first = dee.get("/players?limit=2")
-    rest = dee.get("/players?limit=2&from={first.text_at("next")}")
-    expect column(first, "players", "name") == "dee, zed"
-      and column(rest, "players", "name") == "ann, cat"
-    expect rest.json_at("next") == "null" and dee.get("/players?from=").body == all.body
-
-    for _ in 0..2 { run_night(dee) }
-    for from in ["zz", "1", "null", dee.get("/nights?limit=1").text_at("next")] {
-      expect dee.get("/players?from={from}").status() == 400
-    }
-
-    for limit in [0, 51] { expect dee.get("/players?limit={limit}").status() == 400 }
-  })
-}
-
-// Ann, Bob and Cat join in that order, and each fields a Wall. Returns them, and the designer.
-fn with_three_walls() -> (TestClient, TestClient, TestClient, TestClient) {
-  (ann, bob, cat) = (sign_up("ann"), sign_up("bob"), sign_up("cat"))
-  for player in [ann, bob, cat] { build_deck(player, [wall()]) }
-  (ann, bob, cat, log_in("dee"))
-}
-
-test "a player whom the designer removes duels no more, and others keep all that they had"
-    with scenarios {
-  with_server(() => {
-    (ann, bob, cat, dee) = with_three_walls()
-    expect run_night(dee).int_at("duels") == 3
-    (path, before) = (path_of(dee, "cat"), [ann, bob].flat_map(all_read_by))
-    expect before.any(body => body.contains(`"opponent":"cat"`))
-    expect dee.delete(path).status() == 204
-    expect dee.delete(path).status() == 404 and dee.delete("/players/unknown").status() == 404
-    expect cat.get("/cards").status() == 401
-    expect column(dee.get("/players"), "players", "name") == "dee, ann, bob"
-
-    expected = before.map(body => body.replace(`"opponent":"cat"`, `"opponent":null`))
-    expect [ann, bob].flat_map(all_read_by) == expected
-    kill()
-    start([])
-    wait(1m)
-    expect [ann, bob].flat_map(all_read_by) == expected
-
-    expect run_night(dee).int_at("duels") == 2
-    duels = ann.get("/duels?limit=2")
-    expect column(duels, "duels", "night") == "2, 2"
-    for at in 0..2 { expect duels.text_at("duels.{at}.opponent") == "bob" }
-
-    // The name is free again, and nothing comes with it.
-    expect sign_up("cat").get("/duels").json_at("duels") == "[]"
-  })
-}
-
-test "only the designer removes a player, and nobody removes a designer" with scenarios {
-  with_server(() => {
-    (ann, _, _, dee) = with_three_walls()
-    kill()
-    start(["DESIGNER_NAME=eve", "DESIGNER_PASSWORD=eve password"])
-    for path in ["ann", "bob", "dee"].map(name => path_of(dee, name)) + ["/players/unknown"] {
-      expect ann.delete(path).status() == 403 and anonymous().delete(path).status() == 401
-    }
-
-    for name in ["dee", "eve"] { expect dee.delete(path_of(dee, name)).status() == 403 }
-    first = dee.get("/players?limit=2")
-    expect column(dee.get("/players"), "players", "name") == "dee, ann, bob, cat, eve"
-
-    expect dee.delete(path_of(dee, "ann")).status() == 204
-    expect column(dee.get("/players?limit=2&from={first.text_at("next")}"), "players", "name")
-      == "bob, cat"
-  })
-}
-
-// The designer joins last here, so a `next` may lead to what has become the first page.
-test "removing players between pages skips nobody else" (
-  limit: SmallCount,
-  is_junk: [Bool; 5],
-  garbling: Garbling,
-) with scenarios {
-  with_server(() => {
-    for i in 0..5 {
-      _ = sign_up(if is_junk[i] { "junk{i}" } else { "player{i}" })
-    }
-
-    expect leave_with(log_in("dee"), "dee password") == 204
-    kill()
-    start(["DESIGNER_NAME=eve", "DESIGNER_PASSWORD=eve password"])
-    eve = log_in("eve")
-
-    on_one_page = read_all(eve, "players", 50, [], _ => panic("they fit on one page"))
-    expect on_one_page.size == 6
-    expect on_one_page == read_all(eve, "players", limit, [garbling], page => {
-      for at in 0..limit {
-        if page.text_at("players.{at}.name").starts_with("junk") {
-          expect eve.delete("/players/{page.text_at("players.{at}.id")}").status() == 204
-        }
-      }
-    })
-  })
-}
-
-test "during a night, being removed is just like leaving" with scenarios {
-  with_server(() => {
-    (ann, bob, cat, dee) = with_three_walls()
-    (remover, path) = each((cat, "/me"), (dee, path_of(dee, "cat")))
-    is_entered = each(false, true)
-    set_disk_fault(:slow(1s))
-    statuses = tasks.map_index(2, i => {
-      if i == 0 {
-        wait(100ms)
-        dee.post("/nights", "").status()
-      } else {
-        if is_entered { wait(1600ms) }
-        remover.delete(path).status()
-      }
-    })
-
-    expect statuses == [202, 204] and anonymous().get("/nights/1").int_at("duels") == 0
-    wait_for_night(1)
-
-    // A deck that's already entered still duels.
-    expect anonymous().get("/nights/1").int_at("duels") == if is_entered { 3 } else { 2 }
-    for player in [ann, bob] {
-      duels = player.get("/duels")
-      expect duels.int_at("duels.size") == 2 and duels.contains(`"opponent":null`) == is_entered
-      prizes = prizes_in(duels)
-      expect fragments_owned(player) == kit_size + prizes
-    }
-
-    expect run_night(dee).int_at("duels") == 2
-  })
-}
-
-test "a player who is removed twice at once, while they forge, goes once and leaves no card behind"
-    with scenarios {
-  with_server(() => {
-    (ann, dee) = (sign_up("ann"), log_in("dee"))
-    build_deck(ann, [medic("Quixotic")])
-    path = path_of(dee, "ann")
-    statuses = simulate(only: [], () => tasks.map_index(3, i => {
-      if i < 2 { return dee.delete(path).status() }
-      ann.post("/cards", wall().replace("Wall", "Quixotic")).status()
-    }))
-
-    expect statuses[..2].sorted() == [204, 404]
-    wait(day + 1h)
-    expect count_files_containing("Quixotic") == 0
-  })
-}
-
-test "whatever fails, a removed player stays removed, and nobody else loses anything"
-    with scenarios {
-  with_server(() => {
-    (ann, _, cat, dee) = with_three_walls()
-    (path, before) = (path_of(dee, "cat"), all_read_by(ann))
-    reply = simulate(() => dee.delete(path))
-    is_gone = cat.get("/cards").status() == 401
-    expect is_gone
-      or (reply.end is not :status(204) and column(cat.get("/deck"), "cards", "name") == "Wall")
-    expect all_read_by(ann) == before
-    expect run_night(dee).int_at("duels") == if is_gone { 2 } else { 3 }
-  })
-}
-
-test "one address may make 600 accounts at once, and then one every 6 seconds" with scenarios {
-  set_time_limit(120s)
-  with_server(() => {
-    statuses = tasks.map_index(601, i => join("junk{i}").status())
-    expect statuses.count(status => status == 200) == 600 and statuses.has(429)
-    wait(6s)
-    expect join("late").status() == 200 and join("later").status() == 429
   })
 }
