@@ -1,12 +1,28 @@
 // Tests that make up their own requests, to keep players apart and to look for a broken rule.
 import json
-import server/access_test { Customer }
+import server/access_test { Customer, Exception }
 import server/request_search
 import server/scenarios { TestClient }
 import ../tables { Stats }
 import ../main { with_server }
 import ./helpers/bodies { against_cards, against_duel, against_recent, card_json, medic, own }
 import ./helpers/steps { build_deck, log_in, path_of, run_night, sign_up, spar }
+
+// No one set-up suits every route, so there are two tests of access. One has veterans, who have
+// dueled, and the other has newcomers, who haven't. Both try every route that isn't listed here.
+const tried_by_neither: List<Text> = [
+  "POST /cards",  // Its requests soon use up a player's fragments. It takes no id.
+]
+
+// A newcomer has no nights or duels, and their set-up sends nothing to these.
+const only_for_veterans: List<Text> = ["PATCH /tables", "/nights/*", "/duels/*", "POST /spars"]
+
+const only_for_newcomers: List<Text> = [
+  "PATCH /cards/:id",     // Which changes work for a veteran depends on their prizes.
+  "DELETE /players/:id",  // The designer would remove a veteran's leaver before they're tried.
+]
+
+fn untested(routes: [Text]) -> List<Exception> { routes.map(route => :untested(route)) }
 
 fn set_scout_allowance(designer: TestClient, allowance: Int) {
   scout = json.encode(Stats { allowance, attack: 2, health: 10, charges: 2 })
@@ -19,7 +35,7 @@ fn set_scout_allowance(designer: TestClient, allowance: Int) {
 
 // The tests below find each route by themselves. If one can't make a request work, send that route
 // one here.
-fn set_up_customer(name: Str) -> Customer {
+fn set_up_veteran(name: Str) -> Customer {
   (owner, spare, designer) = (sign_up(name), log_in(name), log_in("dee"))
 
   // Opponents see each other's cards, so each player duels alone, with a wisp. The deck that they
@@ -61,23 +77,6 @@ fn set_up_customer(name: Str) -> Customer {
   }
 }
 
-test "each route keeps players apart" with scenarios {
-  set_time_limit(5m)
-  access_test.run(with_server, set_up_customer, [
-    :shared_reply("GET /tables"),
-    :shared("GET /nights/*"),
-
-    // Its requests soon use up a player's fragments. It takes no id, and the tests below try it.
-    :untested("POST /cards"),
-
-    // Which changes work depends on a player's prizes, so the next test tries it with no nights.
-    :untested("PATCH /cards/:id"),
-
-    // The designer would remove the leaver before they're tried. The next test has no leavers.
-    :untested("DELETE /players/:id"),
-  ])
-}
-
 fn set_up_newcomer(name: Str) -> Customer {
   owner = sign_up(name)
   build_deck(owner, [card_json(name, "wisp", "hurt", "itself", ["heal"])])
@@ -87,21 +86,21 @@ fn set_up_newcomer(name: Str) -> Customer {
   Customer { people: [owner], staff: [log_in("dee")], staff_only: ["/players/*"] }
 }
 
-test "changing cards and removing accounts keep players apart" with scenarios {
+test "each route keeps veterans apart" with scenarios {
   set_time_limit(5m)
-  access_test.run(with_server, set_up_newcomer, [
-    :shared_reply("GET /tables"),
-    :untested("POST /cards"),
+  public: List<Exception> = [:shared_reply("GET /tables"), :shared("GET /nights/*")]
+  left_out = untested(tried_by_neither + only_for_newcomers)
+  access_test.run(with_server, set_up_veteran, public + left_out)
+}
 
-    // The test above tries these.
-    :untested("PATCH /tables"),
-    :untested("/nights/*"),
-    :untested("/duels/*"),
-    :untested("POST /spars"),
-  ])
+test "each route keeps newcomers apart" with scenarios {
+  set_time_limit(5m)
+  public: List<Exception> = [:shared_reply("GET /tables")]
+  left_out = untested(tried_by_neither + only_for_veterans)
+  access_test.run(with_server, set_up_newcomer, public + left_out)
 }
 
 test "no sequence of requests breaks a rule" (seed: request_search.Seed) with scenarios {
   set_time_limit(120s)
-  request_search.run(with_server, seed, set_up_customer)
+  request_search.run(with_server, seed, set_up_veteran)
 }
