@@ -102,6 +102,16 @@ test "the designer always needs their password to leave" with scenarios {
   })
 }
 
+test "whoever joins under the name of a designer who has left is just a player" with scenarios {
+  with_server(() => {
+    expect leave_with(log_in("dee"), "dee password") == 204
+    namesake = sign_up("dee")
+    expect namesake.get("/cards").status() == 200 and namesake.get("/players").status() == 403
+    expect namesake.post("/nights", "").status() == 403
+    expect namesake.patch("/tables", `{"prices":{"strike":5}}`).status() == 403
+  })
+}
+
 type Sent = no_password | right | wrong
 
 // Each is what the body says of the password, the body, and whether it's a form.

@@ -2,11 +2,11 @@
 import tasks
 import server/scenarios { Reply, TestClient, anonymous, kill, set_disk_fault, start, wait }
 import ../main { with_server }
-import ./helpers/bodies { against_cards, nurse, thorn, wall }
+import ./helpers/bodies { against_cards, card_json, nurse, thorn, wall }
 import ./helpers/replies { column, refusal, row_named }
 import ./helpers/setups { with_thorn_and_wall, with_thorn_benched }
 import ./helpers/steps {
-  all_read_by, duels_and_replays, log_in, run_night, sign_up, spar, wait_for_night,
+  all_read_by, duels_and_replays, forge, log_in, run_night, sign_up, spar, wait_for_night,
 }
 
 // What a card costs after a change that worked.
@@ -155,6 +155,38 @@ test "a change that's over the allowance today is refused, after one that lacks 
 
     expect refusal(ann.patch(thorn_path, `{"target":"all_enemies"}`)) == "409 not_enough_fragments"
     expect all_read_by(ann) == before
+  })
+}
+
+test "forging gives the cost as its reason first, and a change gives the missing fragment"
+    with scenarios {
+  with_server(() => {
+    ann = sign_up("ann")
+    (id, dear_and_rare) = (forge(ann, thorn()), thorn().replace("culprit", "all_enemies"))
+    forged = ann.post("/cards", dear_and_rare)
+    expect refusal(forged) == "422 over_allowance"
+    expect forged.text_at("message") == "the card's parts cost 13, and its frame allows 8"
+
+    changed = ann.patch("/cards/{id}", dear_and_rare)
+    expect refusal(changed) == "409 not_enough_fragments"
+    expect changed.text_at("message") == "you have too few spare all_enemies fragments"
+  })
+}
+
+test "putting a card's effects in another order alters it" with scenarios {
+  with_server(() => {
+    ann = sign_up("ann")
+    id = forge(ann, card_json("Duo", "scout", "hurt", "culprit", ["strike", "weaken"]))
+    (path, swap) = ("/cards/{id}", `{"effects":["weaken","strike"]}`)
+    swapped = ann.patch(path, swap)
+    expect new_cost(swapped) == 10
+    expect swapped.text_at("text")
+      == "Whenever this is hurt, give the culprit -1 attack, then strike it for 2."
+
+    expect log_in("dee").patch("/tables", `{"prices":{"strike":5}}`).status() == 200
+    expect refusal(ann.patch(path, `{"effects":["strike","weaken"]}`)) == "422 over_allowance"
+    unaltered = ann.patch(path, swap)
+    expect new_cost(unaltered) == 12 and unaltered.json_at("fits") == "false"
   })
 }
 

@@ -1,11 +1,11 @@
 // Setting a deck.
 import server/scenarios
 import ../main { with_server }
-import ./helpers/bodies { medic, thorn, wall }
+import ./helpers/bodies { against_cards, medic, own, thorn, wall }
 import ./helpers/replies { column, refusal }
 import ./helpers/setups { with_thorn_benched }
 import ./helpers/steps {
-  build_deck, duels_and_replays, forge, log_in, run_night, set_deck, sign_up,
+  build_deck, duels_and_replays, forge, log_in, run_night, set_deck, sign_up, spar,
 }
 
 test "a deck takes only the player's own cards, and can be emptied" with scenarios {
@@ -16,6 +16,26 @@ test "a deck takes only the player's own cards, and can be emptied" with scenari
     expect set_deck(bob, [id]).status() == 404
     expect set_deck(ann, ["a", "b", "c", "d", "e", "f"]).status() == 400
     expect set_deck(ann, []).int_at("cards.size") == 0
+  })
+}
+
+test "a deck is refused for its leftmost fault, and a spar for an unknown card wherever that is"
+    with scenarios {
+  with_server(() => {
+    ann = sign_up("ann")
+    build_deck(ann, [thorn()])
+    before = ann.get("/deck")
+    id = before.text_at("cards.0.id")
+    (repeat_first, unknown_first): (List<Text>, List<Text>) =
+      ([id, id, "unknown"], ["unknown", id, id])
+
+    expect refusal(set_deck(ann, repeat_first)) == "422 repeated_card"
+    expect set_deck(ann, unknown_first).status() == 404
+    for ids in [repeat_first, unknown_first] {
+      expect spar(ann, ids.map(it => own(it)), against_cards([wall()])).status() == 404
+    }
+
+    expect ann.get("/deck").body == before.body
   })
 }
 

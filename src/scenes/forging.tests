@@ -72,6 +72,22 @@ test "a refused card is told why, and isn't saved" with scenarios {
   })
 }
 
+test "a card with a field too many, a null or a field too few isn't forged" with scenarios {
+  with_server(() => {
+    ann = sign_up("ann")
+    for bad in [
+      medic().replace(`{`, `{"cost":4,`),
+      medic().replace(`{`, `{"id":"mine",`),
+      medic().replace(`"Medic"`, "null"),
+      medic().replace(`"frame":"golem",`, ""),
+    ] {
+      expect ann.post("/cards", bad).status() == 400
+    }
+
+    expect ann.get("/cards").json_at("cards") == "[]"
+  })
+}
+
 test "when two requests want the last of a fragment, only one gets it" with scenarios {
   with_server(() => {
     ann = sign_up("ann")

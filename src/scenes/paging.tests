@@ -75,7 +75,7 @@ test "only a missing or empty `from` gives the newest page" with scenarios {
   })
 }
 
-test "following `next` gives each night and each duel once, and no other `from` gives any" (
+test "following `next` gives each night and each duel once, and a garbled one gives none" (
   nights: SmallCount,
   limit: SmallCount,
   garbling: Garbling,
@@ -94,6 +94,19 @@ test "following `next` gives each night and each duel once, and no other `from` 
 
     // They fought the same duels, but his list isn't hers.
     expect ann.get("/duels?from={bob.get("/duels?limit=1").text_at("next")}").status() == 400
+  })
+}
+
+// The last letter of this `next` has bits to spare.
+test "a `next` that's spelled another way gives the same page" with scenarios {
+  with_server(() => {
+    dee = log_in("dee")
+    for _ in 0..300 { run_night(dee) }
+    next = dee.get("/nights?limit=2").text_at("next")
+    expect next.ends_with("w")
+    respelled = dee.get("/nights?from={next.trim_suffix("w")}x")
+    expect respelled.int_at("nights.0.number") == 298
+    expect respelled.body == dee.get("/nights?from={next}").body
   })
 }
 

@@ -1,9 +1,9 @@
 // How nights move prices, and which totals they show.
 import server/scenarios { Reply, anonymous }
 import ../main { with_server }
-import ./helpers/bodies { card_json, medic, spite, thorn, wall }
-import ./helpers/replies { column }
-import ./helpers/steps { build_deck, log_in, run_night, set_deck, sign_up }
+import ./helpers/bodies { against_recent, card_json, medic, spite, thorn, wall }
+import ./helpers/replies { column, refusal }
+import ./helpers/steps { build_deck, log_in, run_night, set_deck, sign_up, spar }
 
 fn moves_in(night: Reply) -> Text {
   "{column(night, "price_changes", "before")} to {column(night, "price_changes", "after")}"
@@ -47,6 +47,29 @@ test "a rise that benches all but one deck wears off, and the others duel again"
       expect column(lone, "price_changes", "copies") == "null, null, null"
       expect column(lone, "price_changes", "decks") == "null, null, null"
     }
+  })
+}
+
+test "when a rise benches every deck, a night with no duels lets it wear off" with scenarios {
+  with_server(() => {
+    (ann, bob, dee) = (sign_up("ann"), sign_up("bob"), log_in("dee"))
+    for player in [ann, bob] { build_deck(player, [thorn()]) }
+    expect run_night(dee).int_at("duels") == 2
+    refused = spar(ann, [], against_recent(1))
+    expect refusal(refused) == "422 nothing_to_field"
+    expect refused.text_at("message") == "a side has no card that fits"
+
+    collection = ann.get("/fragments").body
+    empty = run_night(dee)
+    expect empty.int_at("duels") == 0 and ann.get("/fragments").body == collection
+    expect column(empty, "price_changes", "fragment") == "hurt, culprit, strike"
+    expect moves_in(empty) == "4, 2, 4 to 3, 1, 3"
+    for total in ["copies", "decks"] {
+      expect column(empty, "price_changes", total) == "null, null, null"
+    }
+
+    expect run_night(dee).int_at("duels") == 2
+    for number in [0, 4] { expect anonymous().get("/nights/{number}").status() == 404 }
   })
 }
 
