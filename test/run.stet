@@ -3,49 +3,17 @@
 // by a kill, and the removal of that crowd.
 import exec
 import json { Json }
-import settings
 import tasks
 import unix
 import web
+import ./built_server { log_in, send, sign_up, start }
 
-data Login is Json { name: Text, password: Text }
 data Card is Json { name: Text, frame: Text, trigger: Text, target: Text, effects: List<Text> }
 data Deck is Json { cards: List<Text> }
 
-const password = "a long password"
 const spars_at_once = 16
 const crowd = 60
 const rivals = 10  // As many duels as a night holds in one step.
-
-// Starts the server, and waits until it says that it's ready.
-fn start() -> exec.Child {
-  program = settings.program("PROGRAM") else panic("PROGRAM isn't set")
-  options = exec.Start {
-    output: :pipe,
-    error: :inherit,
-    env: [
-      exec.Variable { name: "DESIGNER_NAME", value: "dee" },
-      exec.Variable { name: "DESIGNER_PASSWORD", value: password },
-    ],
-    overrides: exec.any_environment(),
-  }
-
-  :started(server) = exec.start(program, options) else panic("the server didn't start")
-  if Exec.stream(server, :output)?.next() is none { panic("the server didn't start") }
-  server
-}
-
-fn send(client: web.Client, method: Str, path: Url, body: Str) -> json.Doc {
-  client.request(path, web.Request { method, body: :bytes("application/json", body) }).json()
-}
-
-fn enter(path: Url, name: Str) -> web.Client {
-  url = settings.url("URL") else panic("URL isn't set")
-  var client = web.Client { site: web.site(url) }
-  token = send(client, "POST", path, json.encode(Login { name, password })).at("token").text()
-  client.auth = web.bearer_from_secret(copy token, url)
-  client
-}
 
 fn forge(player: web.Client, card: Card) -> Text {
   send(player, "POST", "/cards", json.encode(card)).at("id").text()
@@ -55,7 +23,7 @@ fn set_deck(player: web.Client, take cards: List<Text>) {
   _ = send(player, "PUT", "/deck", json.encode(Deck { cards }))
 }
 
-fn enter_medic(player: web.Client) -> Text {
+fn field_medic(player: web.Client) -> Text {
   medic = Card {
     name: "Medic",
     frame: "golem",
@@ -122,7 +90,7 @@ fn can_fill_workshop(player: web.Client) -> Bool {
   kinds.all(kind => spares(player, kind).size >= 70) and can_forge_storms(player)
 }
 
-fn enter_storms(player: web.Client) {
+fn field_storms(player: web.Client) {
   set_deck(player, List.filled_by(5, _ => forge(player, storm)))
 }
 
@@ -148,7 +116,7 @@ fn try_other_requests(designer: web.Client, player: web.Client, duel: Str) {
   }
 
   within_two_seconds("a write among spars", () => { _ = send(designer, "PATCH", "/tables", `{}`) })
-  within_two_seconds("a login among spars", () => { _ = enter("/login", "rival0") })
+  within_two_seconds("a login among spars", () => { _ = log_in("rival0") })
 }
 
 // The player's deck and their latest duels are of the longest kind.
@@ -187,11 +155,11 @@ fn try_changing(player: web.Client) {
 
 // A player who is alone duels their own deck, so prices stay put while they collect fragments.
 fn try_largest_player(designer: web.Client) {
-  ann = enter("/join", "ann")
-  _ = enter_medic(ann)
+  ann = sign_up("ann")
+  _ = field_medic(ann)
   while not can_fill_workshop(ann) { run_night(designer) }
 
-  enter_storms(ann)
+  field_storms(ann)
   (triggers, targets, effects) =
     (spares(ann, "trigger"), spares(ann, "target"), spares(ann, "effect"))
   for i in 0..54 {
@@ -218,13 +186,13 @@ fn try_largest_player(designer: web.Client) {
 // A step that passed the store's limits on time or size would fail for good, and so would the
 // night.
 fn try_longest_step(designer: web.Client) {
-  players = List.filled_by(rivals, i => enter("/join", "rival{i}"))
-  for player in players { _ = enter_medic(player) }
+  players = List.filled_by(rivals, i => sign_up("rival{i}"))
+  for player in players { _ = field_medic(player) }
   for player in players {
     while not can_forge_storms(player) { run_night(designer) }
   }
 
-  for player in players { enter_storms(player) }
+  for player in players { field_storms(player) }
   if wait_for_night(designer, begin_night(designer)) != rivals { panic("a storm stayed home") }
   for player in players {
     id = player.get("/duels?limit=1").json().at("duels").item(0).at("id").text()
@@ -256,13 +224,13 @@ fn try_removing_everyone(designer: web.Client) {
 
 fn main() {
   var server = start()
-  designer = enter("/login", "dee")
+  designer = log_in("dee")
   _ = send(designer, "PATCH", "/tables", endless_tables)
   try_longest_step(designer)
   try_largest_player(designer)
 
-  players = List.filled_by(crowd, i => enter("/join", "player{i}"))
-  for player in players { _ = enter_medic(player) }
+  players = List.filled_by(crowd, i => sign_up("player{i}"))
+  for player in players { _ = field_medic(player) }
   number = begin_night(designer)
   _ = exec.stop(server, :kill, 0s)
   server = start()
