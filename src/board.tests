@@ -1,16 +1,15 @@
 import ./card { Effects }
 import ./fragments { Target }
-import ./sample_cards { guest, host, sample }
+import ./sample_cards { first_tables, guest, host, sample }
 import ./tables { Frame }
 
-const first_tables = Tables()
-
-fn plain(frame: Frame) -> Card { sample(frame, :hurt, :itself, [:heal]) }
+// A card whose parts don't matter, since only the one under test is cast.
+fn filler(frame: Frame) -> Card { sample(frame, :hurt, :itself, [:heal]) }
 
 // The host's middle card is the one under test.
 fn board_with(target: Target, take effects: Effects) -> Board {
-  (golem, tested) = (plain(:golem), sample(:golem, :hurt, target, effects))
-  guests: Deck = [golem, plain(:knight), plain(:scout), plain(:wisp), plain(:knight)]
+  (golem, tested) = (filler(:golem), sample(:golem, :hurt, target, effects))
+  guests: Deck = [golem, filler(:knight), filler(:scout), filler(:wisp), filler(:knight)]
   Board(first_tables, [golem, golem, tested, golem, golem], guests, :host)
 }
 

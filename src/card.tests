@@ -2,11 +2,11 @@ import ./sample_cards { sample }
 
 test "a card costs the sum of its parts, and may cost exactly its allowance" {
   var tables = Tables()
-  medic = sample(:golem, :ally_falls, :neighbor, [:heal, :heal])
-  expect medic.cost(tables) == 6 and medic.fits(tables)
+  healer = sample(:golem, :ally_falls, :neighbor, [:heal, :heal])
+  expect healer.cost(tables) == 6 and healer.fits(tables)
 
   tables.set_base_price(:target(:neighbor), 2)
-  expect medic.cost(tables) == 7 and not medic.fits(tables)
+  expect healer.cost(tables) == 7 and not healer.fits(tables)
 }
 
 test "a card's parts are what it uses" (card: Card, fragment: Fragment) {

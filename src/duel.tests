@@ -2,11 +2,9 @@ import codec
 import sha256
 import ./events { Event, Spot }
 import ./first_duels { Matchup, matchup }
-import ./sample_cards { sample }
+import ./sample_cards { medic, thorn }
 
 test "a card that prices have outgrown sits out, and the rest close up" {
-  thorn = sample(:knight, :hurt, :culprit, [:strike])
-  medic = sample(:golem, :ally_falls, :neighbor, [:heal])
   var tables = Tables()
   tables.set_base_price(:effect(:strike), 5)
 
@@ -24,7 +22,7 @@ expect Duel(Tables(), Entry { player: "ann", deck: [] }, Entry { player: "bob", 
   is none
 
 test "a duel that another release would have fought differently isn't replayed" {
-  entry = Entry { player: "ann", deck: [sample(:knight, :hurt, :culprit, [:strike])] }
+  entry = Entry { player: "ann", deck: [thorn] }
   var duel = Duel(Tables(), entry, entry)
   expect duel.replay() == duel.battle
   _ = duel.battle.log.pop()

@@ -3,20 +3,18 @@ import ./events { Change, Spot }
 import ./first_duels { Matchup, matchup }
 import ./fragments { Strength, Trigger }
 import ./plain_duel { plain_duel }
-import ./sample_cards { guest, host, sample }
+import ./sample_cards { first_tables, guest, host, medic, sample, thorn }
 import ./tables { Frame, Stats }
 
-const first_tables = Tables()
-
 // A card that never reacts in these tests, since nothing heals.
-fn plain(frame: Frame) -> Card { sample(frame, :enemy_healed, :itself, [:shield]) }
+fn inert(frame: Frame) -> Card { sample(frame, :enemy_healed, :itself, [:shield]) }
 
 fn attacks(battle: Battle) -> List<(Spot, Spot)> {
   battle.log.filter_map(event => if event is :attacks(by, on) { (by, on) } else { none })
 }
 
 test "cards trade blows until a side has fallen" {
-  battle = fight(first_tables, [plain(:wisp)], [plain(:knight)])
+  battle = fight(first_tables, [inert(:wisp)], [inert(:knight)])
   expect battle.winner == :guest and attacks(battle).size == 6
   expect battle.log.last_items(2) == [
     :changes(Change { kind: :hurt, card: host(0), by: guest(0), amount: 1, now: 0 }),
@@ -26,16 +24,16 @@ test "cards trade blows until a side has fallen" {
 
 test "the cheaper deck goes first, and the host on a tie" {
   cheaper = sample(:knight, :enemy_healed, :itself, [:heal])
-  expect fight(first_tables, [plain(:knight)], [plain(:knight)]).winner == :host
-  expect fight(first_tables, [plain(:knight)], [cheaper]).winner == :guest
+  expect fight(first_tables, [inert(:knight)], [inert(:knight)]).winner == :host
+  expect fight(first_tables, [inert(:knight)], [cheaper]).winner == :guest
 
   var dearer = Tables()
   dearer.set_base_price(:effect(:heal), 4)
-  expect fight(dearer, [plain(:knight)], [cheaper]).winner == :host
+  expect fight(dearer, [inert(:knight)], [cheaper]).winner == :host
 }
 
 test "turns go slot by slot, and a card with nobody opposite attacks the nearest" {
-  golem = plain(:golem)
+  golem = inert(:golem)
   battle = fight(first_tables, [golem, golem, golem], [golem, golem])
   expect attacks(battle)[..5] == [
     (guest(0), host(0)),
@@ -49,12 +47,12 @@ test "turns go slot by slot, and a card with nobody opposite attacks the nearest
 test "after 12 rounds the side with more health wins, and the same health is a draw" {
   var peaceful = Tables()
   peaceful.set_stats(:golem, Stats { allowance: 6, attack: 0, health: 20, charges: 1 })
-  stalemate = fight(peaceful, [plain(:golem)], [plain(:golem)])
+  stalemate = fight(peaceful, [inert(:golem)], [inert(:golem)])
   expect stalemate.winner is none and attacks(stalemate).size == 24
-  expect fight(peaceful, [plain(:golem)], [plain(:wisp)]).winner == :host
+  expect fight(peaceful, [inert(:golem)], [inert(:wisp)]).winner == :host
 }
 
-expect fight(first_tables, [], [plain(:wisp)]).winner == :guest
+expect fight(first_tables, [], [inert(:wisp)]).winner == :guest
 expect fight(first_tables, [], []).winner is none
 
 fn reactions(log: [Event]) -> List<Spot> {
@@ -67,9 +65,8 @@ fn first_turn(battle: Battle) -> List<Event> {
 }
 
 test "a card heals a neighbor when an ally falls" {
-  medic = sample(:golem, :ally_falls, :neighbor, [:heal])
-  knight = plain(:knight)
-  log = fight(first_tables, [plain(:wisp), medic, plain(:golem)], [knight, knight, knight]).log
+  knight = inert(:knight)
+  log = fight(first_tables, [inert(:wisp), medic, inert(:golem)], [knight, knight, knight]).log
   fall = log.find(:falls(host(0), guest(0))) else panic("the wisp didn't fall")
   expect log[fall + 1] == :reacts(host(1), fall)
   expect log[fall + 2]
@@ -77,7 +74,6 @@ test "a card heals a neighbor when an ally falls" {
 }
 
 test "two cards that keep triggering each other stop when one is out of charges" {
-  thorn = sample(:knight, :hurt, :culprit, [:strike])
   turn = first_turn(fight(first_tables, [thorn], [thorn]))
   expect reactions(turn) == [guest(0), host(0), guest(0), host(0)]
   expect turn.last() == Event.out_of_charges(guest(0))
@@ -103,21 +99,21 @@ test "a card's last blow can make a draw" {
   var tables = Tables()
   tables.set_strength(:strike, 99)
   bomb = sample(:wisp, :falls, :culprit, [:strike])
-  expect fight(tables, [bomb], [plain(:knight)]).winner is none
+  expect fight(tables, [bomb], [inert(:knight)]).winner is none
 }
 
 test "each trigger answers its own event" {
   mender = sample(:wisp, :hurt, :itself, [:heal])
   trigger = each(Trigger.all)
   tested = sample(:knight, trigger, :all_enemies, [:shield])
-  medic = sample(:wisp, :round_begins, :wounded_ally, [:heal])
+  healer = sample(:wisp, :round_begins, :wounded_ally, [:heal])
   var tables = Tables()
   tables.set_strength(:shield, 1)
   tables.set_strength(:heal, 1)
   log = fight(
     tables,
-    [medic, tested, plain(:wisp)],
-    [plain(:wisp), mender, plain(:knight), plain(:golem)],
+    [healer, tested, inert(:wisp)],
+    [inert(:wisp), mender, inert(:knight), inert(:golem)],
   ).log
   causes = log.filter_map(event => if event is :reacts(card, cause) and card == host(1) {
     log[cause]
@@ -144,7 +140,7 @@ test "each trigger answers its own event" {
 
 test "when a card attacks, the culprit is the card that it attacked" {
   biter = sample(:wisp, :attacks, :culprit, [:stun])
-  log = fight(first_tables, [biter], [plain(:golem)]).log
+  log = fight(first_tables, [biter], [inert(:golem)]).log
   reaction = log.find_where(event => event is :reacts(_, _)) else panic("the biter didn't react")
   expect log[reaction + 1]
     == :changes(Change { kind: :stunned, card: guest(0), by: host(0), amount: 1, now: 1 })
@@ -156,7 +152,7 @@ test "a blow of 0, a blocked blow and healing at full health trigger nothing" {
   tables.set_strength(:shield, 99)
   guard = sample(:wisp, :duel_begins, :all_allies, [:shield, :heal])
   listener = sample(:wisp, each(:hurt, :ally_hurt, :healed), :itself, [:empower])
-  golem = plain(:golem)
+  golem = inert(:golem)
   is_harmless = tables.stats(:golem).attack == 0
   hosts: Deck = if is_harmless { [listener, listener] } else { [listener, listener, guard] }
   log = fight(tables, hosts, [golem, golem]).log

@@ -2,11 +2,10 @@ import ./card { Card, Deck }
 import ./duel { Entry }
 import ./events { ChangeKind }
 import ./first_duels { Matchup, matchup }
-import ./sample_cards { guest, host, sample }
+import ./sample_cards { guest, host, sample, thorn }
 import ./tables { Tables }
 
 test "a log reads as a story" {
-  thorn = Card { ..sample(:knight, :hurt, :culprit, [:strike]), name: "Thorn" }
   guard = Card { ..sample(:wisp, :duel_begins, :itself, [:shield]), name: "Guard" }
   duel =
     Duel(Tables(), Entry { player: "ann", deck: [thorn] }, Entry { player: "bob", deck: [guard] })

@@ -3,13 +3,10 @@ import server/saved_state
 import ./card { Card }
 import ./fragments { Effect }
 import ./market { PriceChange }
-import ./sample_cards { sample }
+import ./sample_cards { medic, sample, spite, thorn }
 import ./state { database }
 import ./tables { Stats, Tables }
 import ./workshop { Workshop }
-
-const medic = sample(:golem, :ally_falls, :neighbor, [:heal])
-const thorn = sample(:knight, :hurt, :culprit, [:strike])
 
 // The players' accounts are in `tx`.
 data Game { state: State, tx: Tx }
@@ -173,7 +170,6 @@ test "a night's end moves today's prices, and keeps what the designer changed me
 
 test "surcharges that an earlier release left above 2 come down to 2, even while overused" {
   var game = Game()
-  spite = sample(:wisp, :hurt, :culprit, [:strike])
   for name in ["ann", "bob"] { game.join(name, [spite]) }
   for part in spite.parts() { game.state.tables.set_surcharge(part, 3) }
   game.state.tables.set_stats(:wisp, Stats { ..Tables().stats(:wisp), allowance: 20 })

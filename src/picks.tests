@@ -1,27 +1,23 @@
-import ./sample_cards { sample }
-
-fn thorn() -> Card { sample(:knight, :hurt, :culprit, [:strike]) }
-fn wall() -> Card { sample(:knight, :duel_begins, :itself, [:shield]) }
-fn storm() -> Card { sample(:wisp, :round_begins, :all_enemies, [:strike]) }
+import ./sample_cards { sample, storm, thorn, wall }
 
 fn with_deck() -> Workshop {
   var own = Workshop()
-  own.forge("thorn", thorn(), Tables())
-  own.forge("wall", wall(), Tables())
+  own.forge("thorn", thorn, Tables())
+  own.forge("wall", wall, Tables())
   own.set_deck(["wall", "thorn"], Tables())
   own
 }
 
 test "picks keep their order, and a draft may come twice, or use fragments that aren't owned" {
-  mine: Picks = [:draft(storm()), :own("thorn"), :draft(storm())]
+  mine: Picks = [:draft(storm), :own("thorn"), :draft(storm)]
   expect decks(with_deck(), Tables(), mine, [:own("thorn"), :own("wall")])
-    == Decks { mine: [storm(), thorn(), storm()], theirs: [thorn(), wall()] }
+    == Decks { mine: [storm, thorn, storm], theirs: [thorn, wall] }
 }
 
 test "the current deck spars for as long as one of its cards fits" {
   var tables = Tables()
   tables.set_base_price(:effect(:shield), 8)
-  expect decks(with_deck(), tables, none, []).mine == [wall(), thorn()]
+  expect decks(with_deck(), tables, none, []).mine == [wall, thorn]
   expect decks(with_deck(), tables, none, [:own("wall")]) fails :over_allowance(9, 8)
 
   tables.set_base_price(:effect(:strike), 5)

@@ -1,5 +1,5 @@
 import ./duel { Duel, Entry }
-import ./sample_cards { sample }
+import ./sample_cards { sample, thorn }
 
 // The deck's report, after it has taken that side against `theirs`.
 fn report_on(deck: Deck, side: Side, theirs: Deck) -> Report {
@@ -12,12 +12,11 @@ fn report_on(deck: Deck, side: Side, theirs: Deck) -> Report {
 
 test "rows close up over a benched card, and leave out blocked damage and overkill" {
   dear = sample(:golem, :hurt, :culprit, [:strike])
-  thorn = sample(:knight, :hurt, :culprit, [:strike])
 
   // It has 7 health and 2 shield, and is hit for 10 in all.
   guard = sample(:wisp, :duel_begins, :itself, [:shield])
   expect report_on([dear, thorn], each(Side.all), [guard]).rows
-    == [Row { slot: 0, name: "Sample", reactions: 2, damage: 7 }]
+    == [Row { slot: 0, name: "Thorn", reactions: 2, damage: 7 }]
 }
 
 test "a card's healing includes its own, but not what's past full health" {

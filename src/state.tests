@@ -3,7 +3,7 @@
 
 import server/members
 import ./card { Card, Deck }
-import ./sample_cards { sample }
+import ./sample_cards { medic, sample, thorn }
 import ./workshop { Refusal }
 
 fn is_allowed(before: State, user_id: Str, make_edit: fn(edit State)) -> Bool {
@@ -33,7 +33,6 @@ fn edit_ann(edit state: State, work: fn(edit Workshop) fails Refusal) {
 
 test "others may give a player fragments, but not touch their cards or their deck" {
   var before = with_players(["ann"])
-  medic = sample(:golem, :ally_falls, :neighbor, [:heal])
   edit_ann(edit before, workshop => workshop.forge("a", medic, Tables()))
 
   user = each("ann", "bob", "")
@@ -66,8 +65,6 @@ fn dear_tables() -> Tables {
 }
 
 test "a new card has to fit today, and an old one needn't" {
-  medic = sample(:golem, :ally_falls, :neighbor, [:heal])
-  thorn = sample(:knight, :hurt, :culprit, [:strike])
   var before = with_players(["ann"]), stale = Workshop()
   before.tables = dear_tables()
   stale.forge("a", medic, Tables())
@@ -81,7 +78,6 @@ test "a new card has to fit today, and an old one needn't" {
 }
 
 test "a card that doesn't fit may stay as it is, and can't be altered in any way" {
-  medic = sample(:golem, :ally_falls, :neighbor, [:heal])
   var before = State { tables: dear_tables() }, was = Workshop(), now = Workshop()
   was.forge("a", medic, Tables())
   before.workshops.put("ann", was)
@@ -101,8 +97,8 @@ test "a card that doesn't fit may stay as it is, and can't be altered in any way
 
 test "a card that doesn't fit may stay in its deck, but not join it" {
   var before = State { tables: dear_tables() }, workshop = Workshop()
-  workshop.forge("a", sample(:golem, :ally_falls, :neighbor, [:heal]), Tables())
-  workshop.forge("b", sample(:knight, :hurt, :culprit, [:strike]), Tables())
+  workshop.forge("a", medic, Tables())
+  workshop.forge("b", thorn, Tables())
   was_in_deck = each(false, true)
   if was_in_deck { workshop.set_deck(["a"], Tables()) }
   before.workshops.put("ann", workshop)
@@ -134,8 +130,6 @@ test "a deck is only entered for a player with an account" {
 test "a deck is entered as its player left it, and stays so" {
   var tx = saved_state.fake_tx("", Moment.epoch()), before = State {}, workshop = Workshop()
   ann = members.add_account(edit tx, "ann", members.no_password(), database).id
-  medic = sample(:golem, :ally_falls, :neighbor, [:heal])
-  thorn = sample(:knight, :hurt, :culprit, [:strike])
   workshop.forge("a", medic, Tables())
   workshop.forge("b", thorn, Tables())
   workshop.set_deck(["a", "b"], Tables())
@@ -252,9 +246,7 @@ test "a night lists only the prices that it moved" {
 test "a night counts no more decks than it has had duels" {
   (number, duels): (Int, Size) = (each(2, 3), each(0..3))
   var night = Night { ..new_night(Tables()), duels }
-  for _ in 0..2 {
-    night.usage.add([sample(:knight, :hurt, :culprit, [:strike])])
-  }
+  for _ in 0..2 { night.usage.add([thorn]) }
 
   expect is_allowed(with_two_nights(), "", state => state.nights.put(number, night)) == (duels == 2)
 }

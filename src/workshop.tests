@@ -1,6 +1,4 @@
-import ./sample_cards { sample }
-
-const first_tables = Tables()
+import ./sample_cards { first_tables, medic, sample }
 
 test "a card that costs more than its frame allows is refused" {
   var workshop = Workshop()
@@ -15,7 +13,6 @@ test "a card that costs more than its frame allows is refused" {
 
 test "a fragment is in one card at a time, and comes back when that's dismantled" {
   var workshop = Workshop()
-  medic = sample(:golem, :ally_falls, :neighbor, [:heal])
   workshop.forge("a", medic, first_tables)
   expect workshop.spare(:trigger(:ally_falls)) == 0 and workshop.spare(:effect(:heal)) == 1
   expect workshop.forge("b", medic, first_tables) fails :not_enough(:trigger(:ally_falls))
@@ -36,14 +33,13 @@ test "an effect that's used twice takes two fragments" {
 
 test "a workshop holds 60 cards" {
   var workshop = Workshop { collected: Map.of(all_fragments, fragment => (fragment, Size(99))) }
-  medic = sample(:golem, :ally_falls, :neighbor, [:heal])
   for i in 0..60 { workshop.forge("{i}", medic, first_tables) }
   expect workshop.forge("60", medic, first_tables) fails :too_many_cards
 }
 
 fn with_two_cards() -> Workshop {
   var workshop = Workshop()
-  workshop.forge("a", sample(:golem, :ally_falls, :neighbor, [:heal]), first_tables)
+  workshop.forge("a", medic, first_tables)
   workshop.forge("b", sample(:knight, :hurt, :opposite, [:strike]), first_tables)
   workshop
 }
@@ -72,7 +68,7 @@ test "a changed card keeps its id and its places, and frees what it no longer us
   expect workshop.cards.map(forged => forged.id) == ["a", "b"]
   expect workshop.deck() == [
     sample(:knight, :hurt, :opposite, [:strike]),
-    sample(:golem, :ally_falls, :itself, [:heal, :heal]),
+    Card { ..medic, target: :itself, effects: [:heal, :heal] },
   ]
 
   expect workshop.spare(:target(:neighbor)) == 2 and workshop.spare(:effect(:heal)) == 0
@@ -92,7 +88,6 @@ test "a change is refused for an unknown card, then a missing fragment, then its
 
 test "a workshop with 60 cards can still change them" {
   var workshop = Workshop { collected: Map.of(all_fragments, fragment => (fragment, Size(60))) }
-  medic = sample(:golem, :ally_falls, :neighbor, [:heal])
   for i in 0..60 { workshop.forge("{i}", medic, first_tables) }
   workshop.change("30", Changes { target: :itself }, first_tables)
   expect workshop.cards.size == 60

@@ -1,5 +1,7 @@
 // The JSON that a client sends for a card, and for the parts of a spar.
 import json
+import ../../card { Card }
+import ../../sample_cards
 
 pub fn card_json(name: Str, frame: Str, trigger: Str, target: Str, effects: List<Text>) -> Text {
   json.object()
@@ -11,31 +13,22 @@ pub fn card_json(name: Str, frame: Str, trigger: Str, target: Str, effects: List
     .finish()
 }
 
-pub fn thorn() -> Text { card_json("Thorn", "knight", "hurt", "culprit", ["strike"]) }
-
-pub fn medic(name: Str = "Medic") -> Text {
-  card_json(name, "golem", "ally_falls", "neighbor", ["heal"])
+fn json_of(card: Card) -> Text {
+  effects: List<Text> = card.effects.map(effect => effect.name)
+  card_json(card.name, card.frame.name, card.trigger.name, card.target.name, effects)
 }
 
-// It still fits after two rises of each part.
-pub fn spite() -> Text { card_json("Spite", "wisp", "hurt", "culprit", ["strike"]) }
-
-pub fn wall() -> Text {
-  card_json("Wall", "knight", "duel_begins", "itself", ["shield"])
-}
+pub fn thorn() -> Text { json_of(sample_cards.thorn) }
+pub fn medic(name: Str = "Medic") -> Text { json_of(sample_cards.medic).replace("Medic", name) }
+pub fn wall() -> Text { json_of(sample_cards.wall) }
+pub fn spite() -> Text { json_of(sample_cards.spite) }
+pub fn storm() -> Text { json_of(sample_cards.storm) }
 
 pub fn nurse() -> Text {
   card_json("Nurse", "scout", "round_begins", "neighbor", ["heal"])
 }
 
-pub fn storm() -> Text {
-  card_json("Storm", "wisp", "round_begins", "all_enemies", ["strike"])
-}
-
 pub fn own(id: Str) -> Text { json.object().put("id", id).finish() }
-
 pub fn against_cards(cards: [Text]) -> Text { `{"cards":[` + cards.join(",") + "]}" }
-
 pub fn against_duel(id: Str) -> Text { json.object().put("duel", id).finish() }
-
 pub fn against_recent(count: Int) -> Text { json.object().put("recent", count).finish() }
