@@ -6,11 +6,25 @@ import ./card { Card, Deck }
 import ./sample_cards { medic, sample, thorn }
 import ./workshop { Refusal }
 
-fn is_allowed(before: State, user_id: Str, make_edit: fn(edit State)) -> Bool {
-  var after = copy before, tx = saved_state.fake_tx(user_id, Moment.epoch())
+// The name of the rule that the edit breaks, if there is one.
+fn broken_rule(before: State, edit tx: Tx, make_edit: fn(edit State)) -> Text? {
+  var after = copy before
   make_edit(edit after)
   saved_state.run_rules(before, after, edit tx)
-  tx.broken_rule is none
+  (tx.broken_rule?.text()).map(line => copy Str(line))
+}
+
+// Nobody has an account here.
+fn is_allowed(before: State, user_id: Str, make_edit: fn(edit State)) -> Bool {
+  var tx = saved_state.fake_tx(user_id, Moment.epoch())
+  broken_rule(before, edit tx, make_edit) is none
+}
+
+// Returns Ann's id, and a job's Tx in which she has an account.
+fn with_account() -> (Text, Tx) {
+  var tx = saved_state.fake_tx("", Moment.epoch())
+  ann = members.add_account(edit tx, "ann", members.no_password(), database).id
+  (ann, tx)
 }
 
 fn with_players(players: [Str]) -> State {
@@ -19,7 +33,6 @@ fn with_players(players: [Str]) -> State {
   state
 }
 
-// No member has an account in a fake Tx.
 test "only its player makes or removes a workshop" {
   before = with_players(["ann"])
   expect is_allowed(before, "ann", state => state.workshops.remove("ann"))
@@ -50,11 +63,10 @@ test "a player never loses a fragment" {
 }
 
 test "not even its player removes a workshop while they have an account" {
-  var tx = saved_state.fake_tx("", Moment.epoch())
-  ann = members.add_account(edit tx, "ann", members.no_password(), database).id
+  var (ann, tx) = with_account()
   saved_state.act_as(edit tx, ann)
-  saved_state.run_rules(with_players([ann]), State {}, edit tx)
-  expect tx.broken_rule?.text() == "a workshop lasts as long as its player's account"
+  expect broken_rule(with_players([ann]), edit tx, state => state.workshops.remove(ann))
+    == "a workshop lasts as long as its player's account"
 }
 
 // A medic doesn't fit its golem at these prices.
@@ -114,22 +126,21 @@ test "a card that doesn't fit may stay in its deck, but not join it" {
 }
 
 test "a deck is only entered for a player with an account" {
-  var tx = saved_state.fake_tx("", Moment.epoch())
-  ann = members.add_account(edit tx, "ann", members.no_password(), database).id
+  var (ann, tx) = with_account()
   player = each(ann, "gone")
-  before = with_players([player])
-  var after = copy before
-  after.entries.insert((0, player), Entry { player, deck: [] })
-  saved_state.run_rules(before, after, edit tx)
-  expect (tx.broken_rule is none) == (player == ann)
+  var before = with_players([player])
+  entry = Entry { player, deck: [] }
+  broken = broken_rule(before, edit tx, state => state.entries.insert((0, player), entry))
+  expect (broken is none) == (player == ann)
 
   // One that was entered in time can still duel.
-  expect is_allowed(after, "", state => state.entries.remove((0, player)))
+  before.entries.insert((0, player), entry)
+  expect is_allowed(before, "", state => state.entries.remove((0, player)))
 }
 
 test "a deck is entered as its player left it, and stays so" {
-  var tx = saved_state.fake_tx("", Moment.epoch()), before = State {}, workshop = Workshop()
-  ann = members.add_account(edit tx, "ann", members.no_password(), database).id
+  var (ann, tx) = with_account()
+  var before = State {}, workshop = Workshop()
   workshop.forge("a", medic, Tables())
   workshop.forge("b", thorn, Tables())
   workshop.set_deck(["a", "b"], Tables())
@@ -140,11 +151,9 @@ test "a deck is entered as its player left it, and stays so" {
   }
 
   decks: List<Deck> = [[medic, thorn], [thorn, medic], [medic]]
-  deck = each(decks)
-  var after = copy before
-  after.entries.put((0, ann), Entry { player: ann, deck })
-  saved_state.run_rules(before, after, edit tx)
-  expect (tx.broken_rule is none) == (deck == [medic, thorn] and not was_entered)
+  entry = Entry { player: ann, deck: each(decks) }
+  broken = broken_rule(before, edit tx, state => state.entries.put((0, ann), entry))
+  expect (broken is none) == (entry.deck == [medic, thorn] and not was_entered)
 }
 
 fn new_night(tables: Tables) -> Night { Night { began_at: Moment.epoch(), tables, due: none } }
