@@ -7,11 +7,11 @@ import ./sample_cards { medic, sample, thorn }
 import ./workshop { Refusal }
 
 // The name of the rule that the edit breaks, if there is one.
-fn broken_rule(before: State, edit tx: Tx, make_edit: fn(edit State)) -> Text? {
+fn broken_rule(before: State, edit tx: Tx, make_edit: fn(edit State)) -> LogLine? {
   var after = copy before
   make_edit(edit after)
   saved_state.run_rules(before, after, edit tx)
-  (tx.broken_rule?.text()).map(line => copy Str(line))
+  tx.broken_rule?.text()
 }
 
 // Nobody has an account here.
