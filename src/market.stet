@@ -1,13 +1,23 @@
 // How a night's play moves prices.
 import ./card { Deck }
 import ./fragments { all_fragments, Effect, Fragment, Target, Trigger }
+import ./promised
 import ./tables { Frame, Tables }
+
+// Claims and stored rules check these against their own numbers, in promised.stet.
+const max_surcharge = 2
+const min_sharing_decks = 2
 
 // How many copies of each fragment were fielded, and how many decks fielded it.
 pub data Usage { copies: Map<Fragment, Size> = Map(), decks: Map<Fragment, Size> = Map() }
 
 pub fn Usage.copies_of(self, fragment: Fragment) -> Size { @copies.get(fragment) else 0 }
 pub fn Usage.decks_with(self, fragment: Fragment) -> Size { @decks.get(fragment) else 0 }
+
+// Whether enough decks fielded it that its totals aren't just one player's doing.
+pub fn Usage.is_shared(self, fragment: Fragment) -> Bool {
+  @decks_with(fragment) >= min_sharing_decks
+}
 
 spec fn copies_in(deck: Deck, fragment: Fragment) -> Int { deck.sum(card => card.uses(fragment)) }
 
@@ -53,10 +63,12 @@ spec fn Usage.is_above(self, percent: Int, fragment: Fragment) -> Bool {
 // A fragment's even share is what it would get if all those of its kind were used alike. It's
 // overused above one and a half times that. What only one player fields is quiet, however much.
 pub fn Usage.demand(self, fragment: Fragment) -> Demand {
-  claim (result is :overused) == (@is_above(150, fragment) and @decks_with(fragment) >= 2)
-  claim (result is :quiet) == (not @is_above(100, fragment) or @decks_with(fragment) < 2)
+  claim (result is :overused)
+    == (@is_above(150, fragment) and @decks_with(fragment) >= promised.min_sharing_decks)
+  claim (result is :quiet)
+    == (not @is_above(100, fragment) or @decks_with(fragment) < promised.min_sharing_decks)
 
-  if @decks_with(fragment) < 2 { return :quiet }
+  if not @is_shared(fragment) { return :quiet }
 
   rivals = all_fragments.filter(other => other.kind() == fragment.kind())
   prove rivals == same_kind(fragment)
@@ -71,24 +83,26 @@ pub fn Usage.demand(self, fragment: Fragment) -> Demand {
   }
 }
 
-// Between overused and quiet a price holds, so that it can settle. Rises stop at 2, and only an
-// earlier release's data has more.
-table next_surcharge(demand: Demand, surcharge: Size) -> Size {
-  _         | 3..    => surcharge - 1
-  :quiet    | 1 or 2 => surcharge - 1
-  :overused | 0 or 1 => surcharge + 1
-  _         | _      => surcharge
+fn next_surcharge(demand: Demand, surcharge: Size) -> Size {
+  if surcharge > max_surcharge { return surcharge - 1 }  // Only an earlier release left it so high.
+
+  match demand {
+    :overused => min(surcharge + 1, max_surcharge)
+    :popular => surcharge  // So that a price can settle.
+    :quiet => max(surcharge - 1, 0)
+  }
 }
 
 pub fn next_tables(tables: Tables, usage: Usage) -> Tables {
   claim every fragment in all_fragments {
     (result.price(fragment) > tables.price(fragment))
-      == (usage.demand(fragment) is :overused and tables.surcharge(fragment) < 2)
+      == (usage.demand(fragment) is :overused
+        and tables.surcharge(fragment) < promised.max_surcharge)
   }
 
   claim every fragment in all_fragments {
     (result.price(fragment) < tables.price(fragment))
-      == (tables.surcharge(fragment) > 2
+      == (tables.surcharge(fragment) > promised.max_surcharge
         or (usage.demand(fragment) is :quiet and tables.surcharge(fragment) > 0))
   }
 
@@ -117,7 +131,8 @@ pub fn next_tables(tables: Tables, usage: Usage) -> Tables {
 // Prices are public, so they mustn't tell what was in a deck that dueled alone.
 pub proof fn ignores_a_lone_deck(tables: Tables, a: Usage, b: Usage) {
   require every fragment in all_fragments {
-    a.decks_with(fragment) < 2 and b.decks_with(fragment) < 2
+    a.decks_with(fragment) < promised.min_sharing_decks
+      and b.decks_with(fragment) < promised.min_sharing_decks
   }
 
   claim every fragment in all_fragments {

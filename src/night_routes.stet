@@ -7,6 +7,7 @@ import server/verbs { Verbs }
 import ./market { PriceChange, Usage }
 import ./nights
 import ./paging { Wanted }
+import ./promised
 import ./state { database, Night }
 
 pub fn add_routes(edit router: http.Router<Text>) {
@@ -41,7 +42,7 @@ data NightView is Json {
 
 fn change_view(change: PriceChange, usage: Usage) -> PriceChangeView {
   PriceChange { fragment, before, after } = change
-  is_shared = usage.decks_with(fragment) >= 2
+  is_shared = usage.is_shared(fragment)
   PriceChangeView {
     fragment: fragment.name(),
     before,
@@ -65,7 +66,7 @@ pub proof fn shows_only_totals(number: Int, a: Night, b: Night) {
   require a.duels == b.duels and a.price_changes == b.price_changes
   require every change in a.price_changes {
     (decks_a, decks_b) = (a.usage.decks_with(change.fragment), b.usage.decks_with(change.fragment))
-    (decks_a < 2 and decks_b < 2)
+    (decks_a < promised.min_sharing_decks and decks_b < promised.min_sharing_decks)
       or (decks_a == decks_b
         and a.usage.copies_of(change.fragment) == b.usage.copies_of(change.fragment))
   }

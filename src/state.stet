@@ -7,6 +7,7 @@ import ./duel { Duel, Entry }
 import ./events { Side }
 import ./fragments { all_fragments, Fragment }
 import ./market { PriceChange, Usage }
+import ./promised
 import ./tables { Tables }
 import ./workshop { CardIds, Workshop }
 

@@ -224,7 +224,8 @@ inline fn rises_are_bounded(before: State, after: State) -> Bool {
   after.nights.all_changes(before.nights, (_, _, _) => {
     all_fragments.all(fragment => {
       (was, now) = (before.tables.price(fragment), after.tables.price(fragment))
-      -1 <= now - was <= 1 and (now <= was or now <= after.tables.base_price(fragment) + 2)
+      -1 <= now - was <= 1
+        and (now <= was or now <= after.tables.base_price(fragment) + promised.max_surcharge)
     })
   })
 }
@@ -235,7 +236,8 @@ inline fn rises_wear_off(before: State, after: State) -> Bool {
     night = later else return true
     night.phase is not :over or all_fragments.all(fragment => {
       was = before.tables.surcharge(fragment)
-      is_held = night.usage.decks_with(fragment) >= 2 and was <= 2
+      is_held = night.usage.decks_with(fragment) >= promised.min_sharing_decks
+        and was <= promised.max_surcharge
       is_held or after.tables.surcharge(fragment) == max(was - 1, 0)
     })
   })
