@@ -69,3 +69,12 @@ pub fn Duel.side_of(self, player: Str) -> Side? {
 
   if player == @host.player { :host } else if player == @guest.player { :guest } else { none }
 }
+
+pub type Outcome = won | lost | drew
+
+pub fn outcome_for(side: Side, battle: Battle) -> Outcome {
+  match battle.winner {
+    some(winner) => if winner == side { :won } else { :lost }
+    none => :drew
+  }
+}

@@ -6,7 +6,8 @@ import server/http { Request, Response, SignedIn }
 import server/members { Members }
 import server/verbs { Verbs }
 import ./card { Card, CardName, Deck, Effects, max_deck_size }
-import ./duel_routes { lineup_view, LineupView, Outcome, outcome_for }
+import ./duel { Outcome, outcome_for }
+import ./duel_view { lineup_view, LineupView }
 import ./events { Side }
 import ./fragments { Target, Trigger }
 import ./log_view { Line }
@@ -14,8 +15,8 @@ import ./picks { Decks, Pick, Picks }
 import ./spar
 import ./spar_report { Report }
 import ./state { database, PastDuel, State }
-import ./table_routes { TablesView }
 import ./tables { Frame, Tables }
+import ./tables_view { TablesView }
 import ./workshop { Refusal, Workshop }
 import ./workshop_routes { as_error }
 
@@ -87,7 +88,7 @@ fn rematch_of(id: Str, past: PastDuel, player: Str, accounts: Members) -> Rematc
     }
   }
 
-  then = duel_routes.summary(id, past, past.duel.battle, player, accounts)
+  then = duel_view.summary(id, past, past.duel.battle, player, accounts)
   cards = if then.side is :host { past.duel.guest.fielded } else { past.duel.host.fielded }
   Rematch { duel: id, opponent: then.opponent, was: then.outcome, side: then.side, cards }
 }
@@ -138,7 +139,7 @@ fn spar_view(
     first_to_move: duel.battle.lead,
     host: lineup_view(duel.host, tables, player),
     guest: lineup_view(duel.guest, tables, player),
-    tables: table_routes.view(tables),
+    tables: tables_view.of(tables),
     log: log_view.of(duel, duel.battle.log),
     report: format.Flat(report),
   }
