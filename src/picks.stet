@@ -1,5 +1,6 @@
 // The cards that a player picks for a spar, and when that's refused.
 import ./card { Card, Deck, is_within_allowance, max_deck_size }
+import ./spar { NothingToField }
 import ./tables { Tables }
 import ./workshop { check_allowance, Refusal, Workshop }
 
@@ -69,6 +70,6 @@ pub fn decks(workshop: Workshop, tables: Tables, mine: Picks?, theirs: Picks) ->
   for card in their_cards { check_allowance(card, tables) }
 
   my_deck = if mine is none { workshop.deck() } else { my_cards }
-  if not my_deck.any(card => card.fits(tables)) { fail Refusal.nothing_to_field }
+  if not my_deck.any(card => card.fits(tables)) { fail NothingToField {} }
   Decks { mine: my_deck, theirs: their_cards }
 }

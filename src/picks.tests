@@ -21,7 +21,7 @@ test "the current deck spars for as long as one of its cards fits" {
   expect decks(with_deck(), tables, none, [:own("wall")]) fails :over_allowance(9, 8)
 
   tables.set_base_price(:effect(:strike), 5)
-  expect decks(with_deck(), tables, none, []) fails :nothing_to_field
+  expect decks(with_deck(), tables, none, []) fails NothingToField {}
 }
 
 test "the first refusal that applies is given, whichever list it's in" {
@@ -40,7 +40,7 @@ test "the first refusal that applies is given, whichever list it's in" {
   }
 
   var refusal: Refusal? = none
-  _ = decks(with_deck(), Tables(), mine, theirs) catch given { refusal = given }
+  _ = decks(with_deck(), Tables(), mine, theirs) catch Refusal(given) { refusal = given }
   expect refusal == faults[min(a, b)].1
   expect decks(Workshop(), Tables(), none, dear) fails :over_allowance(10, 8)
 }

@@ -4,6 +4,9 @@ import ./duel { Duel, Entry }
 import ./events { Side }
 import ./tables { Tables }
 
+// A spar is refused if one of its sides has no card that fits.
+pub data NothingToField {}
+
 // `mine` takes `side`. It's none if the other side has no card that fits.
 //
 // Both entries are in the player's name, so a view of the duel shows them both benches.

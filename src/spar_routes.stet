@@ -12,13 +12,13 @@ import ./events { Side }
 import ./fragments { Target, Trigger }
 import ./log_view { Line }
 import ./picks { Decks, Pick, Picks }
-import ./spar
+import ./refusals
+import ./spar { NothingToField }
 import ./spar_report { Report }
 import ./state { database, PastDuel, State }
 import ./tables { Frame, Tables }
 import ./tables_view { TablesView }
 import ./workshop { Refusal, Workshop }
-import ./workshop_routes { as_error }
 
 pub fn add_routes(edit router: http.Router<Text>) {
   // It's added as a read, so the compiler checks that it saves nothing.
@@ -130,7 +130,7 @@ fn spar_view(
   mine: Deck,
   theirs: Deck,
 ) -> SparView {
-  duel = spar.fight(tables, player, side, mine, theirs) else fail Refusal.nothing_to_field
+  duel = spar.fight(tables, player, side, mine, theirs) else fail NothingToField {}
   var report = Report(mine, workshop, tables)
   report.add(side, duel.battle.log)
   SparView {
@@ -218,8 +218,13 @@ fn hold_spar(caller: SignedIn<Text>, request: Request, new: NewSpar) -> Response
   listed: Picks? = if new.deck is some(items) { picks_in("deck", items) } else { none }
   (against, accounts) = (new.against.opposition(), database.members())
   database.read(request, state => {
-    reply(state, caller.id, listed, against, accounts) catch Refusal(refusal) {
-      fail as_error(refusal)
+    reply(state, caller.id, listed, against, accounts) catch failure {
+      fail match failure {
+        Refusal(refusal) => refusals.as_error(refusal)
+        NothingToField(_) =>
+          error.new(422, "a side has no card that fits", code: "nothing_to_field")
+        error.Error(other) => other
+      }
     }
   })
 }

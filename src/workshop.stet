@@ -37,7 +37,6 @@ pub type Refusal =
   | too_many_cards
   | no_such_card
   | repeated_card
-  | nothing_to_field
 
 pub fn Workshop.new() -> Workshop {
   Workshop { collected: Map.of(all_fragments, fragment => (fragment, fragment.in_kit())) }

@@ -8,9 +8,10 @@ import server/verbs { Verbs }
 import ./card { Card, CardName, Changes, Effects }
 import ./card_view { CardView }
 import ./fragments { all_fragments, Target, Trigger }
+import ./refusals
 import ./state { database, State }
 import ./tables { Frame, Tables }
-import ./workshop { CardIds, max_cards, Refusal, Workshop }
+import ./workshop { CardIds, Refusal, Workshop }
 
 pub fn add_routes(edit router: http.Router<Text>) {
   router.read("GET /fragments", list_fragments)
@@ -22,28 +23,10 @@ pub fn add_routes(edit router: http.Router<Text>) {
   router.write("PUT /deck", set_deck)
 }
 
-pub fn as_error(refusal: Refusal) -> error.Error {
-  match refusal {
-    :over_allowance(cost, allowance) => error.new(
-      422,
-      "the card's parts cost {cost}, and its frame allows {allowance}",
-      code: "over_allowance",
-    )
-    :not_enough(fragment) => error.conflict(
-      "you have too few spare {fragment.name()} fragments",
-      code: "not_enough_fragments",
-    )
-    :too_many_cards => error.conflict("you already have {max_cards} cards", code: "too_many_cards")
-    :no_such_card => error.not_found("you have no such card")
-    :repeated_card => error.new(422, "a card can be in the deck only once", code: "repeated_card")
-    :nothing_to_field => error.new(422, "a side has no card that fits", code: "nothing_to_field")
-  }
-}
-
 // Edits the workshop of the player whom the change is for.
 fn edit_own(edit state: State, tx: Tx, work: fn(edit Workshop, Tables) fails Refusal) {
   var workshop = state.workshop_of(tx.user_id)
-  work(edit workshop, state.tables) catch refusal { fail as_error(refusal) }
+  work(edit workshop, state.tables) catch refusal { fail refusals.as_error(refusal) }
   state.workshops.put(tx.user_id, workshop)
 }
 
