@@ -7,6 +7,6 @@ limits src/main.stet
   // `including` lets an operator link a subfolder to another disk, which they name in MORE_DATA.
   may edit ($DATA or data) including $MORE_DATA
   only src/paging may use store.Iter.page, members.Members.list
-  only src/accounts may use members.delete_account
-  only src/accounts, src/player_routes may use members.remove_account
+  only src/account_routes may use members.delete_account
+  only src/account_routes, src/player_routes may use members.remove_account
   nobody may use members.allowed_by_app

@@ -10,7 +10,7 @@ import server/http
 import server/members
 import server/saved_state
 import server/saved_state_disk
-import ./accounts { designer_role }
+import ./account_routes { designer_role }
 import ./duel_routes
 import ./night_routes
 import ./player_routes
@@ -23,7 +23,7 @@ import ./workshop_routes
 const store_options = saved_state.Options { max_idempotency_keys_per_caller: 1_000 }
 
 fn add_routes(edit router: http.Router<Text>) {
-  accounts.add_routes(edit router)
+  account_routes.add_routes(edit router)
   player_routes.add_routes(edit router)
   table_routes.add_routes(edit router)
   workshop_routes.add_routes(edit router)
