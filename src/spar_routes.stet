@@ -13,9 +13,10 @@ import ./fragments { Target, Trigger }
 import ./log_view { Line }
 import ./picks { Decks, Pick, Picks }
 import ./refusals
+import ./rematch { Rematch }
 import ./spar { NothingToField }
 import ./spar_report { Report }
-import ./state { database, PastDuel, State }
+import ./state { database, State }
 import ./tables { Frame, Tables }
 import ./tables_view { TablesView }
 import ./workshop { Refusal, Workshop }
@@ -74,43 +75,6 @@ fn Against.opposition(self) -> Opposition {
   }
 }
 
-// All that a spar takes from a past duel. `cards` are those that fought the player there.
-data Rematch { duel: Text, opponent: Text?, was: Outcome, side: Side, cards: Deck }
-
-// Someone else's duel gets 404, as if it didn't exist.
-fn rematch_of(id: Str, past: PastDuel, player: Str, accounts: Members) -> Rematch {
-  claim succeeds == (player == past.duel.host.player or player == past.duel.guest.player)
-  claim if succeeds {
-    if player == past.duel.host.player {
-      result.side is :host and result.cards == past.duel.guest.fielded
-    } else {
-      result.side is :guest and result.cards == past.duel.host.fielded
-    }
-  }
-
-  then = duel_view.summary(id, past, past.duel.battle, player, accounts)
-  cards = if then.side is :host { past.duel.guest.fielded } else { past.duel.host.fielded }
-  Rematch { duel: id, opponent: then.opponent, was: then.outcome, side: then.side, cards }
-}
-
-// No part of a rematch depends on the cards that were benched in the duel.
-pub proof fn takes_only_what_fought(
-  id: Str,
-  a: PastDuel,
-  b: PastDuel,
-  player: Str,
-  accounts: Members,
-) {
-  require a.duel.host.player == b.duel.host.player and a.duel.guest.player == b.duel.guest.player
-  require a.duel.host.fielded == b.duel.host.fielded
-  require a.duel.guest.fielded == b.duel.guest.fielded
-  require a.duel.battle.winner == b.duel.battle.winner
-
-  claim if rematch_of(id, a, player, accounts) returns of_a {
-    if rematch_of(id, b, player, accounts) returns of_b { of_a == of_b }
-  }
-}
-
 data SparView is Json {
   side: Side,
   outcome: Outcome,
@@ -166,15 +130,14 @@ fn series_view(
   rematches: [Rematch],
 ) -> SeriesView {
   var report = Report(mine, workshop, tables), results = List<ResultView>()
-  for rematch in rematches {
-    Rematch { duel, opponent, was, side, cards } = rematch
+  for Rematch { duel_id, opponent, was, side, cards } in rematches {
     var outcome: Outcome? = none
     if spar.fight(tables, player, side, mine, cards) is some(fought) {
       outcome = outcome_for(side, fought.battle)
       report.add(side, fought.battle.log)
     }
 
-    results.push(ResultView { duel, opponent, was, outcome })
+    results.push(ResultView { duel: duel_id, opponent, was, outcome })
   }
 
   SeriesView {
@@ -201,14 +164,17 @@ fn reply(
       http.json_of(200, spar_view(workshop, tables, player, :host, mine, theirs))
     }
     :duel(id) => {
-      rematch = rematch_of(id, error.found(state.duels.get(id)), player, accounts)
+      // Someone else's duel gets 404, as if it didn't exist.
+      past = error.found(state.duels.get(id))
+      Rematch { side, cards, .. } = error.found(rematch.of(id, past.duel, player, accounts))
       mine = picks.decks(workshop, tables, listed, []).mine
-      http.json_of(200, spar_view(workshop, tables, player, rematch.side, mine, rematch.cards))
+      http.json_of(200, spar_view(workshop, tables, player, side, mine, cards))
     }
     :recent(count) => {
       mine = picks.decks(workshop, tables, listed, []).mine
       latest = state.duels.all_with_key(it => it.player, player).reversed().limit(count)
-      rematches = latest.to_list().map(((id, past)) => rematch_of(id, past, player, accounts))
+      rematches = latest.to_list()
+        .map(((id, past)) => { error.found(rematch.of(id, past.duel, player, accounts)) })
       http.json_of(200, series_view(workshop, tables, player, mine, rematches))
     }
   }
