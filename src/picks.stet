@@ -24,7 +24,13 @@ fn repeats_a_card(picks: Picks) -> Bool {
   picks.any(pick => pick is :own(_) and picks.count(each => each == pick) > 1)
 }
 
-// The ticket's rule, for claims alone.
+fn if_any_fits(take deck: Deck, tables: Tables) -> Deck {
+  if not deck.any(card => card.fits(tables)) { fail NothingToField {} }
+  deck
+}
+
+// README.md's rule for a list of cards, under Sparring. It's for claims alone, so keep it apart
+// from the code that it checks.
 spec fn are_allowed(picks: Picks, workshop: Workshop, tables: Tables) -> Bool {
   every pick in picks {
     match pick {
@@ -45,22 +51,42 @@ spec fn are_picked(cards: Deck, picks: Picks, workshop: Workshop) -> Bool {
   }
 }
 
+// Without `mine`, the player's current deck spars.
+spec fn may_spar_with(mine: Picks?, workshop: Workshop, tables: Tables) -> Bool {
+  match mine {
+    some(picks) => not picks.is_empty() and are_allowed(picks, workshop, tables)
+    none => workshop.deck().any(card => is_within_allowance(card, tables))
+  }
+}
+
+spec fn is_my_deck(deck: Deck, mine: Picks?, workshop: Workshop) -> Bool {
+  match mine {
+    some(picks) => are_picked(deck, picks, workshop)
+    none => deck == workshop.deck()
+  }
+}
+
+// The player's side of a rematch, which is their current deck if they picked no cards.
+pub fn my_deck(workshop: Workshop, tables: Tables, mine: Picks?) -> Deck {
+  claim succeeds == may_spar_with(mine, workshop, tables)
+  claim if succeeds { is_my_deck(result, mine, workshop) }
+
+  picks = mine else return if_any_fits(workshop.deck(), tables)
+  cards = cards_of(picks, workshop)
+  if repeats_a_card(picks) { fail Refusal.repeated_card }
+  for card in cards { check_allowance(card, tables) }
+  if_any_fits(cards, tables)
+}
+
 pub data Decks { mine: Deck, theirs: Deck }
 
-// Without `mine`, the player's current deck spars. `theirs` is empty for a rematch. Each refusal is
-// tried on both lists before the next is.
+// Both sides of a spar against listed cards. Each refusal is tried on both lists before the next
+// is.
 pub fn decks(workshop: Workshop, tables: Tables, mine: Picks?, theirs: Picks) -> Decks {
   claim succeeds
-    == (are_allowed(theirs, workshop, tables) and match mine {
-      some(picks) => not picks.is_empty() and are_allowed(picks, workshop, tables)
-      none => workshop.deck().any(card => is_within_allowance(card, tables))
-    })
-
+    == (are_allowed(theirs, workshop, tables) and may_spar_with(mine, workshop, tables))
   claim if succeeds {
-    are_picked(result.theirs, theirs, workshop) and match mine {
-      some(picks) => are_picked(result.mine, picks, workshop)
-      none => result.mine == workshop.deck()
-    }
+    are_picked(result.theirs, theirs, workshop) and is_my_deck(result.mine, mine, workshop)
   }
 
   listed: Picks = mine else []
@@ -69,7 +95,6 @@ pub fn decks(workshop: Workshop, tables: Tables, mine: Picks?, theirs: Picks) ->
   for card in my_cards { check_allowance(card, tables) }
   for card in their_cards { check_allowance(card, tables) }
 
-  my_deck = if mine is none { workshop.deck() } else { my_cards }
-  if not my_deck.any(card => card.fits(tables)) { fail NothingToField {} }
-  Decks { mine: my_deck, theirs: their_cards }
+  deck = if mine is none { workshop.deck() } else { my_cards }
+  Decks { mine: if_any_fits(deck, tables), theirs: their_cards }
 }

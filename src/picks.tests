@@ -1,4 +1,4 @@
-import ./sample_cards { sample, storm, thorn, wall }
+import ./sample_cards { medic, sample, storm, thorn, wall }
 
 fn with_deck() -> Workshop {
   var own = Workshop()
@@ -17,11 +17,18 @@ test "picks keep their order, and a draft may come twice, or use fragments that 
 test "the current deck spars for as long as one of its cards fits" {
   var tables = Tables()
   tables.set_base_price(:effect(:shield), 8)
-  expect decks(with_deck(), tables, none, []).mine == [wall, thorn]
+  expect my_deck(with_deck(), tables, none) == [wall, thorn]
+  expect decks(with_deck(), tables, none, [:own("thorn")]).mine == [wall, thorn]
   expect decks(with_deck(), tables, none, [:own("wall")]) fails :over_allowance(9, 8)
 
   tables.set_base_price(:effect(:strike), 5)
-  expect decks(with_deck(), tables, none, []) fails NothingToField {}
+  expect my_deck(with_deck(), tables, none) fails NothingToField {}
+  expect decks(with_deck(), tables, none, [:draft(medic)]) fails NothingToField {}
+}
+
+fn refusal_of(pick: fn() -> Deck fails Refusal | NothingToField) -> Refusal? {
+  _ = pick() catch Refusal(given) { return given }
+  none
 }
 
 test "the first refusal that applies is given, whichever list it's in" {
@@ -33,14 +40,10 @@ test "the first refusal that applies is given, whichever list it's in" {
   ]
 
   (a, b) = (each(0..3), each(0..3))
-  (mine, theirs): (Picks, Picks) = if each(false, true) {
-    (faults[a].0, faults[b].0)
-  } else {
-    (faults[a].0 + faults[b].0, [])
-  }
-
-  var refusal: Refusal? = none
-  _ = decks(with_deck(), Tables(), mine, theirs) catch Refusal(given) { refusal = given }
-  expect refusal == faults[min(a, b)].1
+  (one, other) = (faults[a].0, faults[b].0)
+  first = faults[min(a, b)].1
+  expect refusal_of(() => decks(with_deck(), Tables(), one, other).mine) == first
+  expect refusal_of(() => decks(with_deck(), Tables(), one + other, [:own("wall")]).mine) == first
+  expect refusal_of(() => my_deck(with_deck(), Tables(), one + other)) == first
   expect decks(Workshop(), Tables(), none, dear) fails :over_allowance(10, 8)
 }

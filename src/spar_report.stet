@@ -1,10 +1,10 @@
 // What a player learns from sparring: how each of their cards did, and what they'd need to forge
 // them all.
 import json { Json }
-import ./card { Deck }
+import ./card { Card }
+import ./duel { Lineup }
 import ./events { Event, Side }
 import ./fragments { all_fragments }
-import ./tables { Tables }
 import ./workshop { Workshop }
 
 // `damage` is the health that enemies lost to the card, and `healing` what it gave to its own side.
@@ -23,19 +23,19 @@ pub data Report { rows: List<Row>, missing: List<Shortfall> }
 pub Report is Json { rows as "report" }
 
 // Fragments that are in the player's other cards count as owned.
-fn missing(deck: Deck, workshop: Workshop) -> List<Shortfall> {
+fn missing(cards: [Card], workshop: Workshop) -> List<Shortfall> {
   all_fragments.filter_map(fragment => {
-    count = deck.sum(card => card.uses(fragment)) - workshop.owned(fragment)
+    count = cards.sum(card => card.uses(fragment)) - workshop.owned(fragment)
     if count > 0 { Shortfall { name: fragment.name(), count } } else { none }
   })
 }
 
-// The report on a deck that has yet to fight. It has a row for each card that fits.
-pub fn Report.new(deck: Deck, workshop: Workshop, tables: Tables) -> Report {
-  fielded = deck.filter(card => card.fits(tables))
+// The report on a deck that has yet to fight. It has a row for each fielded card.
+pub fn Report.new(lineup: Lineup, workshop: Workshop) -> Report {
+  Lineup { fielded, benched, .. } = lineup
   Report {
     rows: List.filled_by(fielded.size, slot => Row { slot, name: fielded[slot].name }),
-    missing: missing(deck, workshop),
+    missing: missing(fielded + benched, workshop),
   }
 }
 

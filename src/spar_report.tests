@@ -1,11 +1,13 @@
+import ./card { Deck }
 import ./duel { Duel, Entry }
 import ./sample_cards { sample, thorn }
+import ./tables { Tables }
 
 // The deck's report, after it has taken that side against `theirs`.
 fn report_on(deck: Deck, side: Side, theirs: Deck) -> Report {
   (own, other) = (Entry { player: "ann", deck }, Entry { player: "bob", deck: theirs })
   duel = if side is :host { Duel(Tables(), own, other) } else { Duel(Tables(), other, own) }
-  var report = Report(deck, Workshop(), Tables())
+  var report = Report(duel.lineup(side), Workshop())
   report.add(side, duel.battle.log)
   report
 }

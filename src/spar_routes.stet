@@ -6,7 +6,7 @@ import server/http { Request, Response, SignedIn }
 import server/members { Members }
 import server/verbs { Verbs }
 import ./card { Card, CardName, Deck, Effects, max_deck_size }
-import ./duel { Outcome, outcome_for }
+import ./duel { Entry, line_up, Outcome, outcome_for }
 import ./duel_view { lineup_view, LineupView }
 import ./events { Side }
 import ./fragments { Target, Trigger }
@@ -95,7 +95,7 @@ fn spar_view(
   theirs: Deck,
 ) -> SparView {
   duel = spar.fight(tables, player, side, mine, theirs) else fail NothingToField {}
-  var report = Report(mine, workshop, tables)
+  var report = Report(duel.lineup(side), workshop)
   report.add(side, duel.battle.log)
   SparView {
     side,
@@ -129,7 +129,8 @@ fn series_view(
   mine: Deck,
   rematches: [Rematch],
 ) -> SeriesView {
-  var report = Report(mine, workshop, tables), results = List<ResultView>()
+  lineup = line_up(Entry { player, deck: mine }, tables)
+  var report = Report(lineup, workshop), results = List<ResultView>()
   for Rematch { duel_id, opponent, was, side, cards } in rematches {
     var outcome: Outcome? = none
     if spar.fight(tables, player, side, mine, cards) is some(fought) {
@@ -167,11 +168,11 @@ fn reply(
       // Someone else's duel gets 404, as if it didn't exist.
       past = error.found(state.duels.get(id))
       Rematch { side, cards, .. } = error.found(rematch.of(id, past.duel, player, accounts))
-      mine = picks.decks(workshop, tables, listed, []).mine
+      mine = picks.my_deck(workshop, tables, listed)
       http.json_of(200, spar_view(workshop, tables, player, side, mine, cards))
     }
     :recent(count) => {
-      mine = picks.decks(workshop, tables, listed, []).mine
+      mine = picks.my_deck(workshop, tables, listed)
       latest = state.duels.all_with_key(it => it.player, player).reversed().limit(count)
       rematches = latest.to_list()
         .map(((id, past)) => { error.found(rematch.of(id, past.duel, player, accounts)) })
