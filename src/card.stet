@@ -13,14 +13,16 @@ fn is_readable(name: Str) -> Bool {
 // They happen in this order, and the same one may come twice.
 pub type Effects = List<Effect> where 1 <= it.size <= 3, "must have 1 to 3 effects"
 
+// This is also the body of `POST /cards`, so a player can set any field that it has.
 pub data Card { name: CardName, frame: Frame, trigger: Trigger, target: Target, effects: Effects }
+pub Card is Json
 
 // A deck's cards, from left to right.
 pub const max_deck_size = 5
 pub type Deck = List<Card> where it.size <= max_deck_size
 
 // What a player wants changed in a card. A field that's none stays as it is.
-pub data Changes {
+pub data CardChanges {
   name: CardName? = none,
   frame: Frame? = none,
   trigger: Trigger? = none,
@@ -28,9 +30,9 @@ pub data Changes {
   effects: Effects? = none,
 }
 
-pub Changes is Json { null_is_none = false }
+pub CardChanges is Json { null_is_none = false }
 
-pub fn Card.with_changes(self, changes: Changes) -> Card {
+pub fn Card.with_changes(self, changes: CardChanges) -> Card {
   claim result.name == if changes.name is some(name) { name } else { @name }
   claim result.frame == if changes.frame is some(frame) { frame } else { @frame }
   claim result.trigger == if changes.trigger is some(trigger) { trigger } else { @trigger }

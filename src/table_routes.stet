@@ -20,13 +20,13 @@ fn show(_: Anyone, request: Request) -> TablesView {
 }
 
 // Each is by name, and what isn't named stays as it is. `prices` are before any surcharge.
-data Changes is Json {
+data TableChanges is Json {
   frames: Map<Text, Stats> = Map(),
   prices: Map<Text, Price> = Map(),
   strengths: Map<Text, Strength> = Map(),
 }
 
-fn change(designer: Staff<Text>, request: Request, changes: Changes) -> Response {
+fn change(designer: Staff<Text>, request: Request, changes: TableChanges) -> Response {
   database.write(request, designer, (state, _) => {
     for name, stats in changes.frames {
       frame = error.check_field("frames.{name}", Frame.from_name(name), "isn't a frame")

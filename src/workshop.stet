@@ -1,7 +1,7 @@
 // All that one player has: the fragments that they've collected, the cards made from them, and
 // their deck.
 import server/store
-import ./card { Card, Changes, Deck, is_within_allowance, max_deck_size }
+import ./card { Card, CardChanges, Deck, is_within_allowance, max_deck_size }
 import ./fragments { all_fragments, Fragment }
 import ./tables { Tables }
 
@@ -103,7 +103,7 @@ spec fn has_parts_for(workshop: Workshop, card: Card, was: Card) -> Bool {
 }
 
 // Changes a card where it is. The fragments that are already in it are free for it to use.
-pub fn Workshop.change(edit self, id: Str, changes: Changes, tables: Tables) {
+pub fn Workshop.change(edit self, id: Str, changes: CardChanges, tables: Tables) {
   claim if (old self).card(id) is some(before) {
     wanted = before.with_changes(changes)
     if not has_parts_for(old self, wanted, before) {

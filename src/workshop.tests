@@ -64,7 +64,7 @@ test "a deck is refused for an unknown card, a repeat or a card that no longer f
 test "a changed card keeps its id and its places, and frees what it no longer uses" {
   var workshop = with_two_cards()
   workshop.set_deck(["b", "a"], first_tables)
-  workshop.change("a", Changes { target: :itself, effects: [:heal, :heal] }, first_tables)
+  workshop.change("a", CardChanges { target: :itself, effects: [:heal, :heal] }, first_tables)
   expect workshop.cards.map(forged => forged.id) == ["a", "b"]
   expect workshop.deck() == [
     sample(:knight, :hurt, :opposite, [:strike]),
@@ -76,11 +76,12 @@ test "a changed card keeps its id and its places, and frees what it no longer us
 
 test "a change is refused for an unknown card, then a missing fragment, then its cost" {
   var workshop = with_two_cards()
-  rare_and_dear = Changes { name: "New", effects: [:strike, :stun] }
+  rare_and_dear = CardChanges { name: "New", effects: [:strike, :stun] }
   expect workshop.change("c", rare_and_dear, first_tables) fails :no_such_card
   expect workshop.change("b", rare_and_dear, first_tables) fails :not_enough(:effect(:stun))
 
-  (taken, cramped) = (Changes { trigger: :ally_falls }, Changes { name: "New", frame: :golem })
+  (taken, cramped) =
+    (CardChanges { trigger: :ally_falls }, CardChanges { name: "New", frame: :golem })
   expect workshop.change("b", taken, first_tables) fails :not_enough(:trigger(:ally_falls))
   expect workshop.change("b", cramped, first_tables) fails :over_allowance(7, 6)
   expect workshop == with_two_cards()
@@ -89,7 +90,7 @@ test "a change is refused for an unknown card, then a missing fragment, then its
 test "a workshop with 60 cards can still change them" {
   var workshop = Workshop { collected: Map.of(all_fragments, fragment => (fragment, Size(60))) }
   for i in 0..60 { workshop.forge("{i}", medic, first_tables) }
-  workshop.change("30", Changes { target: :itself }, first_tables)
+  workshop.change("30", CardChanges { target: :itself }, first_tables)
   expect workshop.cards.size == 60
   expect workshop.cards[30] == Forged { id: "30", card: Card { ..medic, target: :itself } }
 }

@@ -5,12 +5,12 @@ import json { Json }
 import server/http { Request, Response, SignedIn }
 import server/saved_state { Tx }
 import server/verbs { Verbs }
-import ./card { Card, CardName, Changes, Effects }
+import ./card { Card, CardChanges }
 import ./card_view { CardView }
-import ./fragments { all_fragments, Target, Trigger }
+import ./fragments { all_fragments }
 import ./refusals
 import ./state { database, State }
-import ./tables { Frame, Tables }
+import ./tables { Tables }
 import ./workshop { CardIds, Refusal, Workshop }
 
 pub fn add_routes(edit router: http.Router<Text>) {
@@ -65,17 +65,7 @@ fn list_cards(caller: SignedIn<Text>, request: Request) -> CardsView {
   database.read(request, state => cards_view(state, caller.id))
 }
 
-data NewCard is Json {
-  name: CardName,
-  frame: Frame,
-  trigger: Trigger,
-  target: Target,
-  effects: Effects,
-}
-
-fn forge(caller: SignedIn<Text>, request: Request, new: NewCard) -> Response {
-  NewCard { name, frame, trigger, target, effects } = new
-  card = Card { name, frame, trigger, target, effects }
+fn forge(caller: SignedIn<Text>, request: Request, card: Card) -> Response {
   database.write(request, caller, (state, tx) => {
     id = tx.new_id()
     edit_own(edit state, tx, (workshop, tables) => workshop.forge(id, card, tables))
@@ -83,8 +73,13 @@ fn forge(caller: SignedIn<Text>, request: Request, new: NewCard) -> Response {
   })
 }
 
-fn change_card(caller: SignedIn<Text>, request: Request, id: Str, changes: Changes) -> Response {
-  if changes == (Changes {}) {
+fn change_card(
+  caller: SignedIn<Text>,
+  request: Request,
+  id: Str,
+  changes: CardChanges,
+) -> Response {
+  if changes == (CardChanges {}) {
     fail error.bad_request("send at least one of name, frame, trigger, target and effects")
   }
 
