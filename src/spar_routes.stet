@@ -9,12 +9,19 @@ import ./rematch { Rematch }
 import ./spar { NothingToField }
 import ./spar_request { NewSpar, Opposition }
 import ./spar_view
-import ./state { database, State }
+import ./state { database, PastDuel, State }
 import ./workshop { Refusal }
 
 pub fn add_routes(edit router: http.Router<Text>) {
   // It's added as a read, so the compiler checks that it saves nothing.
   router.read("POST /spars", post_spar)
+}
+
+// Someone else's duel gets 404, as if it didn't exist.
+fn find_rematch(id: Str, past: PastDuel, player: Str, accounts: Members) -> Rematch {
+  claim succeeds == (player == past.duel.host.player or player == past.duel.guest.player)
+
+  error.found(rematch.of(id, past.duel, player, accounts))
 }
 
 fn hold_spar(
@@ -31,17 +38,15 @@ fn hold_spar(
       http.json_of(200, spar_view.of_one(workshop, tables, player, :host, mine, theirs))
     }
     :duel(id) => {
-      // Someone else's duel gets 404, as if it didn't exist.
       past = error.found(state.duels.get(id))
-      Rematch { side, cards, .. } = error.found(rematch.of(id, past.duel, player, accounts))
+      Rematch { side, cards, .. } = find_rematch(id, past, player, accounts)
       mine = picks.my_deck(workshop, tables, listed)
       http.json_of(200, spar_view.of_one(workshop, tables, player, side, mine, cards))
     }
     :recent(count) => {
       mine = picks.my_deck(workshop, tables, listed)
       latest = state.duels.all_with_key(it => it.player, player).reversed().limit(count)
-      rematches = latest.to_list()
-        .map(((id, past)) => { error.found(rematch.of(id, past.duel, player, accounts)) })
+      rematches = latest.to_list().map(((id, past)) => find_rematch(id, past, player, accounts))
       http.json_of(200, spar_view.of_series(workshop, tables, player, mine, rematches))
     }
   }
