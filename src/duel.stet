@@ -13,12 +13,8 @@ pub data Lineup { player: Text, fielded: Deck, benched: Deck }
 
 pub fn line_up(entry: Entry, tables: Tables) -> Lineup {
   claim result.player == entry.player
-  claim every card in result.fielded { is_within_allowance(card, tables) }
-  claim every card in entry.deck {
-    result.fielded.has(card) == is_within_allowance(card, tables)
-  }
 
-  // No card is added, lost or moved.
+  // Just the cards that fit are fielded, and no card is added, lost or moved.
   claim result.fielded == entry.deck.filter(card => is_within_allowance(card, tables))
   claim result.benched == entry.deck.filter(card => not is_within_allowance(card, tables))
 
