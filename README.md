@@ -1,45 +1,127 @@
 # Forge a Card
 
-An HTTP service for a card game. Players forge cards from the fragments that they collect, and line
-up a deck. Each night the decks duel by themselves, and players come back to full logs, new
-fragments and higher prices on what everyone was using. To try a design before then, they can spar.
+Forge a Card is an HTTP service for a card game, made for players who enjoy designing cards more than
+playing them. Players forge cards from the fragments that they collect, and line up a deck. Each night
+the decks duel by themselves. Players come back to full logs, new fragments and higher prices on what
+everyone was using.
+
+## The game
+
+**A card** has a trigger, a target and one to three effects, as in "Whenever an ally falls, heal a
+neighbor for 2." Each of those parts is a *fragment*. New players get a kit of fragments, and the rarer
+ones are only found in duels. A player's *deck* is up to five of their cards, from left to right.
+
+**A frame** is the body that a card's parts are set in. It gives the card its attack, its health, its
+charges and an *allowance*. A card costs the sum of its fragments' prices, and it *fits* if that's no
+more than the allowance. Only a card that fits can be forged. Frames are free, and frailer ones allow
+more.
+
+**The designer** runs the game, and sets the *tables*, which hold each fragment's price, each effect's
+strength and each frame's numbers.
+
+**A duel** is between two decks, the *host* and the *guest*. It lasts until a side has fallen, or for
+12 rounds, and the side with more health left wins. In a round the cards take turns from left to right,
+with the cheaper deck's first in each slot. Each attacks the enemy opposite, or else the nearest.
+There's no luck in it.
+
+**Reactions** happen one at a time, in the order that they were triggered, and may trigger more.
+Each takes one of the card's charges, which come back when the next round begins. So two cards that
+keep setting each other off stop when one runs out.
+
+**Each night** the decks are drawn into a ring, and each duels both of its neighbors there. Both
+sides of a duel find a random fragment, and the winner finds two.
+
+**A spar** is a practice duel, which is fought at once and changes nothing. It may use *drafts*, which
+are cards that haven't been forged.
+
+**Prices** are the designer's, plus a surcharge. As a night ends, the first of these that applies
+moves each fragment's surcharge:
+- It falls by 1 if it's above 2, as it may be in an earlier release's data.
+- It falls by 1, but not below 0, if fewer than two decks fielded the fragment, or its use was no
+  more than average.
+- It rises by 1 if it's below 2 and the fragment was overused: fielded more than one and a half times
+  as often as the average trigger, target or effect, whichever it is.
+- Otherwise it stays.
+
+Every card is priced from today's tables, however old it is. One that no longer fits its frame is
+*benched*: it stays in its deck and sits out until it fits again, while the rest of the deck duels. One
+deck can't hold a rise, but any two can, so a player with a second account can keep others' cards on
+the bench. A card that's near its allowance may also sit out every other night. Both are accepted.
+
+NOTES.md has the finer points of the game.
 
 ## Running it
+
+Build the server and start it. The two `DESIGNER_` settings create the designer's account, and are
+only needed the first time.
 
     stet build
     DESIGNER_NAME=dee DESIGNER_PASSWORD='a designer password' tmp/main
 
 It listens on `HOST`:`PORT` (127.0.0.1:8080), and keeps its data in the folder `DATA` (data/). When
-it's deployed, `HOSTS` lists the names that it answers to. The two `DESIGNER_` settings create the
-designer's account, and are only needed once. In another shell:
+it's deployed, `HOSTS` lists the names that it answers to.
+
+### A first duel
+
+Run these in a second shell, against a new server. They need Python 3, and curl 7.82 or later. The
+lines that begin with `#>` show what's printed.
+
+First, two players join. `show` prints a part of a JSON reply, which it calls `it`, and `token` joins
+or logs in.
 
     api=127.0.0.1:8080
-    field() { python3 -c "import json, sys; print(json.load(sys.stdin)$1)"; }
+    show() { python3 -c "import json, sys; it = json.load(sys.stdin); print($1)"; }
+    token() { curl -s $api/$1 --json '{"name":"'$2'","password":"'"$3"'"}' | show 'it["token"]'; }
+    ann="Authorization: Bearer $(token join ann 'a long password')"
+    bob="Authorization: Bearer $(token join bob 'another long password')"
 
-    # Join, forge a card and make it your deck.
-    ann="Authorization: Bearer $(curl -s $api/join --json '{"name":"ann","password":"a long password"}' | field '["token"]')"
-    card=$(curl -s $api/cards -H "$ann" --json '{"name":"Thorn","frame":"knight","trigger":"hurt","target":"culprit","effects":["strike"]}' | field '["id"]')
-    curl -s -X PUT $api/deck -H "$ann" --json '{"cards":["'$card'"]}'
+Each of them forges a card, and makes it their deck.
 
-    # Spar with it against a draft.
-    curl -s $api/spars -H "$ann" --json '{"deck":[{"id":"'$card'"}],"against":{"cards":[{"name":"Wall","frame":"knight","trigger":"duel_begins","target":"itself","effects":["shield"]}]}}'
+    thorn=$(curl -s $api/cards -H "$ann" --json '{"name":"Thorn","frame":"knight",
+      "trigger":"hurt","target":"culprit","effects":["strike"]}' | show 'it["id"]')
+    curl -s -X PUT $api/deck -H "$ann" --json '{"cards":["'$thorn'"]}' | show 'it["cards"][0]["text"]'
+    #> Whenever this is hurt, strike the culprit for 2.
 
-    # Change it where it is, in your deck.
-    curl -s -X PATCH $api/cards/$card -H "$ann" --json '{"name":"Briar","target":"weakest_enemy"}'
+    wall=$(curl -s $api/cards -H "$bob" --json '{"name":"Wall","frame":"knight",
+      "trigger":"duel_begins","target":"itself","effects":["shield"]}' | show 'it["id"]')
+    curl -s -X PUT $api/deck -H "$bob" --json '{"cards":["'$wall'"]}' | show 'it["cards"][0]["text"]'
+    #> When the duel begins, shield itself for 2.
 
-    # The designer needn't wait for midnight.
-    dee="Authorization: Bearer $(curl -s $api/login --json '{"name":"dee","password":"a designer password"}' | field '["token"]')"
-    curl -s -X POST $api/nights -H "$dee"; sleep 1
+The designer begins a night, so that nobody has to wait for midnight. The two decks duel twice, and
+each hosts once.
 
-    # Read the duel, and make strikes cheaper.
-    duel=$(curl -s $api/duels -H "$ann" | field '["duels"][0]["id"]')
-    curl -s $api/duels/$duel/replay -H "$ann"
-    curl -s -X PATCH $api/tables -H "$dee" --json '{"prices":{"strike":2}}'
+    dee="Authorization: Bearer $(token login dee 'a designer password')"
+    curl -s -X POST $api/nights -H "$dee" > /dev/null; sleep 1
+    curl -s $api/nights/1 | show 'it["duels"], "duels"'
+    #> 2 duels
 
-    # See how a draft would do in your latest duels.
-    curl -s $api/spars -H "$ann" --json '{"deck":[{"name":"Storm","frame":"wisp","trigger":"round_begins","target":"all_enemies","effects":["strike"]}],"against":{"recent":5}}'
+Ann finds the duel that she hosted, and reads how it ended and how it began.
+
+    duel=$(curl -s $api/duels -H "$ann" | show '{d["side"]: d["id"] for d in it["duels"]}["host"]')
+    curl -s $api/duels/$duel -H "$ann" | show 'it["outcome"], "against", it["opponent"]'
+    #> won against bob
+
+    curl -s $api/duels/$duel -H "$ann" | show '"\n".join(line["text"] for line in it["log"][:8])'
+    #> The duel begins.
+    #> Wall (guest 0) reacts to line 0.
+    #> Wall (guest 0) gains 2 shield, and has 2.
+    #> Round 1 begins.
+    #> Wall (guest 0) attacks Thorn (host 0).
+    #> Thorn (host 0) takes 3 damage, and has 9 health.
+    #> Thorn (host 0) reacts to line 5.
+    #> Wall (guest 0) blocks 2 damage, and has 0 shield.
+
+She doesn't have to wait for another night to try a new design. This spar fights her latest duels
+again with a draft, and changes nothing.
+
+    curl -s $api/spars -H "$ann" --json '{"against":{"recent":5},"deck":[{"name":"Storm",
+      "frame":"wisp","trigger":"round_begins","target":"all_enemies","effects":["strike"]}]}' |
+      show '"won", it["won"], "and lost", it["lost"]'
+    #> won 0 and lost 2
 
 ## Routes
+
+Requests and replies are JSON. A player sends their token in the header `Authorization: Bearer`.
 
 | Route | Who | What it does |
 |-|-|-|
@@ -71,40 +153,6 @@ letter of a `next` for nights make no difference, and get the same page as the r
 One address may make 600 accounts at once, and then one more every 6 seconds, which is 600 an hour.
 Past that, `POST /join` gets 429. A whole IPv6 /48 counts as one address, and a restart begins the
 count again.
-
-## The game
-
-**A card** is a frame, a trigger, a target and one to three effects: "Whenever an ally falls, heal a
-neighbor for 2." It costs the sum of its fragments' prices, which can't be over the frame's
-allowance. Frames are free, and frailer ones allow more. New players get a kit of fragments, and the
-rarer ones are only found in duels.
-
-**A duel** lasts until a side has fallen, or for 12 rounds, and the side with more health left wins.
-In a round the cards take turns from left to right, with the cheaper deck's first in each slot. Each
-attacks the enemy opposite, or else the nearest. There's no luck in it.
-
-**Reactions** happen one at a time, in the order that they were triggered, and may trigger more.
-Each takes one of the card's charges, which come back when the next round begins. So two cards that
-keep setting each other off stop when one runs out.
-
-**Each night** the decks are drawn into a ring, and each duels both of its neighbors there. Both
-sides of a duel find a random fragment, and the winner finds two.
-
-**Prices** are the designer's, plus a surcharge. As a night ends, the first of these that applies
-moves each fragment's surcharge:
-- It falls by 1 if it's above 2, as it may be in an earlier release's data.
-- It falls by 1, but not below 0, if fewer than two decks fielded the fragment, or its use was no
-  more than average.
-- It rises by 1 if it's below 2 and the fragment was overused: fielded more than one and a half times
-  as often as the average trigger, target or effect, whichever it is.
-- Otherwise it stays.
-
-Every card is priced from today's tables, however old it is. One that no longer fits its frame is
-*benched*: it stays in its deck and sits out until it fits again, while the rest of the deck duels. One
-deck can't hold a rise, but any two can, so a player with a second account can keep others' cards on
-the bench. A card that's near its allowance may also sit out every other night. Both are accepted.
-
-NOTES.md has the finer points.
 
 ## Changing a card
 
