@@ -31,8 +31,7 @@ Nights
 - Night is midnight UTC, for everyone.
 - A deck duels for as long as its account lasts, even if its player never comes back. Duels are kept
   for good, and nothing caps the number of accounts.
-- A deck that's alone duels a copy of itself, once, and its player gets both sides' prizes. Two
-  decks duel each other twice, each hosting once.
+- A deck that's alone duels a copy of itself, once, and its player gets both sides' prizes.
 - A deck with no card that fits stays home, and finds nothing. Benched cards don't count as use.
 - A night uses the tables that it began with, and each deck as it was when the night came to it.
 - After an outage of any length, one night is made up. If midnight comes during a night, the next

@@ -229,13 +229,13 @@ say which fragments shared a card, but some things can be worked out:
 
 ## What's proved, and what's tested
 
-In short, the three promises in SPEC.md are proved of the game's code. No card is forged or sent to
-fight if it costs more than its frame allows. Every chain of reactions ends. A saved duel is never
-changed, and the release that fought it replays it with the same result. So are most of the rules
-about fragments, prices and who may change or see a card.
+In short, it's proved that no card is forged or sent to fight if it costs more than its frame allows,
+and that every chain of reactions ends. It's proved that a saved duel is never changed, and that the
+release which fought it replays it with the same result. Most of the rules about fragments, prices and
+who may change or see a card are proved too.
 
-What each trigger, target and effect does is only tested. So are the reading of requests, passwords,
-paging, and what happens in a crash.
+What each trigger, target and effect does is only tested. So are replays by a later release, the
+reading of requests, passwords, paging, and what happens in a crash.
 
 *Proved* means that `stet prove` has shown it for every input. *Only tested* means that `stet test`
 tries examples, or generated inputs and faults. The proofs take the store's word that it keeps rows as
