@@ -80,8 +80,8 @@ pub fn my_deck(workshop: Workshop, tables: Tables, mine: Picks?) -> Deck {
 
 pub data Decks { mine: Deck, theirs: Deck }
 
-// Both sides of a spar against listed cards. Each refusal is tried on both lists before the next
-// is.
+// Both sides of a spar against listed cards.
+// Each refusal is tried on both lists before the next is.
 pub fn decks(workshop: Workshop, tables: Tables, mine: Picks?, theirs: Picks) -> Decks {
   claim succeeds
     == (are_allowed(theirs, workshop, tables) and may_spar_with(mine, workshop, tables))

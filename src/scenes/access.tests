@@ -3,8 +3,8 @@ import json
 import server/access_test { Customer, Exception }
 import server/request_search
 import server/scenarios { TestClient }
-import ../tables { Stats }
 import ../main { with_server }
+import ../tables { Stats }
 import ./helpers/bodies { against_cards, against_duel, against_recent, card_json, medic, own }
 import ./helpers/steps { build_deck, log_in, path_of, run_night, sign_up, spar }
 

@@ -19,7 +19,7 @@ fn json_of(card: Card) -> Text {
 }
 
 pub fn thorn() -> Text { json_of(sample_cards.thorn) }
-pub fn medic(name: Str = "Medic") -> Text { json_of(sample_cards.medic).replace("Medic", name) }
+pub fn medic(name: Str = "Medic") -> Text { json_of(Card { ..sample_cards.medic, name }) }
 pub fn wall() -> Text { json_of(sample_cards.wall) }
 pub fn spite() -> Text { json_of(sample_cards.spite) }
 pub fn storm() -> Text { json_of(sample_cards.storm) }
